@@ -1,0 +1,48 @@
+// Exact fractions of any size, for the corners and areas that aren't whole numbers.
+
+import big { Integer }
+
+// An exact number. Those that the library returns are in lowest terms, so `==` compares them.
+pub data Fraction { numerator: Integer, denominator: Integer } where denominator.sign() > 0
+
+pub Fraction is Shown {
+  fn text(self) -> Text {
+    if @denominator.to_int() == 1 { "{@numerator}" } else { "{@numerator}/{@denominator}" }
+  }
+}
+
+// Returns a whole number as a fraction.
+export fn Fraction.whole(number: Int) -> Fraction {
+  Fraction { numerator: Integer.from_int(number), denominator: Integer.from_int(1) }
+}
+
+pub fn Fraction.reduced(numerator: Integer, denominator: Integer) -> Fraction {
+  require denominator.sign() > 0
+
+  factor = common_factor(numerator, denominator)
+  Fraction {
+    numerator: exact_quotient(numerator, factor),
+    denominator: exact_quotient(denominator, factor),
+  }
+}
+
+// Returns the exact sum.
+export fn Fraction.plus(self, other: Fraction) -> Fraction {
+  numerator = @numerator.mul(other.denominator).add(other.numerator.mul(@denominator))
+  Fraction.reduced(numerator, @denominator.mul(other.denominator))
+}
+
+// Returns the nearest float, for display.
+export fn Fraction.to_float(self) -> F64 {
+  @numerator.divide_to_float(@denominator) else F64(@numerator.sign()) * F64.infinity()
+}
+
+pub fn common_factor(a: Integer, b: Integer) -> Integer {
+  a.magnitude.gcd(b.magnitude).to_integer()
+}
+
+pub fn exact_quotient(number: Integer, factor: Integer) -> Integer {
+  division = number.div_rem_floor(factor) else panic("a factor is never 0")
+  if not division.remainder.is_zero() { panic("a factor leaves no remainder") }
+  division.quotient
+}

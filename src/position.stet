@@ -1,0 +1,98 @@
+// Places on the map. X grows to the east, and y to the north.
+
+import big { Integer }
+import ./fraction { Fraction, common_factor, exact_quotient }
+
+// A place that the caller gives, in whole numbers.
+pub data Point { x: i32, y: i32 }
+
+// A corner of a zone. It has fractions if a cut met a border between whole numbers.
+pub data Corner { x: Fraction, y: Fraction }
+
+// Returns the corner at a point.
+export fn Corner.at(point: Point) -> Corner {
+  Corner { x: Fraction.whole(point.x), y: Fraction.whole(point.y) }
+}
+
+// A coordinate's place among the whole numbers: 2n if it's exactly n, and 2n + 1 if it's between n
+// and n + 1. Ranks settle nearly every comparison without any arithmetic on big numbers.
+pub type Rank = Int where -(1 << 32) <= it < 1 << 32
+
+// The place (x / scale, y / scale). The three have no common factor, so `==` compares places.
+pub type Position {
+  pub readonly x: Integer,
+  pub readonly y: Integer,
+  pub readonly scale: Integer,
+  pub readonly x_rank: Rank,
+  pub readonly y_rank: Rank,
+} where scale.sign() > 0
+
+pub fn Position.at(point: Point) -> Position {
+  Position {
+    x: Integer.from_int(point.x),
+    y: Integer.from_int(point.y),
+    scale: Integer.from_int(1),
+    x_rank: 2 * Int(point.x),
+    y_rank: 2 * Int(point.y),
+  }
+}
+
+// Returns (x / scale, y / scale), or none if that's beyond the range of a Point.
+pub fn Position.of_ratios(x: Integer, y: Integer, scale: Integer) -> Position? {
+  require not scale.is_zero()
+
+  factor = common_factor(x, common_factor(y, scale)).mul_int(scale.sign())
+  lowest_x = exact_quotient(x, factor)
+  lowest_y = exact_quotient(y, factor)
+  lowest_scale = exact_quotient(scale, factor)
+  x_rank = try rank(lowest_x, lowest_scale)
+  y_rank = try rank(lowest_y, lowest_scale)
+  Position { x: lowest_x, y: lowest_y, scale: lowest_scale, x_rank, y_rank }
+}
+
+pub fn Position.of_corner(corner: Corner) -> Position? {
+  Corner { x, y } = corner
+  Position.of_ratios(
+    x.numerator.mul(y.denominator),
+    y.numerator.mul(x.denominator),
+    x.denominator.mul(y.denominator),
+  )
+}
+
+pub fn Position.corner(self) -> Corner {
+  Corner { x: Fraction.reduced(@x, @scale), y: Fraction.reduced(@y, @scale) }
+}
+
+pub fn Position.halfway_to(self, other: Position) -> Position {
+  x = @x.mul(other.scale).add(other.x.mul(@scale))
+  y = @y.mul(other.scale).add(other.y.mul(@scale))
+  Position.of_ratios(x, y, @scale.mul(other.scale).mul_int(2))
+    else panic("a place between two positions is in range")
+}
+
+// Returns -1, 0 or 1, as this is west of the other, level with it or east of it.
+pub fn Position.compare_x(self, other: Position) -> Int {
+  if @x_rank != other.x_rank or @x_rank % 2 == 0 { return (@x_rank - other.x_rank).sign() }
+  @x.mul(other.scale).compare(other.x.mul(@scale))
+}
+
+// Returns -1, 0 or 1, as this is south of the other, level with it or north of it.
+pub fn Position.compare_y(self, other: Position) -> Int {
+  if @y_rank != other.y_rank or @y_rank % 2 == 0 { return (@y_rank - other.y_rank).sign() }
+  @y.mul(other.scale).compare(other.y.mul(@scale))
+}
+
+// Orders positions from west to east, and then from south to north. So it also orders those on any
+// one line from end to end.
+pub fn Position.compare(self, other: Position) -> Int {
+  by_x = @compare_x(other)
+  if by_x != 0 { by_x } else { @compare_y(other) }
+}
+
+fn rank(number: Integer, scale: Integer) -> Rank? {
+  require scale.sign() > 0
+
+  division = number.div_rem_floor(scale) else panic("a scale is positive")
+  whole = try i32.of(try division.quotient.to_int())
+  2 * Int(whole) + Int(not division.remainder.is_zero())
+}
