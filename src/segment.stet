@@ -1,0 +1,131 @@
+// Straight segments between positions, and exact tests of how they meet.
+
+import big { Integer }
+import ./fraction { Fraction }
+import ./position { Position, Rank }
+
+// The smallest upright rectangle of ranks that holds a segment.
+pub data Bounds { west: Rank, east: Rank, south: Rank, north: Rank }
+
+pub fn Bounds.has(self, place: Position) -> Bool {
+  @west <= place.x_rank <= @east and @south <= place.y_rank <= @north
+}
+
+pub fn Bounds.overlaps(self, other: Bounds) -> Bool {
+  @west <= other.east and other.west <= @east and @south <= other.north and other.south <= @north
+}
+
+// A segment has a direction, and so a left and a right. It keeps the equation of its line,
+// a x + b y + c = 0, where that sum is positive on the left. It heads along (b, -a).
+pub type Segment {
+  pub readonly from: Position,
+  pub readonly to: Position,
+  pub readonly bounds: Bounds,
+  a: Integer,
+  b: Integer,
+  c: Integer,
+}
+
+pub fn Segment.new(take from: Position, take to: Position) -> Segment {
+  bounds = Bounds {
+    west: min(from.x_rank, to.x_rank),
+    east: max(from.x_rank, to.x_rank),
+    south: min(from.y_rank, to.y_rank),
+    north: max(from.y_rank, to.y_rank),
+  }
+
+  a = from.y.mul(to.scale).sub(to.y.mul(from.scale))
+  b = to.x.mul(from.scale).sub(from.x.mul(to.scale))
+  c = from.x.mul(to.y).sub(to.x.mul(from.y))
+  Segment { from, to, bounds, a, b, c }
+}
+
+// Returns 1 for a place to the left of the segment's line, -1 for one to its right, and
+// otherwise 0.
+pub fn Segment.side_of(self, place: Position) -> Int {
+  @a.mul(place.x).add(@b.mul(place.y)).add(@c.mul(place.scale)).sign()
+}
+
+// Returns 1 if the other heads to the left of this one, -1 if to the right, and 0 if it's parallel.
+pub fn Segment.turn_to(self, other: Segment) -> Int { @a.mul(other.b).compare(@b.mul(other.a)) }
+
+pub fn Segment.ends_at(self, place: Position) -> Bool { @from == place or @to == place }
+
+// Returns true if the place is on the segment, and isn't one of its ends.
+pub fn Segment.passes_through(self, place: Position) -> Bool {
+  @bounds.has(place) and @from.compare(place) * place.compare(@to) > 0 and @side_of(place) == 0
+}
+
+pub fn Segment.has(self, place: Position) -> Bool {
+  @bounds.has(place) and (@ends_at(place) or @passes_through(place))
+}
+
+// Returns true if each has an end on either side of the other.
+pub fn Segment.crosses(self, other: Segment) -> Bool {
+  @bounds.overlaps(other.bounds)
+    and not @ends_at(other.from)
+    and not @ends_at(other.to)
+    and @side_of(other.from) * @side_of(other.to) < 0
+    and other.side_of(@from) * other.side_of(@to) < 0
+}
+
+// Returns true if the two meet anywhere other than at one end of each.
+pub fn Segment.clashes_with(self, other: Segment) -> Bool {
+  @crosses(other)
+    or @passes_through(other.from)
+    or @passes_through(other.to)
+    or other.passes_through(@from)
+    or other.passes_through(@to)
+    or (@ends_at(other.from) and @ends_at(other.to))
+}
+
+// Returns the place where the two cross, if they do.
+pub fn Segment.crossing(self, other: Segment) -> Position? {
+  if not @crosses(other) { return none }
+
+  x = @b.mul(other.c).sub(@c.mul(other.b))
+  y = @c.mul(other.a).sub(@a.mul(other.c))
+  scale = @a.mul(other.b).sub(@b.mul(other.a))
+  Position.of_ratios(x, y, scale) else panic("a place on a segment is in range")
+}
+
+// Divides the segment at those of the places that it passes through, and returns the pieces in
+// order.
+pub fn Segment.divided_at(self, take places: List<Position>) -> List<Segment> {
+  direction = @from.compare(@to)
+  places.sort_with((first, second) => first.compare(second) == direction)
+
+  var pieces = List<Segment>(), rest = copy self
+  for place in places {
+    if not rest.passes_through(place) { continue }
+    pieces.push(Segment(rest.from, place))
+    rest = Segment(place, @to)
+  }
+
+  pieces.push(rest)
+  pieces
+}
+
+// The area of the triangle that the segment makes with the origin, which is negative if the origin
+// is on its right. Around a counterclockwise ring, these add up to the area inside it.
+pub fn Segment.swept_area(self) -> Fraction {
+  Fraction { numerator: @c, denominator: @from.scale.mul(@to.scale).mul_int(2) }
+}
+
+// Returns true if any two of the segments clash.
+pub fn any_clash(segments: [Frozen<Segment>]) -> Bool {
+  // In this order, each segment need only be tried against those that start before it ends.
+  var order = List.filled_by(segments.size, at => (segments[at].bounds, at))
+  order.sort_by_int(((bounds, _)) => bounds.west)
+
+  for done, (bounds, at) in order {
+    for (other_bounds, other) in order[done + 1..] {
+      if other_bounds.west > bounds.east { break }
+      if bounds.overlaps(other_bounds) and segments[at].clashes_with(segments[other]) {
+        return true
+      }
+    }
+  }
+
+  false
+}
