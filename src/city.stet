@@ -1,0 +1,84 @@
+// The city's outline, which no edit changes.
+
+import ./fraction { Fraction }
+import ./position { Point, Position }
+import ./rows { Rows }
+import ./segment { Segment, any_clash }
+
+// Why an outline can't be a city's.
+pub type BadOutline = too_few_corners | crosses_itself
+
+pub BadOutline is Shown {
+  fn text(self) -> Text {
+    match self {
+      :too_few_corners => "the outline has fewer than three corners"
+      :crosses_itself => "the outline crosses or touches itself"
+    }
+  }
+}
+
+// The outline runs counterclockwise, so the city is on the left of each of its sides.
+pub type City {
+  pub readonly corners: List<Point>,
+  pub readonly sides: List<Frozen<Segment>>,
+  rows: Rows,
+}
+
+// Takes the corners in either direction. One may be repeated in a row, or at both ends of the list.
+pub fn City.new(outline: [Point]) -> City fails BadOutline {
+  var corners = copy outline
+  corners.dedup()
+  if corners.size > 1 and corners.first() == corners.last() { _ = corners.pop() }
+  if corners.size < 3 { fail :too_few_corners }
+
+  if twice_signed_area(corners) < 0 { corners[1..].reverse() }
+  sides = List.filled_by(corners.size, at => {
+    Frozen.of(Segment(Position.at(corners[at]), Position.at(corners[(at + 1) % corners.size])))
+  })
+
+  if Set.of(corners).size < corners.size or any_clash(sides) { fail :crosses_itself }
+  City { corners, rows: Rows.of(sides), sides }
+}
+
+pub fn City.area(self) -> Fraction {
+  var area = Fraction.whole(0)
+  for side in @sides { area = area.plus(side.swept_area()) }
+  area
+}
+
+pub fn City.is_on_outline(self, place: Position) -> Bool { @side_with(place) is not none }
+
+// Returns the outline's sides, divided at those of the places that are on them.
+pub fn City.sides_divided_at(self, places: [Position]) -> List<Frozen<Segment>> {
+  var places_on = List.filled(@sides.size, List<Position>())
+  for place in places {
+    if @side_with(place) is some(at) { places_on[at].push(place) }
+  }
+
+  var pieces = List<Frozen<Segment>>()
+  for at, side in @sides {
+    if places_on[at].is_empty() {
+      pieces.push(side)
+    } else {
+      pieces.append(side.divided_at(places_on[at]).map(piece => Frozen.of(piece)))
+    }
+  }
+
+  pieces
+}
+
+fn City.side_with(self, place: Position) -> Size? {
+  row = @rows.near(place.y_rank)
+  row.first_where(entry => entry.bounds.has(place) and @sides[entry.at].has(place))?.at
+}
+
+// This is positive if the corners run counterclockwise.
+fn twice_signed_area(corners: [Point]) -> i128 {
+  var total = i128(0)
+  for at, from in corners {
+    to = corners[(at + 1) % corners.size]
+    total += i128(from.x) * to.y - i128(to.x) * from.y
+  }
+
+  total
+}
