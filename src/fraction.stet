@@ -32,6 +32,10 @@ export fn Fraction.plus(self, other: Fraction) -> Fraction {
   Fraction.reduced(numerator, @denominator.mul(other.denominator))
 }
 
+pub fn Fraction.minus(self, other: Fraction) -> Fraction {
+  @plus(Fraction { numerator: other.numerator.neg(), denominator: other.denominator })
+}
+
 // Returns the nearest float, for display.
 export fn Fraction.to_float(self) -> F64 {
   @numerator.divide_to_float(@denominator) else F64(@numerator.sign()) * F64.infinity()

@@ -1,0 +1,191 @@
+// Finds the faces that a set of segments divides the plane into. It knows nothing of zones.
+
+import ./fraction { Fraction }
+import ./position { Position }
+import ./rows { Entry, Rows }
+import ./segment { Segment, any_clash }
+
+// A connected region, which may have holes. Faces are numbered from 0, which is `outside`.
+pub type Face = Int
+pub const outside = 0
+
+// A segment, stored once for the faces on both sides of it.
+pub data Edge { segment: Frozen<Segment>, left: Face, right: Face }
+
+// A walk along the edge with this index, in its own direction or against it.
+data Step { edge: Size, is_forward: Bool }
+
+// A closed walk that keeps one face on its left. A face has one ring that runs counterclockwise
+// around it, and one that runs clockwise around each of its holes. `outside` has only holes.
+data Ring { steps: List<Step>, is_hole: Bool, east_end: Position }
+
+pub type Drawing {
+  pub readonly edges: List<Edge>,
+  pub readonly face_count: Size,
+  rings: List<Ring>,
+  rows: Rows,
+}
+
+// Returns a drawing with an edge for each segment, in order, or none if any two of them clash.
+pub fn Drawing.of(segments: [Frozen<Segment>]) -> Drawing? {
+  require not segments.is_empty()
+
+  if any_clash(segments) { return none }
+
+  var edges = segments.map(segment => Edge { segment, left: outside, right: outside })
+  rows = Rows.of(segments)
+  var rings = trace_rings(edges)
+
+  // A hole is in whichever face lies just east of it. Finding that face only looks at rings that
+  // reach farther east, so those have to be given their faces first.
+  rings.sort_with((a, b) => a.east_end.compare(b.east_end) > 0)
+  var face_count = 1
+  for ring in rings {
+    face = if ring.is_hole { face_east_of(edges, rows, ring.east_end) } else { face_count }
+    if not ring.is_hole { face_count += 1 }
+    for step in ring.steps {
+      if step.is_forward { edges[step.edge].left = face } else { edges[step.edge].right = face }
+    }
+  }
+
+  Drawing { edges, face_count, rings, rows }
+}
+
+// Returns the face that holds the place. For a place on an edge, it's the face just to the east, or
+// just to the north if the edge runs due east from there.
+pub fn Drawing.face_at(self, place: Position) -> Face { face_east_of(@edges, @rows, place) }
+
+// Returns an edge that has the place and meets the condition, if there is one.
+pub fn Drawing.edge_at(self, place: Position, is_wanted: pure fn(Edge) -> Bool) -> read Edge? {
+  for entry in @rows.near(place.y_rank) {
+    if not entry.bounds.has(place) { continue }
+    edge = @edges[entry.at]
+    if is_wanted(edge) and edge.segment.has(place) { return edge }
+  }
+
+  none
+}
+
+pub fn Drawing.area(self, face: Face) -> Fraction {
+  require face != outside
+
+  var area = Fraction.whole(0)
+  for edge in @edges {
+    if edge.left == face { area = area.plus(edge.segment.swept_area()) }
+    if edge.right == face { area = area.minus(edge.segment.swept_area()) }
+  }
+
+  area
+}
+
+// Returns the corners of each of the face's rings, with the ring around it before its holes.
+pub fn Drawing.rings_of(self, face: Face) -> List<List<Position>> {
+  rings = @rings.filter(ring => ring.steps[0].face(@edges) == face).sorted_by(ring => ring.is_hole)
+  rings.map(ring => ring.steps.map(step => copy step.start(@edges)))
+}
+
+// Follows a ray eastward from the place to `outside`. Each edge on the way changes the face's
+// number by the difference between its two sides, so the differences add up to the number at the
+// start, in any order. The ray starts a hair to the east and runs a far finer hair to the north, so
+// that it never meets a corner.
+fn face_east_of(edges: [Edge], rows: Rows, place: Position) -> Face {
+  var face = outside
+  for Entry { at, bounds } in rows.near(place.y_rank) {
+    if bounds.east < place.x_rank or not bounds.south <= place.y_rank <= bounds.north { continue }
+    Edge { segment, left, right } = edges[at]
+
+    // This is 1 if the edge passes the ray heading north, and -1 if it passes heading south.
+    heading = Int(segment.to.compare_y(place) > 0) - Int(segment.from.compare_y(place) > 0)
+    if heading != 0 and (bounds.west > place.x_rank or segment.side_of(place) == heading) {
+      face += heading * (left - right)
+    }
+  }
+
+  face
+}
+
+fn trace_rings(edges: [Edge]) -> List<Ring> {
+  steps = List.filled_by(2 * edges.size, at => Step { edge: at / 2, is_forward: at % 2 == 0 })
+  next = next_steps(edges, steps)
+
+  var rings = List<Ring>(), is_taken = List.filled(steps.size, false)
+  for first in steps {
+    var walk = List<Step>(), step = first
+    while not is_taken[step.index()] {
+      is_taken[step.index()] = true
+      walk.push(step)
+      step = next[step.index()]
+    }
+
+    if not walk.is_empty() { rings.push(Ring.of(walk, edges)) }
+  }
+
+  rings
+}
+
+// Returns the step that follows each step. It's the sharpest turn to the left, which keeps to the
+// same face.
+fn next_steps(edges: [Edge], steps: [Step]) -> List<Step> {
+  var by_corner = copy steps
+  by_corner.sort_with((a, b) => {
+    order = a.start(edges).compare(b.start(edges))
+    if order != 0 { order < 0 } else { a.is_before(b, edges) }
+  })
+
+  var next = copy steps, first = 0
+  for at, step in by_corner {
+    if at + 1 < steps.size and by_corner[at + 1].start(edges) == step.start(edges) {
+      next[by_corner[at + 1].reversed().index()] = step
+    } else {
+      next[by_corner[first].reversed().index()] = step
+      first = at + 1
+    }
+  }
+
+  next
+}
+
+fn Ring.of(take steps: List<Step>, edges: [Edge]) -> Ring {
+  var farthest = steps[0]
+  for step in steps {
+    if step.start(edges).compare(farthest.start(edges)) > 0 { farthest = step }
+  }
+
+  // At its east end, a ring around a face can only turn left. It may pass there more than once.
+  east_end = farthest.start(edges)
+  var is_hole = false, previous = steps[steps.size - 1]
+  for step in steps {
+    if step.start(edges) == east_end and previous.turn_to(step, edges) <= 0 { is_hole = true }
+    previous = step
+  }
+
+  Ring { steps, is_hole, east_end }
+}
+
+fn Step.index(self) -> Int { 2 * @edge + Int(not @is_forward) }
+
+fn Step.reversed(self) -> Step { Step { edge: @edge, is_forward: not @is_forward } }
+
+fn Step.start(self, edges: [Edge]) -> read Position {
+  if @is_forward { edges[@edge].segment.from } else { edges[@edge].segment.to }
+}
+
+fn Step.face(self, edges: [Edge]) -> Face {
+  if @is_forward { edges[@edge].left } else { edges[@edge].right }
+}
+
+fn Step.turn_to(self, other: Step, edges: [Edge]) -> Int {
+  turn = edges[@edge].segment.turn_to(edges[other.edge].segment)
+  if @is_forward == other.is_forward { turn } else { -turn }
+}
+
+// Orders the steps from one corner counterclockwise, starting just after due south.
+fn Step.is_before(self, other: Step, edges: [Edge]) -> Bool {
+  if @heads_east(edges) != other.heads_east(edges) { return @heads_east(edges) }
+  @turn_to(other, edges) > 0
+}
+
+// Due north counts as east, and due south doesn't.
+fn Step.heads_east(self, edges: [Edge]) -> Bool {
+  @start(edges).compare(@reversed().start(edges)) < 0
+}
