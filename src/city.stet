@@ -2,20 +2,9 @@
 
 import ./fraction { Fraction }
 import ./position { Point, Position }
+import ./refusal { BadInput }
 import ./rows { Rows }
 import ./segment { Segment, any_clash }
-
-// Why an outline can't be a city's.
-pub type BadOutline = too_few_corners | crosses_itself
-
-pub BadOutline is Shown {
-  fn text(self) -> Text {
-    match self {
-      :too_few_corners => "the outline has fewer than three corners"
-      :crosses_itself => "the outline crosses or touches itself"
-    }
-  }
-}
 
 // The outline runs counterclockwise, so the city is on the left of each of its sides.
 pub type City {
@@ -25,7 +14,7 @@ pub type City {
 }
 
 // Takes the corners in either direction. One may be repeated in a row, or at both ends of the list.
-pub fn City.new(outline: [Point]) -> City fails BadOutline {
+pub fn City.new(outline: [Point]) -> City fails BadInput {
   var corners = copy outline
   corners.dedup()
   if corners.size > 1 and corners.first() == corners.last() { _ = corners.pop() }
@@ -36,7 +25,7 @@ pub fn City.new(outline: [Point]) -> City fails BadOutline {
     Frozen.of(Segment(Position.at(corners[at]), Position.at(corners[(at + 1) % corners.size])))
   })
 
-  if Set.of(corners).size < corners.size or any_clash(sides) { fail :crosses_itself }
+  if Set.of(corners).size < corners.size or any_clash(sides) { fail :outline_crosses_itself }
   City { corners, rows: Rows.of(sides), sides }
 }
 

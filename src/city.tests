@@ -21,7 +21,7 @@ test "an outline may not cross or touch itself" {
   corner_on_side = points([(0, 0), (4, 0), (4, 4), (2, 0), (0, 4)])
   corner_on_corner = points([(0, 0), (2, 2), (4, 0), (4, 4), (2, 2), (0, 4)])
   for outline in [bow_tie, flat, spike, corner_on_side, corner_on_corner] {
-    expect City(outline) fails :crosses_itself
+    expect City(outline) fails :outline_crosses_itself
   }
 }
 

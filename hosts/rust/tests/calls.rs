@@ -1,0 +1,32 @@
+//! Checks that each kind of call and answer gets across between Rust and the library.
+use stet_zones::{stet::Error::Failed, *};
+
+fn points(pairs: &[(i32, i32)]) -> Vec<Point> {
+    pairs.iter().map(|&(x, y)| Point { x, y }).collect()
+}
+
+fn restaurant(id: i64, x: i32, y: i32) -> Restaurant {
+    Restaurant { id: RestaurantId(id), location: Point { x, y } }
+}
+
+/// A triangle whose sloping sides have no whole points between their ends.
+fn city() -> ZoneMap {
+    let restaurants = [restaurant(7, 30, 10), restaurant(8, 31, 80)];
+    ZoneMap::new(&points(&[(0, 0), (100, 0), (31, 97)]), &restaurants).unwrap()
+}
+
+#[test]
+fn a_new_map_is_one_zone() {
+    let map = city();
+    assert_eq!(map.zone_at(&Point { x: 31, y: 97 }).unwrap(), Some(ZoneId(1)));
+    assert_eq!(map.zone_at(&Point { x: 31, y: 98 }).unwrap(), None);
+    assert_eq!(map.city_area().unwrap().to_float().unwrap(), 4850.0);
+    assert_eq!(map.outline(ZoneId(1)).unwrap().outer.len(), 3);
+}
+
+#[test]
+fn a_restaurant_outside_the_city_is_named() {
+    let refused = city().set_restaurants(&[restaurant(9, -1, 0)]).unwrap_err();
+    assert_eq!(refused.to_string(), "restaurant 9 is outside the city");
+    assert!(matches!(refused, Failed(BadInput::RestaurantOutsideCity(RestaurantId(9)))));
+}

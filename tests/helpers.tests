@@ -1,0 +1,30 @@
+// Short ways to write maps and read their answers.
+
+import ../zones { Restaurant, ZoneMap }
+import ../src/position { Corner, Point }
+import ../src/refusal { RestaurantId, ZoneId }
+
+pub fn point(x: i32, y: i32) -> Point { Point { x, y } }
+
+pub fn points(pairs: [(i32, i32)]) -> List<Point> { pairs.map(((x, y)) => point(x, y)) }
+
+// Numbers the restaurants from 0.
+pub fn restaurants(locations: [Point]) -> List<Restaurant> {
+  List.filled_by(locations.size, at => Restaurant { id: RestaurantId(at), location: locations[at] })
+}
+
+// A city from (0, 0) to (12, 12).
+pub fn square_city(locations: [(i32, i32)] = []) -> ZoneMap {
+  ZoneMap(points([(0, 0), (12, 0), (12, 12), (0, 12)]), restaurants(points(locations)))
+}
+
+// Writes each ring from its westmost corner, as in "0,0 4,0 0,10/3", with " | " before a hole.
+pub fn shape(map: ZoneMap, zone: Int) -> Text {
+  outline = map.outline(ZoneId(zone))
+  ([ring_text(outline.outer)] + outline.holes.map(ring_text).sorted()).join(" | ")
+}
+
+fn ring_text(ring: [Corner]) -> Text {
+  first = ring.find_min_by(corner => (corner.x.to_float(), corner.y.to_float())) else panic("empty")
+  (ring[first..] + ring[..first]).map(corner => "{corner.x},{corner.y}").join(" ")
+}
