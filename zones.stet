@@ -6,23 +6,40 @@ import ./src/fraction { Fraction }
 import ./src/layout { Layout, Outline }
 import ./src/position { Point, Position }
 import ./src/refusal { BadInput, Refusal, RestaurantId, ZoneId }
+import ./src/split { split }
 
 pub data Restaurant { id: RestaurantId, location: Point }
+
+// A restaurant that an edit took out of one zone and put in another.
+pub data Move { restaurant: RestaurantId, from: ZoneId, to: ZoneId }
+
+// What a split did.
+pub data Split { new_zone: ZoneId, moves: List<Move> }
 
 data Assignment { restaurant: Restaurant, zone: ZoneId }
 
 // A city, its zones and its restaurants.
-pub type ZoneMap { layout: Layout, assignments: List<Assignment> }
+pub type ZoneMap { layout: Layout, assignments: List<Assignment>, newest_zone: ZoneId }
 
 // Makes a map in which zone 1 covers the whole city. The outline may run in either direction.
 export fn ZoneMap.new(outline: [Point], restaurants: [Restaurant]) -> ZoneMap fails BadInput {
   layout = Layout.undivided(Frozen.of(City(outline)), ZoneId(1))
-  ZoneMap { assignments: assign(restaurants, layout), layout }
+  ZoneMap { assignments: assign(restaurants, layout), layout, newest_zone: ZoneId(1) }
 }
 
 // Replaces the list of restaurants, as when one opens, closes or moves.
 export fn ZoneMap.set_restaurants(edit self, restaurants: [Restaurant]) fails BadInput {
   @assignments = assign(restaurants, @layout)
+}
+
+// Splits a zone in two along a line through these points, which may bend. Only the parts of the
+// line inside the zone count, so it can start and end anywhere on the zone's border or beyond. The
+// piece on the right, where the line first enters, becomes a new zone.
+export fn ZoneMap.split(edit self, zone: ZoneId, line: [Point]) -> Split fails Refusal {
+  new_zone = ZoneId(Int(@newest_zone) + 1)
+  moves = @adopt(split(@layout, zone, line, new_zone))
+  @newest_zone = new_zone
+  Split { new_zone, moves }
 }
 
 // Returns the zones, oldest first.
@@ -46,6 +63,22 @@ export fn ZoneMap.city_area(self) -> Fraction { @layout.city.area() }
 export fn ZoneMap.restaurants_in(self, zone: ZoneId) -> List<RestaurantId> fails Refusal {
   if not @layout.zones.has(zone) { fail :no_such_zone(zone) }
   @assignments.filter(each => each.zone == zone).map(each => each.restaurant.id)
+}
+
+// Switches to another layout of the same city, and returns the restaurants that it reassigns.
+fn ZoneMap.adopt(edit self, take layout: Layout) -> List<Move> {
+  var moves = List<Move>()
+  for edit assignment in @assignments {
+    zone = layout.zone_at(Position.at(assignment.restaurant.location))
+      else panic("every layout covers the whole city")
+    if zone != assignment.zone {
+      moves.push(Move { restaurant: assignment.restaurant.id, from: assignment.zone, to: zone })
+      assignment.zone = zone
+    }
+  }
+
+  @layout = layout
+  moves
 }
 
 fn assign(restaurants: [Restaurant], layout: Layout) -> List<Assignment> fails BadInput {

@@ -5,6 +5,7 @@ import ./drawing { Drawing, Face, outside }
 import ./fraction { Fraction }
 import ./position { Corner, Position }
 import ./refusal { Refusal, ZoneId }
+import ./segment { Segment }
 
 // A zone's corners. No list repeats its first corner at the end.
 pub data Outline {
@@ -13,6 +14,9 @@ pub data Outline {
   // The corners around each island of other zones inside it, clockwise.
   holes: List<List<Corner>>,
 }
+
+// A straight stretch of border between two zones.
+pub data Border { segment: Frozen<Segment>, left: ZoneId, right: ZoneId }
 
 // Each face of the drawing is one zone: face 1 is the first of `zones`, and so on.
 pub type Layout {
@@ -25,6 +29,52 @@ pub type Layout {
 pub fn Layout.undivided(take city: Frozen<City>, zone: ZoneId) -> Layout {
   drawing = Drawing.of(city.sides) else panic("a city's outline doesn't cross itself")
   Layout { city, drawing, zones: [zone] }
+}
+
+// Draws the segments in the city. The drawing's edges are those segments, in order, and then the
+// pieces that their ends divide the outline into.
+pub fn draw(city: City, segments: [Frozen<Segment>]) -> Drawing fails Refusal {
+  ends = segments.flat_map(segment => [segment.from, segment.to])
+  drawing = Drawing.of(segments + city.sides_divided_at(ends)) else fail :borders_cross
+  for at, edge in drawing.edges {
+    is_outline = at >= segments.size
+    if edge.left == outside or (edge.right == outside) != is_outline { fail :borders_cross }
+  }
+
+  drawing
+}
+
+// Gives each face the zone that the borders around it name. The drawing is of those borders. Every
+// edit ends here, so this and `draw` are the only places that decide whether a layout is sound.
+pub fn Layout.of_drawing(
+  take city: Frozen<City>,
+  take drawing: Drawing,
+  borders: [Border],
+) -> Layout fails Refusal {
+  require not borders.is_empty()
+
+  var named = List<ZoneId?>.filled(drawing.face_count - 1, none)
+  for at, border in borders {
+    edge = drawing.edges[at]
+    if edge.left == edge.right { fail :borders_cross }
+    for (face, zone) in [(edge.left, border.left), (edge.right, border.right)] {
+      if named[face - 1] is some(other) and other != zone { fail :borders_cross }
+      named[face - 1] = zone
+    }
+  }
+
+  zones = named.map(zone => zone else panic("in a divided city, every face has a border"))
+  if Set.of(zones).size < zones.size { fail :zone_in_pieces }
+  Layout { city, drawing, zones }
+}
+
+// Returns the borders between zones, which leaves out the city's outline.
+pub fn Layout.borders(self) -> List<Border> {
+  @drawing.edges.filter_map(edge => Border {
+    segment: edge.segment,
+    left: try @zone_of(edge.left),
+    right: try @zone_of(edge.right),
+  })
 }
 
 // Returns the zone that has the place, or none if it's outside the city.

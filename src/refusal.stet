@@ -25,12 +25,22 @@ pub BadInput is Shown {
 }
 
 // Why a question or an edit was refused. The map is then as it was.
-pub type Refusal = | no_such_zone(ZoneId)
+pub type Refusal =
+  | no_such_zone(ZoneId)
+  // Borders would cross, overlap or touch, or one would leave the city or jump over a zone.
+  | borders_cross
+  // A zone would be in more than one piece. Parts that only meet at a corner are separate pieces.
+  | zone_in_pieces
+  // The line misses the zone, stops inside it or doesn't separate any part of it from the rest.
+  | line_does_not_divide
 
 pub Refusal is Shown {
   fn text(self) -> Text {
     match self {
       :no_such_zone(zone) => "there's no zone {Int(zone)}"
+      :borders_cross => "borders would cross or touch"
+      :zone_in_pieces => "a zone would be in more than one piece"
+      :line_does_not_divide => "the line doesn't go right across the zone"
     }
   }
 }

@@ -91,15 +91,16 @@ pub fn Segment.crossing(self, other: Segment) -> Position? {
 
 // Divides the segment at those of the places that it passes through, and returns the pieces in
 // order.
-pub fn Segment.divided_at(self, take places: List<Position>) -> List<Segment> {
+pub fn Segment.divided_at(self, places: [Position]) -> List<Segment> {
   direction = @from.compare(@to)
-  places.sort_with((first, second) => first.compare(second) == direction)
+  var stops = places.filter(place => @passes_through(place))
+  stops.sort_with((first, second) => first.compare(second) == direction)
 
   var pieces = List<Segment>(), rest = copy self
-  for place in places {
-    if not rest.passes_through(place) { continue }
-    pieces.push(Segment(rest.from, place))
-    rest = Segment(place, @to)
+  for stop in stops {
+    if not rest.passes_through(stop) { continue }  // It was listed twice.
+    pieces.push(Segment(rest.from, stop))
+    rest = Segment(stop, @to)
   }
 
   pieces.push(rest)

@@ -1,6 +1,6 @@
 // Short ways to write maps and read their answers.
 
-import ../zones { Restaurant, ZoneMap }
+import ../zones { Move, Restaurant, ZoneMap }
 import ../src/position { Corner, Point }
 import ../src/refusal { RestaurantId, ZoneId }
 
@@ -16,6 +16,15 @@ pub fn restaurants(locations: [Point]) -> List<Restaurant> {
 // A city from (0, 0) to (12, 12).
 pub fn square_city(locations: [(i32, i32)] = []) -> ZoneMap {
   ZoneMap(points([(0, 0), (12, 0), (12, 12), (0, 12)]), restaurants(points(locations)))
+}
+
+// Splits a zone, and returns the moves.
+pub fn cut(edit map: ZoneMap, zone: Int, line: [(i32, i32)]) -> List<Move> {
+  map.split(ZoneId(zone), points(line)).moves
+}
+
+pub fn move(restaurant: Int, from: Int, to: Int) -> Move {
+  Move { restaurant: RestaurantId(restaurant), from: ZoneId(from), to: ZoneId(to) }
 }
 
 // Writes each ring from its westmost corner, as in "0,0 4,0 0,10/3", with " | " before a hole.

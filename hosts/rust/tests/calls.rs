@@ -30,3 +30,18 @@ fn a_restaurant_outside_the_city_is_named() {
     assert_eq!(refused.to_string(), "restaurant 9 is outside the city");
     assert!(matches!(refused, Failed(BadInput::RestaurantOutsideCity(RestaurantId(9)))));
 }
+
+#[test]
+fn a_split_has_exact_corners_and_areas() {
+    let mut map = city();
+    let split = map.split(ZoneId(1), &points(&[(0, 50), (100, 50)])).unwrap();
+    let moved = Move { restaurant: RestaurantId(7), from: ZoneId(1), to: ZoneId(2) };
+    assert_eq!(split, Split { new_zone: ZoneId(2), moves: vec![moved] });
+
+    let corners = map.outline(ZoneId(1)).unwrap().outer;
+    assert!(corners.iter().any(|corner| corner.x.to_string() == "1550/97"));
+
+    let (north, south) = (map.area(ZoneId(1)).unwrap(), map.area(ZoneId(2)).unwrap());
+    assert_eq!(north.to_string(), "110450/97");
+    assert_eq!(north.plus(&south).unwrap(), map.city_area().unwrap());
+}

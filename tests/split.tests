@@ -1,0 +1,83 @@
+import ../zones { ZoneMap }
+import ../src/refusal { ZoneId }
+import ./helpers { cut, move, point, points, shape, square_city }
+
+// Its two arms point north.
+fn u_shaped_city() -> ZoneMap {
+  ZoneMap(points([(0, 0), (9, 0), (9, 9), (6, 9), (6, 3), (3, 3), (3, 9), (0, 9)]), [])
+}
+
+test "the piece on the right is the new zone, and its restaurants are reported" {
+  var map = square_city([(1, 1), (9, 9), (4, 5), (4, 0), (4, 12), (12, 12)])
+  moves = cut(edit map, 1, [(4, -5), (4, 12)])
+  expect moves == [move(1, 1, 2), move(2, 1, 2), move(3, 1, 2), move(5, 1, 2)]
+  expect shape(map, 1) == "0,0 4,0 4,12 0,12" and shape(map, 2) == "4,0 12,0 12,12 4,12"
+}
+
+test "a cut that ends between whole numbers gives the neighbor the same corner" {
+  var map = square_city()
+  _ = cut(edit map, 1, [(0, 0), (12, 5)])
+  _ = cut(edit map, 1, [(7, -1), (7, 13)])
+  expect shape(map, 1) == "0,0 7,35/12 7,12 0,12"
+  expect shape(map, 2) == "0,0 12,0 12,5 7,35/12"
+  expect shape(map, 3) == "7,35/12 12,5 12,12 7,12"
+
+  // The same line through the neighbor meets that corner exactly.
+  _ = cut(edit map, 2, [(7, -1), (7, 13)])
+  expect shape(map, 2) == "0,0 7,0 7,35/12"
+  expect map.zone_at(point(7, 2)) == ZoneId(4) and map.zone_at(point(7, 3)) == ZoneId(3)
+}
+
+test "a line may bend, repeat a point and run along the border for a while" {
+  var map = square_city()
+  _ = cut(edit map, 1, [(0, 0), (4, 0), (4, 4), (4, 4), (20, 4)])
+  expect shape(map, 2) == "4,0 12,0 12,4 4,4"
+}
+
+test "a closed line cuts out an island, and a line across it cuts the zone around it" {
+  var map = square_city([(5, 5)])
+  expect cut(edit map, 1, [(4, 4), (4, 8), (8, 8), (8, 4), (4, 4)]) == [move(0, 1, 2)]
+  expect shape(map, 1) == "0,0 12,0 12,12 0,12 | 4,4 4,8 8,8 8,4"
+  expect "{map.area(ZoneId(1))}" == "128"
+
+  expect cut(edit map, 1, [(6, 0), (6, 6)]) fails :line_does_not_divide
+  expect cut(edit map, 1, [(6, 0), (6, 12)]).is_empty()
+  expect shape(map, 3) == "6,0 12,0 12,12 6,12 6,8 8,8 8,4 6,4"
+}
+
+test "an island goes with the piece that it's in" {
+  var map = square_city()
+  _ = cut(edit map, 1, [(8, 4), (8, 8), (10, 6), (8, 4)])
+  _ = cut(edit map, 1, [(6, 0), (6, 12)])
+  expect shape(map, 1) == "0,0 6,0 6,12 0,12"
+  expect shape(map, 3) == "6,0 12,0 12,12 6,12 | 8,4 8,8 10,6"
+}
+
+test "a line through both arms is refused, and one through a single arm isn't" {
+  var map = u_shaped_city()
+  expect cut(edit map, 1, [(-1, 6), (10, 6)]) fails :zone_in_pieces
+  expect cut(edit map, 1, [(-1, 3), (10, 3)]) fails :zone_in_pieces
+  _ = cut(edit map, 1, [(4, 6), (-1, 6)])
+  expect shape(map, 2) == "0,6 3,6 3,9 0,9"
+}
+
+test "a line that doesn't go right across is refused" {
+  var map = square_city()
+  expect cut(edit map, 1, []) fails :line_does_not_divide
+  expect cut(edit map, 1, [(3, 3), (3, 3)]) fails :line_does_not_divide
+  expect cut(edit map, 1, [(0, 0), (12, 0)]) fails :line_does_not_divide
+  expect cut(edit map, 1, [(-1, 1), (1, -1)]) fails :line_does_not_divide
+  expect cut(edit map, 1, [(3, 0), (3, 11)]) fails :line_does_not_divide
+  expect cut(edit map, 1, [(3, 0), (3, 13), (5, 13), (5, 9)]) fails :line_does_not_divide
+  expect cut(edit map, 2, [(3, 0), (3, 12)]) fails :no_such_zone(ZoneId(2))
+
+  // The refusals used up no ids.
+  expect map.split(ZoneId(1), points([(3, 0), (3, 12)])).new_zone == ZoneId(2)
+}
+
+test "a line may not cross itself, or touch the border on its way" {
+  var map = square_city()
+  expect cut(edit map, 1, [(0, 2), (8, 8), (8, 2), (0, 8)]) fails :borders_cross
+  expect cut(edit map, 1, [(0, 2), (12, 2), (0, 2)]) fails :borders_cross
+  expect cut(edit map, 1, [(0, 6), (6, 0), (12, 6)]) fails :zone_in_pieces
+}
