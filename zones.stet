@@ -4,6 +4,7 @@
 import ./src/city { City }
 import ./src/fraction { Fraction }
 import ./src/layout { Layout, Outline }
+import ./src/merge { merge }
 import ./src/position { Point, Position }
 import ./src/refusal { BadInput, Refusal, RestaurantId, ZoneId }
 import ./src/split { split }
@@ -42,6 +43,11 @@ export fn ZoneMap.split(edit self, zone: ZoneId, line: [Point]) -> Split fails R
   Split { new_zone, moves }
 }
 
+// Adds `absorbed` to its neighbor `kept`, and removes the border between them.
+export fn ZoneMap.merge(edit self, kept: ZoneId, absorbed: ZoneId) -> List<Move> fails Refusal {
+  @adopt(merge(@layout, kept, absorbed))
+}
+
 // Returns the zones, oldest first.
 export fn ZoneMap.zones(self) -> List<ZoneId> { @layout.zones.sorted_by(zone => Int(zone)) }
 
@@ -52,6 +58,12 @@ export fn ZoneMap.zone_at(self, point: Point) -> ZoneId? { @layout.zone_at(Posit
 
 // Returns the zone's corners.
 export fn ZoneMap.outline(self, zone: ZoneId) -> Outline fails Refusal { @layout.outline(zone) }
+
+// Returns the zones that share a stretch of border with this one, oldest first. Meeting at a corner
+// isn't enough.
+export fn ZoneMap.neighbors(self, zone: ZoneId) -> List<ZoneId> fails Refusal {
+  @layout.neighbors(zone)
+}
 
 // Returns the zone's exact area.
 export fn ZoneMap.area(self, zone: ZoneId) -> Fraction fails Refusal { @layout.area(zone) }

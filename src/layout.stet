@@ -18,6 +18,13 @@ pub data Outline {
 // A straight stretch of border between two zones.
 pub data Border { segment: Frozen<Segment>, left: ZoneId, right: ZoneId }
 
+// Returns the border with its end at `corner` moved to `place`.
+pub fn Border.with_end_moved(self, corner: Position, place: Position) -> Border {
+  from = if @segment.from == corner { place } else { @segment.from }
+  to = if @segment.to == corner { place } else { @segment.to }
+  Border { ..self, segment: Frozen.of(Segment(from, to)) }
+}
+
 // Each face of the drawing is one zone: face 1 is the first of `zones`, and so on.
 pub type Layout {
   pub readonly city: Frozen<City>,
@@ -29,6 +36,14 @@ pub type Layout {
 pub fn Layout.undivided(take city: Frozen<City>, zone: ZoneId) -> Layout {
   drawing = Drawing.of(city.sides) else panic("a city's outline doesn't cross itself")
   Layout { city, drawing, zones: [zone] }
+}
+
+// Returns the layout that has these borders, if they make a sound one.
+pub fn Layout.of_borders(take city: Frozen<City>, borders: [Border]) -> Layout fails Refusal {
+  require not borders.is_empty()
+
+  drawing = draw(city, borders.map(border => border.segment))
+  Layout.of_drawing(city, drawing, borders)
 }
 
 // Draws the segments in the city. The drawing's edges are those segments, in order, and then the
@@ -82,6 +97,18 @@ pub fn Layout.zone_at(self, place: Position) -> ZoneId? {
   // East of a place on the outline there may be no zone, so it goes with the outline just ahead.
   ahead = @drawing.edge_at(place, edge => edge.right == outside and edge.segment.to != place)
   @zone_of(ahead?.left else @drawing.face_at(place))
+}
+
+// Returns the zones that share a stretch of border with this one, oldest first.
+pub fn Layout.neighbors(self, zone: ZoneId) -> List<ZoneId> {
+  face = @face_of(zone)
+  var faces = Set<Face>()
+  for edge in @drawing.edges {
+    if edge.left == face { faces.add(edge.right) }
+    if edge.right == face { faces.add(edge.left) }
+  }
+
+  faces.filter_map(other => @zone_of(other)).sorted_by(neighbor => Int(neighbor))
 }
 
 pub fn Layout.area(self, zone: ZoneId) -> Fraction { @drawing.area(@face_of(zone)) }

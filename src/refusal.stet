@@ -33,6 +33,8 @@ pub type Refusal =
   | zone_in_pieces
   // The line misses the zone, stops inside it or doesn't separate any part of it from the rest.
   | line_does_not_divide
+  // The zones share no stretch of border, so together they would be in two pieces.
+  | not_neighbors
 
 pub Refusal is Shown {
   fn text(self) -> Text {
@@ -41,6 +43,7 @@ pub Refusal is Shown {
       :borders_cross => "borders would cross or touch"
       :zone_in_pieces => "a zone would be in more than one piece"
       :line_does_not_divide => "the line doesn't go right across the zone"
+      :not_neighbors => "the zones aren't neighbors"
     }
   }
 }

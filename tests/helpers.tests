@@ -23,6 +23,15 @@ pub fn cut(edit map: ZoneMap, zone: Int, line: [(i32, i32)]) -> List<Move> {
   map.split(ZoneId(zone), points(line)).moves
 }
 
+// Zone 1 is in the northwest, 2 in the southwest, 3 in the northeast and 4 in the southeast.
+pub fn quartered_city(locations: [(i32, i32)] = []) -> ZoneMap {
+  var map = square_city(locations)
+  _ = cut(edit map, 1, [(0, 6), (12, 6)])
+  _ = cut(edit map, 1, [(6, 0), (6, 12)])
+  _ = cut(edit map, 2, [(6, 0), (6, 12)])
+  map
+}
+
 pub fn move(restaurant: Int, from: Int, to: Int) -> Move {
   Move { restaurant: RestaurantId(restaurant), from: ZoneId(from), to: ZoneId(to) }
 }

@@ -45,3 +45,15 @@ fn a_split_has_exact_corners_and_areas() {
     assert_eq!(north.to_string(), "110450/97");
     assert_eq!(north.plus(&south).unwrap(), map.city_area().unwrap());
 }
+
+#[test]
+fn a_merge_undoes_a_split() {
+    let mut map = city();
+    let south = map.split(ZoneId(1), &points(&[(0, 50), (100, 50)])).unwrap().new_zone;
+    assert_eq!(map.neighbors(south).unwrap(), [ZoneId(1)]);
+    assert!(matches!(map.merge(south, south), Err(Failed(Refusal::NotNeighbors))));
+
+    let moved = Move { restaurant: RestaurantId(7), from: south, to: ZoneId(1) };
+    assert_eq!(map.merge(ZoneId(1), south).unwrap(), [moved]);
+    assert_eq!(map.outline(ZoneId(1)).unwrap(), city().outline(ZoneId(1)).unwrap());
+}
