@@ -2,10 +2,11 @@
 // north.
 
 import ./src/city { City }
+import ./src/drag { drag }
 import ./src/fraction { Fraction }
 import ./src/layout { Layout, Outline }
 import ./src/merge { merge }
-import ./src/position { Point, Position }
+import ./src/position { Corner, Point, Position }
 import ./src/refusal { BadInput, Refusal, RestaurantId, ZoneId }
 import ./src/split { split }
 
@@ -16,6 +17,9 @@ pub data Move { restaurant: RestaurantId, from: ZoneId, to: ZoneId }
 
 // What a split did.
 pub data Split { new_zone: ZoneId, moves: List<Move> }
+
+// What a drag did, and where the corner now is.
+pub data Drag { corner: Corner, moves: List<Move> }
 
 data Assignment { restaurant: Restaurant, zone: ZoneId }
 
@@ -46,6 +50,14 @@ export fn ZoneMap.split(edit self, zone: ZoneId, line: [Point]) -> Split fails R
 // Adds `absorbed` to its neighbor `kept`, and removes the border between them.
 export fn ZoneMap.merge(edit self, kept: ZoneId, absorbed: ZoneId) -> List<Move> fails Refusal {
   @adopt(merge(@layout, kept, absorbed))
+}
+
+// Moves a corner, and with it the end of every border that meets there. A corner on the city's
+// outline stays on it, and goes to the place there that's nearest to the point.
+export fn ZoneMap.drag(edit self, corner: Corner, to: Point) -> Drag fails Refusal {
+  from = Position.of_corner(corner) else fail :no_such_corner
+  (layout, place) = drag(@layout, from, to)
+  Drag { corner: place.corner(), moves: @adopt(layout) }
 }
 
 // Returns the zones, oldest first.

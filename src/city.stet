@@ -1,5 +1,6 @@
 // The city's outline, which no edit changes.
 
+import big { Integer }
 import ./fraction { Fraction }
 import ./position { Point, Position }
 import ./refusal { BadInput }
@@ -55,6 +56,38 @@ pub fn City.sides_divided_at(self, places: [Position]) -> List<Frozen<Segment>> 
 
   pieces
 }
+
+// Returns the place on the outline that's nearest to the point. In a tie, it's the earliest.
+pub fn City.nearest_on_outline(self, point: Point) -> Position {
+  var best = approach(@corners[0], @corners[1], point)
+  for at in 1..@corners.size {
+    next = approach(@corners[at], @corners[(at + 1) % @corners.size], point)
+    if next.squared_distance.compare(best.squared_distance) < 0 { best = next }
+  }
+
+  Position.of_ratios(Integer.from_i128(best.x), Integer.from_i128(best.y), best.scale)
+    else panic("a place on the outline is in range")
+}
+
+// The place (x / scale, y / scale) where a side comes nearest to a point.
+data Approach { x: i128, y: i128, scale: Integer, squared_distance: Fraction }
+
+fn approach(from: Point, to: Point, point: Point) -> Approach {
+  (east, north) = (i128(to.x) - from.x, i128(to.y) - from.y)
+  scale = east * east + north * north
+
+  // The place is `along / scale` of the way from one end to the other.
+  along = max(0, min(scale, (i128(point.x) - from.x) * east + (i128(point.y) - from.y) * north))
+  (x, y) = (from.x * scale + east * along, from.y * scale + north * along)
+  squared_distance = Fraction {
+    numerator: square(x - point.x * scale).add(square(y - point.y * scale)),
+    denominator: square(scale),
+  }
+
+  Approach { x, y, scale: Integer.from_i128(scale), squared_distance }
+}
+
+fn square(number: i128) -> Integer { Integer.from_i128(number).pow(2) }
 
 fn City.side_with(self, place: Position) -> Size? {
   row = @rows.near(place.y_rank)

@@ -38,3 +38,18 @@ test "the outline is divided only at places that are on it" {
   expect pieces.map(piece => piece.from) == [at(0, 0), at(6, 0), at(4, 2), at(2, 4), at(0, 6)]
   expect city.is_on_outline(at(6, 0)) and not city.is_on_outline(at(1, 1))
 }
+
+test "the nearest place on the outline may be a corner, or between whole numbers" {
+  city = City(points([(0, 0), (6, 0), (0, 6)]))
+  expect city.nearest_on_outline(Point { x: 9, y: -4 }) == at(6, 0)
+  expect city.nearest_on_outline(Point { x: 1, y: 1 }) == at(1, 0)
+  expect city.nearest_on_outline(Point { x: 4, y: 3 }) == at(3, 3).halfway_to(at(4, 2))
+}
+
+test "the nearest place is on the outline, however large the city" (
+  corners: [Point; 3],
+  to: Point,
+) {
+  city = City(corners) catch _ { return }
+  expect city.is_on_outline(city.nearest_on_outline(to))
+}

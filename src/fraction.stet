@@ -36,6 +36,12 @@ pub fn Fraction.minus(self, other: Fraction) -> Fraction {
   @plus(Fraction { numerator: other.numerator.neg(), denominator: other.denominator })
 }
 
+// Returns -1, 0 or 1, as this is less than, equal to or greater than the other. In Rust, use this
+// and not `<`, which compares the numerators first.
+export fn Fraction.compare(self, other: Fraction) -> Int {
+  @numerator.mul(other.denominator).compare(other.numerator.mul(@denominator))
+}
+
 // Returns the nearest float, for display.
 export fn Fraction.to_float(self) -> F64 {
   @numerator.divide_to_float(@denominator) else F64(@numerator.sign()) * F64.infinity()

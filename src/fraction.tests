@@ -18,3 +18,6 @@ test "a number too large for a float is infinite" {
   huge = Fraction.reduced(Integer.from_int(-10).pow(401), Integer.from_int(3))
   expect huge.to_float() == -F64.infinity()
 }
+
+expect fraction(7, 8).compare(fraction(1, 1)) == -1
+expect fraction(-7, 8).compare(fraction(-1, 1)) == 1

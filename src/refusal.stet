@@ -35,6 +35,10 @@ pub type Refusal =
   | line_does_not_divide
   // The zones share no stretch of border, so together they would be in two pieces.
   | not_neighbors
+  // The map has no corner there, perhaps because an earlier edit moved or removed it.
+  | no_such_corner
+  // The corner is one of the city's own, and no border between zones ends there.
+  | outline_is_fixed
 
 pub Refusal is Shown {
   fn text(self) -> Text {
@@ -44,6 +48,8 @@ pub Refusal is Shown {
       :zone_in_pieces => "a zone would be in more than one piece"
       :line_does_not_divide => "the line doesn't go right across the zone"
       :not_neighbors => "the zones aren't neighbors"
+      :no_such_corner => "there's no corner there"
+      :outline_is_fixed => "the city's outline can't be moved"
     }
   }
 }

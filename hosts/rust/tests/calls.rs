@@ -57,3 +57,26 @@ fn a_merge_undoes_a_split() {
     assert_eq!(map.merge(ZoneId(1), south).unwrap(), [moved]);
     assert_eq!(map.outline(ZoneId(1)).unwrap(), city().outline(ZoneId(1)).unwrap());
 }
+
+#[test]
+fn a_corner_from_an_outline_can_be_dragged() {
+    let mut map = city();
+    map.split(ZoneId(1), &points(&[(0, 50), (100, 50)])).unwrap();
+    let corners = map.outline(ZoneId(1)).unwrap().outer;
+    let west = corners.iter().min_by(|a, b| a.x.compare(&b.x).unwrap().cmp(&0)).unwrap();
+
+    // It slides down the city's west side, around its corner and along the bottom.
+    let drag = map.drag(west, &Point { x: 60, y: -5 }).unwrap();
+    assert_eq!(drag.corner, Corner::at(&Point { x: 60, y: 0 }).unwrap());
+    assert_eq!(drag.moves, [Move { restaurant: RestaurantId(7), from: ZoneId(2), to: ZoneId(1) }]);
+    assert!(matches!(map.drag(west, &Point { x: 0, y: 0 }), Err(Failed(Refusal::NoSuchCorner))));
+}
+
+#[test]
+fn a_fraction_over_zero_is_rejected_and_the_map_stays_open() {
+    let mut map = city();
+    let mut corner = Corner::at(&Point { x: 0, y: 0 }).unwrap();
+    corner.x.denominator = corner.x.numerator.clone();
+    assert!(matches!(map.drag(&corner, &Point { x: 1, y: 1 }), Err(stet::Error::Call(_))));
+    assert_eq!(map.zones().unwrap(), [ZoneId(1)]);
+}

@@ -1,0 +1,75 @@
+import ../zones { Move, ZoneMap }
+import ../src/fraction { Fraction }
+import ../src/position { Corner }
+import ../src/refusal { ZoneId }
+import ./helpers { cut, move, point, points, quartered_city, shape, square_city }
+
+fn pull(edit map: ZoneMap, from: (i32, i32), to: (i32, i32)) -> List<Move> {
+  map.drag(Corner.at(point(from.0, from.1)), point(to.0, to.1)).moves
+}
+
+test "a drag reshapes every zone at the corner, and reports each restaurant that it moves" {
+  var map = quartered_city([(1, 1), (7, 7), (7, 5), (5, 7), (11, 11), (9, 9)])
+  expect pull(edit map, (6, 6), (9, 9)) == [move(1, 3, 2), move(2, 4, 2), move(3, 1, 2)]
+  expect shape(map, 1) == "0,6 9,9 6,12 0,12" and shape(map, 2) == "0,0 6,0 9,9 0,6"
+  expect shape(map, 3) == "6,12 9,9 12,6 12,12" and shape(map, 4) == "6,0 12,0 12,6 9,9"
+  expect pull(edit map, (9, 9), (9, 9)).is_empty()
+}
+
+test "a border's end slides along the outline, onto the city's corners and past them" {
+  var map = square_city([(11, 1)])
+  _ = cut(edit map, 1, [(6, 0), (6, 12)])
+  expect pull(edit map, (6, 0), (20, -20)) == [move(0, 2, 1)]
+  expect shape(map, 2) == "6,12 12,0 12,12"
+
+  expect map.drag(Corner.at(point(12, 0)), point(11, 5)).corner == Corner.at(point(12, 5))
+  expect shape(map, 1) == "0,0 12,0 12,5 6,12 0,12"
+}
+
+test "a corner between whole numbers can be dragged" {
+  var map = square_city()
+  _ = cut(edit map, 1, [(0, 0), (12, 5)])
+  _ = cut(edit map, 1, [(7, -1), (7, 13)])
+  corners = map.outline(ZoneId(3)).outer
+  corner = corners.first_where(each => "{each.y}" == "35/12") else panic("the cut ends there")
+  _ = map.drag(corner, point(6, 6))
+  expect shape(map, 2) == "0,0 12,0 12,5 6,6"
+}
+
+test "a drag can't make borders cross or touch, or leave the city" {
+  var map = square_city()
+  _ = cut(edit map, 1, [(3, 0), (3, 6), (3, 12)])
+  _ = cut(edit map, 2, [(8, 0), (8, 8), (8, 12)])
+  for to in [(9, 6), (8, 6), (8, 8), (3, 0), (0, 6), (-1, 6), (3, 13)] {
+    expect pull(edit map, (3, 6), (i32(to.0), i32(to.1))) fails :borders_cross
+  }
+
+  expect pull(edit map, (3, 0), (8, 0)) fails :borders_cross
+  expect pull(edit map, (3, 0), (10, 0)) fails :borders_cross
+  expect shape(map, 2) == "3,0 8,0 8,8 8,12 3,12 3,6"
+}
+
+test "a border can't jump over an island, and an island can't be turned inside out" {
+  var map = square_city()
+  _ = cut(edit map, 1, [(2, 0), (2, 6), (2, 12)])
+  _ = cut(edit map, 2, [(4, 5), (4, 7), (6, 6), (4, 5)])
+  expect pull(edit map, (2, 6), (11, 6)) fails :borders_cross
+  expect pull(edit map, (6, 6), (3, 6)) fails :borders_cross
+}
+
+test "a border can't be laid along the outline or across a bay" {
+  var map = ZoneMap(points([(0, 0), (4, 0), (6, 4), (8, 0), (12, 0), (12, 9), (0, 9)]), [])
+  _ = cut(edit map, 1, [(4, 0), (4, 9)])
+  expect pull(edit map, (4, 9), (1, 0)) fails :borders_cross
+  expect pull(edit map, (4, 9), (8, 0)) fails :borders_cross
+  expect pull(edit map, (4, 9), (12, 2)) fails :borders_cross
+}
+
+test "only the corners of borders between zones can be dragged" {
+  var map = quartered_city()
+  expect pull(edit map, (0, 0), (1, 1)) fails :outline_is_fixed
+  expect pull(edit map, (6, 3), (7, 3)) fails :no_such_corner
+
+  far_away = Corner { x: Fraction.whole(1 << 40), y: Fraction.whole(0) }
+  expect map.drag(far_away, point(1, 1)) fails :no_such_corner
+}
