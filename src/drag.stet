@@ -24,8 +24,15 @@ pub fn drag(layout: Layout, corner: Position, to: Point) -> (Layout, Position) f
   if not slides and city.is_on_outline(place) { fail :borders_cross }
 
   for edit border in borders {
-    if border.segment.ends_at(corner) { border = border.with_end_moved(corner, place) }
+    if border.segment.ends_at(corner) { border.move_end(corner, place) }
   }
 
-  (Layout.of_borders(city, borders), place)
+  dragged = Layout.of_borders(city, borders)
+
+  // A lone island that's turned inside out makes a sound layout, in which it has changed places
+  // with the zone around it. That shows on the outline.
+  (before, after) = if slides { (corner, place) } else { (city.sides[0].from, city.sides[0].from) }
+  if dragged.zone_at(after) != layout.zone_at(before) { fail :borders_cross }
+
+  (dragged, place)
 }

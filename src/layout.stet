@@ -18,11 +18,11 @@ pub data Outline {
 // A straight stretch of border between two zones.
 pub data Border { segment: Frozen<Segment>, left: ZoneId, right: ZoneId }
 
-// Returns the border with its end at `corner` moved to `place`.
-pub fn Border.with_end_moved(self, corner: Position, place: Position) -> Border {
+// Moves the end that's at `corner` to `place`.
+pub fn Border.move_end(edit self, corner: Position, place: Position) {
   from = if @segment.from == corner { place } else { @segment.from }
   to = if @segment.to == corner { place } else { @segment.to }
-  Border { ..self, segment: Frozen.of(Segment(from, to)) }
+  @segment = Frozen.of(Segment(copy from, copy to))
 }
 
 // Each face of the drawing is one zone: face 1 is the first of `zones`, and so on.

@@ -40,6 +40,8 @@ fn remove_if_straight(edit borders: List<Border>, corner: Position) {
   if first.segment.turn_to(second.segment) != 0 { return }
 
   far_end = if second.segment.from == corner { second.segment.to } else { second.segment.from }
+  var joined = first
+  joined.move_end(corner, far_end)
   borders.retain(border => not border.segment.ends_at(corner))
-  borders.push(first.with_end_moved(corner, far_end))
+  borders.push(joined)
 }

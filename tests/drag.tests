@@ -57,6 +57,19 @@ test "a border can't jump over an island, and an island can't be turned inside o
   expect pull(edit map, (6, 6), (3, 6)) fails :borders_cross
 }
 
+test "a lone island can't change places with the zone around it" {
+  var map = square_city()
+  _ = cut(edit map, 1, [(4, 5), (4, 7), (6, 6), (4, 5)])
+  expect pull(edit map, (6, 6), (3, 6)) fails :borders_cross
+
+  // This one touches the outline.
+  map = square_city()
+  _ = cut(edit map, 1, [(6, 0), (4, 4), (8, 4), (6, 0)])
+  expect pull(edit map, (4, 4), (11, 4)) fails :borders_cross
+  expect pull(edit map, (6, 0), (6, 12)) fails :borders_cross
+  expect pull(edit map, (6, 0), (12, 1)).is_empty()
+}
+
 test "a border can't be laid along the outline or across a bay" {
   var map = ZoneMap(points([(0, 0), (4, 0), (6, 4), (8, 0), (12, 0), (12, 9), (0, 9)]), [])
   _ = cut(edit map, 1, [(4, 0), (4, 9)])
