@@ -8,6 +8,7 @@ import ./src/layout { Layout, Outline }
 import ./src/merge { merge }
 import ./src/position { Corner, Point, Position }
 import ./src/refusal { BadInput, Refusal, RestaurantId, ZoneId }
+import ./src/saved
 import ./src/split { split }
 
 pub data Restaurant { id: RestaurantId, location: Point }
@@ -31,6 +32,15 @@ export fn ZoneMap.new(outline: [Point], restaurants: [Restaurant]) -> ZoneMap fa
   layout = Layout.undivided(Frozen.of(City(outline)), ZoneId(1))
   ZoneMap { assignments: assign(restaurants, layout), layout, newest_zone: ZoneId(1) }
 }
+
+// Makes a map from what `save` returned.
+export fn ZoneMap.load(content: [u8], restaurants: [Restaurant]) -> ZoneMap fails BadInput {
+  (layout, newest_zone) = saved.decode(content)
+  ZoneMap { assignments: assign(restaurants, layout), layout, newest_zone }
+}
+
+// Returns the city's outline and its zones as bytes to store. The restaurants aren't included.
+export fn ZoneMap.save(self) -> List<u8> { saved.encode(@layout, @newest_zone) }
 
 // Replaces the list of restaurants, as when one opens, closes or moves.
 export fn ZoneMap.set_restaurants(edit self, restaurants: [Restaurant]) fails BadInput {

@@ -1,9 +1,12 @@
 // Exact fractions of any size, for the corners and areas that aren't whole numbers.
 
 import big { Integer }
+import bytes { Bytes }
 
 // An exact number. Those that the library returns are in lowest terms, so `==` compares them.
 pub data Fraction { numerator: Integer, denominator: Integer } where denominator.sign() > 0
+
+pub Fraction is Bytes
 
 pub Fraction is Shown {
   fn text(self) -> Text {

@@ -6,12 +6,13 @@ pub type ZoneId = distinct Int
 // The caller's own number for a restaurant.
 pub type RestaurantId = distinct Int
 
-// Why an outline or a list of restaurants was refused.
+// Why an outline, a list of restaurants or a save was refused.
 pub type BadInput =
   | too_few_corners
   | outline_crosses_itself
   | restaurant_outside_city(RestaurantId)
   | restaurant_listed_twice(RestaurantId)
+  | damaged_save
 
 pub BadInput is Shown {
   fn text(self) -> Text {
@@ -20,6 +21,7 @@ pub BadInput is Shown {
       :outline_crosses_itself => "the outline crosses or touches itself"
       :restaurant_outside_city(id) => "restaurant {Int(id)} is outside the city"
       :restaurant_listed_twice(id) => "restaurant {Int(id)} is listed twice"
+      :damaged_save => "the bytes aren't a sound saved map"
     }
   }
 }

@@ -186,6 +186,10 @@ test "random edits keep every rule" (seed: u64) {
     trial.check_moves(before, moves)
     trial.check_shapes()
   }
+
+  loaded = ZoneMap.load(trial.map.save(), restaurants(trial.locations))
+  expect loaded.zones() == trial.map.zones() and outlines(loaded) == outlines(trial.map)
+  trial.check_moves(loaded, [])
 }
 
 test "a straight line splits a convex zone whenever it has corners on both sides" (seed: u64) {

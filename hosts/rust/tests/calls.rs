@@ -80,3 +80,12 @@ fn a_fraction_over_zero_is_rejected_and_the_map_stays_open() {
     assert!(matches!(map.drag(&corner, &Point { x: 1, y: 1 }), Err(stet::Error::Call(_))));
     assert_eq!(map.zones().unwrap(), [ZoneId(1)]);
 }
+
+#[test]
+fn a_saved_map_comes_back() {
+    let mut map = city();
+    map.split(ZoneId(1), &points(&[(0, 50), (100, 50)])).unwrap();
+    let loaded = ZoneMap::load(&map.save().unwrap(), &[]).unwrap();
+    assert_eq!(loaded.outline(ZoneId(2)).unwrap(), map.outline(ZoneId(2)).unwrap());
+    assert!(matches!(ZoneMap::load(b"not a map", &[]), Err(Failed(BadInput::DamagedSave))));
+}

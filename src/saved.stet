@@ -1,0 +1,64 @@
+// The bytes that a map's zones are saved as. They hold each border once, and nothing that can be
+// worked out from the borders.
+
+import bytes { Bytes }
+import ./city { City }
+import ./layout { Border, Layout }
+import ./position { Corner, Point, Position }
+import ./refusal { BadInput, ZoneId }
+import ./segment { Segment }
+
+data SavedMap is Bytes { outline: List<Point>, zones: SavedZones, newest_zone: ZoneId }
+type SavedZones = undivided(ZoneId) | divided(List<SavedBorder>)
+data SavedBorder { from: Corner, to: Corner, left: ZoneId, right: ZoneId }
+
+pub fn encode(layout: Layout, newest_zone: ZoneId) -> List<u8> {
+  borders = layout.borders().map(border => SavedBorder {
+    from: border.segment.from.corner(),
+    to: border.segment.to.corner(),
+    left: border.left,
+    right: border.right,
+  })
+
+  zones: SavedZones = if borders.is_empty() {
+    :undivided(layout.zones[0])
+  } else {
+    :divided(borders)
+  }
+
+  bytes.encode(SavedMap { outline: layout.city.corners, zones, newest_zone })
+}
+
+// Returns the layout and its newest zone. The layout has to pass the same checks as after an edit.
+pub fn decode(content: [u8]) -> (Layout, ZoneId) fails BadInput {
+  saved = bytes.try_decode<SavedMap>(content) else fail :damaged_save
+  layout = saved.layout() else fail :damaged_save
+
+  // No map could be split 2^62 times, and a larger number might leave no ids for new zones.
+  newest = Int(saved.newest_zone)
+  if newest > 1 << 62 or not layout.zones.all(zone => 1 <= Int(zone) <= newest) {
+    fail :damaged_save
+  }
+
+  (layout, saved.newest_zone)
+}
+
+fn SavedMap.layout(self) -> Layout? {
+  city = Frozen.of(City(@outline) catch _ { return none })
+  match @zones {
+    :undivided(zone) => Layout.undivided(city, zone)
+    :divided(saved) => {
+      if saved.is_empty() { return none }
+      var borders = List<Border>()
+      for border in saved { borders.push(try border.border()) }
+      Layout.of_borders(city, borders) catch _ { return none }
+    }
+  }
+}
+
+fn SavedBorder.border(self) -> Border? {
+  from = try Position.of_corner(@from)
+  to = try Position.of_corner(@to)
+  if from == to { return none }
+  Border { segment: Frozen.of(Segment(from, to)), left: @left, right: @right }
+}

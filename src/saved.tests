@@ -1,0 +1,34 @@
+fn corner(x: i32, y: i32) -> Corner { Corner.at(Point { x, y }) }
+
+fn border(from: Corner, to: Corner, left: Int, right: Int) -> SavedBorder {
+  SavedBorder { from, to, left: ZoneId(left), right: ZoneId(right) }
+}
+
+fn saved_square(borders: [SavedBorder], newest_zone: Int = 3) -> List<u8> {
+  outline = [(0, 0), (9, 0), (9, 9), (0, 9)].map(((x, y)) => Point { x: i32(x), y: i32(y) })
+  bytes.encode(SavedMap { outline, zones: :divided(borders), newest_zone: ZoneId(newest_zone) })
+}
+
+fn upright(x: i32, left: Int, right: Int) -> SavedBorder {
+  border(corner(x, 0), corner(x, 9), left, right)
+}
+
+test "a save has to hold a sound map" {
+  expect decode(saved_square([upright(3, 1, 2), upright(6, 2, 3)])) succeeds
+
+  unsound: List<List<SavedBorder>> = [
+    [],
+    [upright(3, 1, 1)],
+    [upright(3, 1, 2), upright(3, 1, 2)],
+    [upright(3, 1, 2), upright(6, 2, 1)],
+    [upright(3, 1, 2), upright(6, 3, 2)],
+    [upright(12, 1, 2)],
+    [upright(3, 0, 2)],
+    [upright(3, 1, 4)],
+    [border(corner(3, 0), corner(3, 5), 1, 1)],
+    [border(corner(3, 3), corner(3, 3), 1, 2)],
+  ]
+
+  for borders in unsound { expect decode(saved_square(borders)) fails :damaged_save }
+  expect decode(saved_square([upright(3, 1, 2)], Int.max_value())) fails :damaged_save
+}
