@@ -1,0 +1,145 @@
+//! Redraws a very large city. To see its timings, pass `--nocapture`.
+use std::{f64::consts::TAU, time::Instant};
+use stet_zones::{stet::Error::Failed, *};
+
+const CORNERS: usize = 5_000;
+const RESTAURANTS: usize = 50_000;
+const ZONES: usize = 300;
+
+/// Coordinates are ten-millionths of a degree, so this is about 20 km.
+const RADIUS: i32 = 2_000_000;
+const CENTER: Point = Point { x: -1_224_194_000, y: 377_749_000 };
+
+struct Random(u64);
+
+impl Random {
+    fn below(&mut self, limit: usize) -> usize {
+        self.0 = self.0.wrapping_mul(6364136223846793005).wrapping_add(1442695040888963407);
+        (self.0 >> 33) as usize % limit
+    }
+
+    fn near(&mut self, center: Point, reach: i32) -> Point {
+        let mut offset = || self.below(2 * reach as usize) as i32 - reach;
+        Point { x: center.x + offset(), y: center.y + offset() }
+    }
+}
+
+/// A ragged shore with bays in it.
+fn outline(random: &mut Random) -> Vec<Point> {
+    let corner = |at| {
+        let angle = TAU * at as f64 / CORNERS as f64;
+        let radius = RADIUS as f64 * (0.85 + 0.1 * (7.0 * angle).sin()) + random.below(9_000) as f64;
+        let (x, y) = (radius * angle.cos(), radius * angle.sin());
+        Point { x: CENTER.x + x as i32, y: CENTER.y + y as i32 }
+    };
+    (0..CORNERS).map(corner).collect()
+}
+
+/// The map, and each restaurant's zone as a caller would track it from the reports alone.
+struct Launch {
+    map: ZoneMap,
+    restaurants: Vec<Restaurant>,
+    reported: Vec<ZoneId>,
+    random: Random,
+}
+
+impl Launch {
+    fn new() -> Launch {
+        let mut random = Random(1);
+        let mut map = ZoneMap::new(&outline(&mut random), &[]).unwrap();
+        let inside = std::iter::repeat_with(|| random.near(CENTER, RADIUS))
+            .filter(|point| map.zone_at(point).unwrap().is_some());
+        let restaurants: Vec<_> = (0..RESTAURANTS as i64)
+            .zip(inside)
+            .map(|(id, location)| Restaurant { id: RestaurantId(id), location })
+            .collect();
+        map.set_restaurants(&restaurants).unwrap();
+        Launch { map, restaurants, reported: vec![ZoneId(1); RESTAURANTS], random }
+    }
+
+    /// Returns a restaurant's location, and its zone.
+    fn somewhere(&mut self) -> (Point, ZoneId) {
+        let at = self.random.below(RESTAURANTS);
+        (self.restaurants[at].location, self.reported[at])
+    }
+
+    fn split(&mut self) -> Result<Vec<Move>, stet::Error<Refusal>> {
+        let (middle, zone) = self.somewhere();
+        let angle = self.random.below(3600) as f64 / 3600.0 * TAU;
+        let end = |reach: f64| Point {
+            x: middle.x + (reach * RADIUS as f64 * angle.cos()) as i32,
+            y: middle.y + (reach * RADIUS as f64 * angle.sin()) as i32,
+        };
+        Ok(self.map.split(zone, &[end(-2.0), end(2.0)])?.moves)
+    }
+
+    fn drag(&mut self) -> Result<Vec<Move>, stet::Error<Refusal>> {
+        let (_, zone) = self.somewhere();
+        let corners = self.map.outline(zone)?.outer;
+        let corner = &corners[self.random.below(corners.len())];
+        let (x, y) = (corner.x.to_float().unwrap() as i32, corner.y.to_float().unwrap() as i32);
+        let to = self.random.near(Point { x, y }, RADIUS / 100);
+        Ok(self.map.drag(corner, &to)?.moves)
+    }
+
+    fn merge(&mut self) -> Result<Vec<Move>, stet::Error<Refusal>> {
+        let (_, zone) = self.somewhere();
+        let neighbors = self.map.neighbors(zone)?;
+        self.map.merge(zone, neighbors[self.random.below(neighbors.len())])
+    }
+
+    /// Makes this many edits, and expects fewer than that to be refused on the way.
+    fn repeat(
+        &mut self,
+        name: &str,
+        count: usize,
+        edit: fn(&mut Launch) -> Result<Vec<Move>, stet::Error<Refusal>>,
+    ) {
+        let (start, mut done, mut refused) = (Instant::now(), 0, 0);
+        while done < count {
+            match edit(self) {
+                Ok(moves) => {
+                    done += 1;
+                    for Move { restaurant, from, to } in moves {
+                        assert_eq!(self.reported[restaurant.0 as usize], from);
+                        self.reported[restaurant.0 as usize] = to;
+                    }
+                }
+                Err(Failed(_)) => refused += 1,
+                Err(error) => panic!("{error}"),
+            }
+            assert!(refused < count);
+        }
+        println!("{name}: {:?} each, and {refused} refused", start.elapsed() / count as u32);
+    }
+}
+
+#[test]
+fn a_large_city_keeps_its_area_and_its_restaurants() {
+    let mut launch = Launch::new();
+    launch.repeat("split", ZONES - 1, Launch::split);
+    launch.repeat("drag", 100, Launch::drag);
+    launch.repeat("merge", 50, Launch::merge);
+    launch.repeat("split", 50, Launch::split);
+
+    let start = Instant::now();
+    let saved = launch.map.save().unwrap();
+    let map = ZoneMap::load(&saved, &launch.restaurants).unwrap();
+    println!("save and load {} bytes: {:?}", saved.len(), start.elapsed());
+
+    let start = Instant::now();
+    for (restaurant, zone) in launch.restaurants.iter().zip(&launch.reported) {
+        assert_eq!(map.zone_at(&restaurant.location).unwrap(), Some(*zone));
+    }
+    println!("zone_at: {:?} each", start.elapsed() / RESTAURANTS as u32);
+
+    let start = Instant::now();
+    let areas: Vec<_> = map.zones().unwrap().iter().map(|&zone| map.area(zone).unwrap()).collect();
+    println!("every area: {:?}", start.elapsed());
+    assert_eq!(areas.len(), ZONES);
+
+    let start = Instant::now();
+    let total = areas.into_iter().reduce(|sum, area| sum.plus(&area).unwrap()).unwrap();
+    println!("their sum: {:?}", start.elapsed());
+    assert_eq!(total, map.city_area().unwrap());
+}
