@@ -26,15 +26,20 @@ data Assignment { restaurant: Restaurant, zone: ZoneId }
 
 // A city, its zones and its restaurants.
 pub type ZoneMap { layout: Layout, assignments: List<Assignment>, newest_zone: ZoneId }
+  claim are_current(@assignments, @layout)
 
 // Makes a map in which zone 1 covers the whole city. The outline may run in either direction.
 export fn ZoneMap.new(outline: [Point], restaurants: [Restaurant]) -> ZoneMap fails BadInput {
+  claim if succeeds { are_for(result.assignments, restaurants) }
+
   layout = Layout.undivided(Frozen.of(City(outline)), ZoneId(1))
   ZoneMap { assignments: assign(restaurants, layout), layout, newest_zone: ZoneId(1) }
 }
 
 // Makes a map from what `save` returned.
 export fn ZoneMap.load(content: [u8], restaurants: [Restaurant]) -> ZoneMap fails BadInput {
+  claim if succeeds { are_for(result.assignments, restaurants) }
+
   (layout, newest_zone) = saved.decode(content)
   ZoneMap { assignments: assign(restaurants, layout), layout, newest_zone }
 }
@@ -44,6 +49,9 @@ export fn ZoneMap.save(self) -> List<u8> { saved.encode(@layout, @newest_zone) }
 
 // Replaces the list of restaurants, as when one opens, closes or moves.
 export fn ZoneMap.set_restaurants(edit self, restaurants: [Restaurant]) fails BadInput {
+  claim if succeeds { are_for(@assignments, restaurants) } else { identical(self, old self) }
+  claim identical(@layout, old @layout)
+
   @assignments = assign(restaurants, @layout)
 }
 
@@ -51,6 +59,10 @@ export fn ZoneMap.set_restaurants(edit self, restaurants: [Restaurant]) fails Ba
 // line inside the zone count, so it can start and end anywhere on the zone's border or beyond. The
 // piece on the right, where the line first enters, becomes a new zone.
 export fn ZoneMap.split(edit self, zone: ZoneId, line: [Point]) -> Split fails Refusal {
+  claim if succeeds { is_exact_report(result.moves, old self, self) }
+  claim if fails { identical(self, old self) }
+  claim identical(@layout.city, old @layout.city)
+
   new_zone = ZoneId(Int(@newest_zone) + 1)
   moves = @adopt(split(@layout, zone, line, new_zone))
   @newest_zone = new_zone
@@ -59,12 +71,20 @@ export fn ZoneMap.split(edit self, zone: ZoneId, line: [Point]) -> Split fails R
 
 // Adds `absorbed` to its neighbor `kept`, and removes the border between them.
 export fn ZoneMap.merge(edit self, kept: ZoneId, absorbed: ZoneId) -> List<Move> fails Refusal {
+  claim if succeeds { is_exact_report(result, old self, self) }
+  claim if fails { identical(self, old self) }
+  claim identical(@layout.city, old @layout.city)
+
   @adopt(merge(@layout, kept, absorbed))
 }
 
 // Moves a corner, and with it the end of every border that meets there. A corner on the city's
 // outline stays on it, and goes to the place there that's nearest to the point.
 export fn ZoneMap.drag(edit self, corner: Corner, to: Point) -> Drag fails Refusal {
+  claim if succeeds { is_exact_report(result.moves, old self, self) }
+  claim if fails { identical(self, old self) }
+  claim identical(@layout.city, old @layout.city)
+
   from = Position.of_corner(corner) else fail :no_such_corner
   (layout, place) = drag(@layout, from, to)
   Drag { corner: place.corner(), moves: @adopt(layout) }
@@ -101,23 +121,33 @@ export fn ZoneMap.restaurants_in(self, zone: ZoneId) -> List<RestaurantId> fails
 
 // Switches to another layout of the same city, and returns the restaurants that it reassigns.
 fn ZoneMap.adopt(edit self, take layout: Layout) -> List<Move> {
-  var moves = List<Move>()
-  for edit assignment in @assignments {
-    zone = layout.zone_at(Position.at(assignment.restaurant.location))
-      else panic("every layout covers the whole city")
-    if zone != assignment.zone {
-      moves.push(Move { restaurant: assignment.restaurant.id, from: assignment.zone, to: zone })
-      assignment.zone = zone
-    }
+  claim identical(@layout, layout) and @newest_zone == old @newest_zone
+  claim is_exact_report(result, old self, self)
+
+  var assignments = List<Assignment>(), moves = List<Move>()
+  for at, Assignment { restaurant, zone: from } in @assignments {
+    invariant assignments.size == at
+    invariant every i in 0..at { assignments[i].restaurant == @assignments[i].restaurant }
+    invariant are_current(assignments, layout)
+    invariant moves == changes(@assignments, assignments)
+
+    to = layout.zone_at(Position.at(restaurant.location)) else panic("a layout covers the city")
+    assignments.push(Assignment { restaurant, zone: to })
+    if to != from { moves.push(Move { restaurant: restaurant.id, from, to }) }
   }
 
   @layout = layout
+  @assignments = assignments
   moves
 }
 
 fn assign(restaurants: [Restaurant], layout: Layout) -> List<Assignment> fails BadInput {
+  claim if succeeds { are_current(result, layout) and are_for(result, restaurants) }
+
   var assignments = List<Assignment>(), seen = Set<RestaurantId>()
-  for restaurant in restaurants {
+  for at, restaurant in restaurants {
+    invariant are_current(assignments, layout) and are_for(assignments, restaurants[..at])
+
     if seen.has(restaurant.id) { fail :restaurant_listed_twice(restaurant.id) }
     seen.add(restaurant.id)
     zone = layout.zone_at(Position.at(restaurant.location))
@@ -126,4 +156,34 @@ fn assign(restaurants: [Restaurant], layout: Layout) -> List<Assignment> fails B
   }
 
   assignments
+}
+
+// Each restaurant is assigned to the zone at its location.
+spec fn are_current(assignments: [Assignment], layout: Layout) -> Bool {
+  every each in assignments {
+    layout.zone_at(Position.at(each.restaurant.location)) == each.zone
+  }
+}
+
+spec fn are_for(assignments: [Assignment], restaurants: [Restaurant]) -> Bool {
+  assignments.map(each => each.restaurant) == restaurants
+}
+
+// The two maps have the same restaurants, and the moves are just those whose zones differ.
+spec fn is_exact_report(moves: [Move], before: ZoneMap, after: ZoneMap) -> Bool {
+  are_for(after.assignments, before.assignments.map(each => each.restaurant))
+    and moves == changes(before.assignments, after.assignments)
+}
+
+spec fn changes(before: [Assignment], after: [Assignment]) -> [Move] {
+  if after.is_empty() or after.size > before.size { return [] }
+  last = after.size - 1
+  earlier = changes(before, after[..last])
+  move = Move {
+    restaurant: after[last].restaurant.id,
+    from: before[last].zone,
+    to: after[last].zone,
+  }
+
+  if move.from == move.to { earlier } else { earlier + [move] }
 }
