@@ -72,7 +72,7 @@ pub fn Drawing.area(self, face: Face) -> Fraction {
   var area = Fraction.whole(0)
   for edge in @edges {
     if edge.left == face { area = area.plus(edge.segment.swept_area()) }
-    if edge.right == face { area = area.minus(edge.segment.swept_area()) }
+    if edge.right == face { area = area.plus(edge.segment.swept_area().negated()) }
   }
 
   area

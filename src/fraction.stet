@@ -16,11 +16,15 @@ pub Fraction is Shown {
 
 // Returns a whole number as a fraction.
 export fn Fraction.whole(number: Int) -> Fraction {
+  claim result.is_ratio(number, 1)
+
   Fraction { numerator: Integer.from_int(number), denominator: Integer.from_int(1) }
 }
 
 pub fn Fraction.reduced(numerator: Integer, denominator: Integer) -> Fraction {
   require denominator.sign() > 0
+
+  claim result.is_ratio(numerator.value(), denominator.value())
 
   factor = common_factor(numerator, denominator)
   Fraction {
@@ -31,12 +35,14 @@ pub fn Fraction.reduced(numerator: Integer, denominator: Integer) -> Fraction {
 
 // Returns the exact sum.
 export fn Fraction.plus(self, other: Fraction) -> Fraction {
+  claim result.is_sum_of(self, other)
+
   numerator = @numerator.mul(other.denominator).add(other.numerator.mul(@denominator))
   Fraction.reduced(numerator, @denominator.mul(other.denominator))
 }
 
-pub fn Fraction.minus(self, other: Fraction) -> Fraction {
-  @plus(Fraction { numerator: other.numerator.neg(), denominator: other.denominator })
+pub fn Fraction.negated(self) -> Fraction {
+  Fraction { numerator: @numerator.neg(), denominator: @denominator }
 }
 
 // Returns -1, 0 or 1, as this is less than, equal to or greater than the other. In Rust, use this
@@ -55,7 +61,58 @@ pub fn common_factor(a: Integer, b: Integer) -> Integer {
 }
 
 pub fn exact_quotient(number: Integer, factor: Integer) -> Integer {
+  claim factor.value() != 0 and result.value() * factor.value() == number.value()
+
   division = number.div_rem_floor(factor) else panic("a factor is never 0")
   if not division.remainder.is_zero() { panic("a factor leaves no remainder") }
   division.quotient
+}
+
+// The fraction equals `count / unit`.
+pub spec fn Fraction.is_ratio(self, count: Int, unit: Int) -> Bool {
+  @numerator.value() * unit == count * @denominator.value()
+}
+
+pub spec fn Fraction.is_sum_of(self, a: Fraction, b: Fraction) -> Bool {
+  @is_ratio(
+    a.numerator.value() * b.denominator.value() + b.numerator.value() * a.denominator.value(),
+    a.denominator.value() * b.denominator.value(),
+  )
+}
+
+// Over a common denominator, adding fractions adds their counts.
+pub proof fn counts_add(
+  sum: Fraction,
+  a: Fraction,
+  b: Fraction,
+  a_count: Int,
+  b_count: Int,
+  unit: Int,
+) {
+  require sum.is_sum_of(a, b), a.is_ratio(a_count, unit), b.is_ratio(b_count, unit)
+
+  claim sum.is_ratio(a_count + b_count, unit)
+
+  (an, ad) = (a.numerator.value(), a.denominator.value())
+  (bn, bd) = (b.numerator.value(), b.denominator.value())
+  big.multiply_both_sides(bd, an * unit, a_count * ad)
+  big.multiply_both_sides(ad, bn * unit, b_count * bd)
+  same_ratio(sum, an * bd + bn * ad, ad * bd, a_count + b_count, unit)
+}
+
+pub proof fn equal_counts(a: Fraction, b: Fraction, count: Int, unit: Int) {
+  require unit > 0, a.is_ratio(count, unit), b.is_ratio(count, unit)
+
+  claim a.is_ratio(b.numerator.value(), b.denominator.value())
+}
+
+pub proof fn same_ratio(fraction: Fraction, top: Int, bottom: Int, count: Int, unit: Int) {
+  require bottom > 0, fraction.is_ratio(top, bottom), top * unit == count * bottom
+
+  claim fraction.is_ratio(count, unit)
+
+  (n, d) = (fraction.numerator.value(), fraction.denominator.value())
+  big.multiply_both_sides(unit, n * bottom, top * d)
+  big.multiply_both_sides(d, top * unit, count * bottom)
+  prove bottom * (n * unit - count * d) == 0
 }

@@ -26,6 +26,8 @@ pub type Position {
   pub readonly x_rank: Rank,
   pub readonly y_rank: Rank,
 } where scale.sign() > 0
+  claim is_rank(@x_rank, @x.value(), @scale.value())
+    and is_rank(@y_rank, @y.value(), @scale.value())
 
 pub fn Position.at(point: Point) -> Position {
   Position {
@@ -40,6 +42,11 @@ pub fn Position.at(point: Point) -> Position {
 // Returns (x / scale, y / scale), or none if that's beyond the range of a Point.
 pub fn Position.of_ratios(x: Integer, y: Integer, scale: Integer) -> Position? {
   require not scale.is_zero()
+
+  claim if result is some(place) {
+    place.x.value() * scale.value() == x.value() * place.scale.value()
+      and place.y.value() * scale.value() == y.value() * place.scale.value()
+  }
 
   factor = common_factor(x, common_factor(y, scale)).mul_int(scale.sign())
   lowest_x = exact_quotient(x, factor)
@@ -72,12 +79,32 @@ pub fn Position.halfway_to(self, other: Position) -> Position {
 
 // Returns -1, 0 or 1, as this is west of the other, level with it or east of it.
 pub fn Position.compare_x(self, other: Position) -> Int {
+  claim result == sign_of(@x.value() * other.scale.value() - other.x.value() * @scale.value())
+
+  proof ranks_keep_order(
+    @x_rank,
+    @x.value(),
+    @scale.value(),
+    other.x_rank,
+    other.x.value(),
+    other.scale.value(),
+  )
   if @x_rank != other.x_rank or @x_rank % 2 == 0 { return (@x_rank - other.x_rank).sign() }
   @x.mul(other.scale).compare(other.x.mul(@scale))
 }
 
 // Returns -1, 0 or 1, as this is south of the other, level with it or north of it.
 pub fn Position.compare_y(self, other: Position) -> Int {
+  claim result == sign_of(@y.value() * other.scale.value() - other.y.value() * @scale.value())
+
+  proof ranks_keep_order(
+    @y_rank,
+    @y.value(),
+    @scale.value(),
+    other.y_rank,
+    other.y.value(),
+    other.scale.value(),
+  )
   if @y_rank != other.y_rank or @y_rank % 2 == 0 { return (@y_rank - other.y_rank).sign() }
   @y.mul(other.scale).compare(other.y.mul(@scale))
 }
@@ -92,7 +119,26 @@ pub fn Position.compare(self, other: Position) -> Int {
 fn rank(number: Integer, scale: Integer) -> Rank? {
   require scale.sign() > 0
 
+  claim if result is some(found) { is_rank(found, number.value(), scale.value()) }
+
   division = number.div_rem_floor(scale) else panic("a scale is positive")
   whole = try i32.of(try division.quotient.to_int())
   2 * Int(whole) + Int(not division.remainder.is_zero())
+}
+
+pub spec fn sign_of(number: Int) -> Int {
+  if number > 0 { 1 } else if number < 0 { -1 } else { 0 }
+}
+
+spec fn is_rank(found: Int, number: Int, scale: Int) -> Bool {
+  if found % 2 == 0 { return found * scale == 2 * number }
+  (found - 1) * scale < 2 * number < (found + 1) * scale
+}
+
+proof fn ranks_keep_order(a_rank: Int, a: Int, a_scale: Int, b_rank: Int, b: Int, b_scale: Int) {
+  require a_scale > 0, b_scale > 0, is_rank(a_rank, a, a_scale), is_rank(b_rank, b, b_scale)
+
+  claim if a_rank != b_rank or a_rank % 2 == 0 {
+    sign_of(a * b_scale - b * a_scale) == sign_of(a_rank - b_rank)
+  }
 }

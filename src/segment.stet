@@ -2,7 +2,7 @@
 
 import big { Integer }
 import ./fraction { Fraction }
-import ./position { Position, Rank }
+import ./position { Position, Rank, sign_of }
 
 // The smallest upright rectangle of ranks that holds a segment.
 pub data Bounds { west: Rank, east: Rank, south: Rank, north: Rank }
@@ -25,6 +25,9 @@ pub type Segment {
   b: Integer,
   c: Integer,
 }
+  claim @a.value() == @from.y.value() * @to.scale.value() - @to.y.value() * @from.scale.value()
+  claim @b.value() == @to.x.value() * @from.scale.value() - @from.x.value() * @to.scale.value()
+  claim @c.value() == @from.x.value() * @to.y.value() - @to.x.value() * @from.y.value()
 
 pub fn Segment.new(take from: Position, take to: Position) -> Segment {
   bounds = Bounds {
@@ -43,6 +46,8 @@ pub fn Segment.new(take from: Position, take to: Position) -> Segment {
 // Returns 1 for a place to the left of the segment's line, -1 for one to its right, and
 // otherwise 0.
 pub fn Segment.side_of(self, place: Position) -> Int {
+  claim result == sign_of(leftness(@from, @to, place))
+
   @a.mul(place.x).add(@b.mul(place.y)).add(@c.mul(place.scale)).sign()
 }
 
@@ -81,12 +86,19 @@ pub fn Segment.clashes_with(self, other: Segment) -> Bool {
 
 // Returns the place where the two cross, if they do.
 pub fn Segment.crossing(self, other: Segment) -> Position? {
+  claim if result is some(place) {
+    leftness(@from, @to, place) == 0 and leftness(other.from, other.to, place) == 0
+  }
+
   if not @crosses(other) { return none }
 
   x = @b.mul(other.c).sub(@c.mul(other.b))
   y = @c.mul(other.a).sub(@a.mul(other.c))
   scale = @a.mul(other.b).sub(@b.mul(other.a))
-  Position.of_ratios(x, y, scale) else panic("a place on a segment is in range")
+  place = Position.of_ratios(x, y, scale) else panic("a place on a segment is in range")
+  proof still_in_line(self, x.value(), y.value(), scale.value(), place)
+  proof still_in_line(other, x.value(), y.value(), scale.value(), place)
+  place
 }
 
 // Divides the segment at those of the places that it passes through, and returns the pieces in
@@ -129,4 +141,31 @@ pub fn any_clash(segments: [Frozen<Segment>]) -> Bool {
   }
 
   false
+}
+
+// The cross product of `to - from` and `place - from`, times the positive number that clears their
+// denominators. It's 0 exactly when the three are in line.
+spec fn leftness(from: Position, to: Position, place: Position) -> Int {
+  (x1, y1, w1) = (from.x.value(), from.y.value(), from.scale.value())
+  (x2, y2, w2) = (to.x.value(), to.y.value(), to.scale.value())
+  (x3, y3, w3) = (place.x.value(), place.y.value(), place.scale.value())
+  (x1 * y2 - x2 * y1) * w3 + (x2 * y3 - x3 * y2) * w1 + (x3 * y1 - x1 * y3) * w2
+}
+
+// A solution of the line's equation is still one in its lowest terms.
+proof fn still_in_line(segment: Segment, x: Int, y: Int, scale: Int, place: Position) {
+  require scale != 0
+  require segment.a.value() * x + segment.b.value() * y + segment.c.value() * scale == 0
+  require place.x.value() * scale == x * place.scale.value()
+  require place.y.value() * scale == y * place.scale.value()
+
+  claim leftness(segment.from, segment.to, place) == 0
+
+  (a, b, c) = (segment.a.value(), segment.b.value(), segment.c.value())
+  (px, py, pw) = (place.x.value(), place.y.value(), place.scale.value())
+  big.multiply_both_sides(a, px * scale, x * pw)
+  big.multiply_both_sides(b, py * scale, y * pw)
+  big.multiply_both_sides(pw, a * x + b * y + c * scale, 0)
+  prove scale * (a * px + b * py + c * pw) == 0
+  prove a * px + b * py + c * pw == 0
 }
