@@ -5,7 +5,7 @@ import ./fraction { Fraction }
 import ./position { Point, Position }
 import ./refusal { BadInput }
 import ./rows { Rows }
-import ./segment { Segment, any_clash }
+import ./segment { Segment, any_clash, divide, dividing_in_turn, swept_area }
 
 // The outline runs counterclockwise, so the city is on the left of each of its sides.
 pub type City {
@@ -30,16 +30,14 @@ pub fn City.new(outline: [Point]) -> City fails BadInput {
   City { corners, rows: Rows.of(sides), sides }
 }
 
-pub fn City.area(self) -> Fraction {
-  var area = Fraction.whole(0)
-  for side in @sides { area = area.plus(side.swept_area()) }
-  area
-}
+pub fn City.area(self) -> Fraction { swept_area(@sides) }
 
 pub fn City.is_on_outline(self, place: Position) -> Bool { @side_with(place) is not none }
 
 // Returns the outline's sides, divided at those of the places that are on them.
 pub fn City.sides_divided_at(self, places: [Position]) -> List<Frozen<Segment>> {
+  claim divide(result, @sides)
+
   var places_on = List.filled(@sides.size, List<Position>())
   for place in places {
     if @side_with(place) is some(at) { places_on[at].push(place) }
@@ -47,11 +45,17 @@ pub fn City.sides_divided_at(self, places: [Position]) -> List<Frozen<Segment>> 
 
   var pieces = List<Frozen<Segment>>()
   for at, side in @sides {
-    if places_on[at].is_empty() {
-      pieces.push(side)
+    invariant divide(pieces, @sides[..at])
+
+    // Most sides are left whole, and every layout shares those.
+    more: List<Frozen<Segment>> = if places_on[at].is_empty() {
+      [side]
     } else {
-      pieces.append(side.divided_at(places_on[at]).map(piece => Frozen.of(piece)))
+      side.divided_at(places_on[at])
     }
+
+    proof dividing_in_turn(pieces, @sides[..at], more, side)
+    pieces.append(more)
   }
 
   pieces

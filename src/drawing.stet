@@ -3,7 +3,7 @@
 import ./fraction { Fraction }
 import ./position { Position }
 import ./rows { Entry, Rows }
-import ./segment { Segment, any_clash }
+import ./segment { Segment, any_clash, swept_area }
 
 // A connected region, which may have holes. Faces are numbered from 0, which is `outside`.
 pub type Face = Int
@@ -69,13 +69,9 @@ pub fn Drawing.edge_at(self, place: Position, is_wanted: pure fn(Edge) -> Bool) 
 pub fn Drawing.area(self, face: Face) -> Fraction {
   require face != outside
 
-  var area = Fraction.whole(0)
-  for edge in @edges {
-    if edge.left == face { area = area.plus(edge.segment.swept_area()) }
-    if edge.right == face { area = area.plus(edge.segment.swept_area().negated()) }
-  }
-
-  area
+  forward = @edges.filter(edge => edge.left == face).map(edge => edge.segment)
+  backward = @edges.filter(edge => edge.right == face).map(edge => edge.segment)
+  swept_area(forward).plus(swept_area(backward).negated())
 }
 
 // Returns the corners of each of the face's rings, with the ring around it before its holes.

@@ -1,5 +1,7 @@
 // Straight segments between positions, and exact tests of how they meet.
 
+part proofs/segment_areas
+
 import big { Integer }
 import ./fraction { Fraction }
 import ./position { Position, Rank, sign_of }
@@ -103,26 +105,46 @@ pub fn Segment.crossing(self, other: Segment) -> Position? {
 
 // Divides the segment at those of the places that it passes through, and returns the pieces in
 // order.
-pub fn Segment.divided_at(self, places: [Position]) -> List<Segment> {
+pub fn Segment.divided_at(self, places: [Position]) -> List<Frozen<Segment>> {
+  claim divide(result, [Frozen.of(copy self)])
+
   direction = @from.compare(@to)
   var stops = places.filter(place => @passes_through(place))
   stops.sort_with((first, second) => first.compare(second) == direction)
 
-  var pieces = List<Segment>(), rest = copy self
+  var pieces = List<Frozen<Segment>>(), rest = Frozen.of(copy self)
   for stop in stops {
+    invariant divide(pieces + [rest], [Frozen.of(copy self)])
+
     if not rest.passes_through(stop) { continue }  // It was listed twice.
-    pieces.push(Segment(rest.from, stop))
-    rest = Segment(stop, @to)
+    piece = Frozen.of(Segment(copy rest.from, stop))
+    after = Frozen.of(Segment(stop, copy rest.to))
+    proof dividing_the_last(pieces, rest, piece, after, [Frozen.of(copy self)])
+    pieces.push(piece)
+    rest = after
   }
 
   pieces.push(rest)
   pieces
 }
 
-// The area of the triangle that the segment makes with the origin, which is negative if the origin
-// is on its right. Around a counterclockwise ring, these add up to the area inside it.
-pub fn Segment.swept_area(self) -> Fraction {
-  Fraction { numerator: @c, denominator: @from.scale.mul(@to.scale).mul_int(2) }
+// Adds up the triangles that the segments make with the origin, each of which is negative if the
+// origin is on its right. For a counterclockwise ring, that's the area inside it.
+pub fn swept_area(segments: [Frozen<Segment>]) -> Fraction {
+  claim is_swept_area(result, segments)
+
+  var area = Fraction.whole(0)
+  for at, segment in segments {
+    invariant is_swept_area(area, segments[..at])
+
+    denominator = segment.from.scale.mul(segment.to.scale).mul_int(2)
+    triangle = Fraction { numerator: segment.c, denominator }
+    sum = area.plus(triangle)
+    proof adding_a_triangle(sum, area, segments[..at], triangle, segment)
+    area = sum
+  }
+
+  area
 }
 
 // Returns true if any two of the segments clash.

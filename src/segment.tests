@@ -23,7 +23,7 @@ test "segments can cross between whole numbers" {
 test "a segment is divided in order, only where it passes" {
   places = [at(2, 2), at(6, 6), at(4, 4), at(3, 1), at(4, 4), at(7, 7)]
   pieces = [segment(6, 6, 4, 4), segment(4, 4, 2, 2), segment(2, 2, 0, 0)]
-  expect segment(6, 6, 0, 0).divided_at(places) == pieces
+  expect segment(6, 6, 0, 0).divided_at(places) == pieces.map(piece => Frozen.of(piece))
 }
 
 // Segments on a grid of three by three points can only meet at multiples of 1/60.

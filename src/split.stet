@@ -21,7 +21,7 @@ pub fn split(layout: Layout, zone: ZoneId, line: [Point], new_zone: ZoneId) -> L
     }
 
     for piece in border.segment.divided_at(ends) {
-      borders.push(Border { ..border, segment: Frozen.of(piece) })
+      borders.push(Border { ..border, segment: piece })
     }
   }
 
@@ -49,7 +49,7 @@ fn parts_inside(layout: Layout, face: Face, line: [Point]) -> List<Frozen<Segmen
     for part in leg.divided_at(meeting_places(leg, edges)) {
       middle = part.from.halfway_to(part.to)
       if drawing.face_at(middle) == face and drawing.edge_at(middle, _ => true) is none {
-        parts.push(Frozen.of(part))
+        parts.push(part)
       }
     }
   }
