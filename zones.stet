@@ -1,6 +1,8 @@
 // An editable map of delivery zones that share their borders. X grows to the east, and y to the
 // north.
 
+part src/proofs/map_areas
+
 import ./src/city { City }
 import ./src/drag { drag }
 import ./src/fraction { Fraction }
@@ -96,7 +98,13 @@ export fn ZoneMap.zones(self) -> List<ZoneId> { @layout.zones.sorted_by(zone => 
 // Returns the zone that has the point, or none if it's outside the city. A point on a border
 // belongs to the zone just east of it, or just north if the border runs due east from there. A
 // point on the city's outline belongs to the zone that has the outline just counterclockwise of it.
-export fn ZoneMap.zone_at(self, point: Point) -> ZoneId? { @layout.zone_at(Position.at(point)) }
+export fn ZoneMap.zone_at(self, point: Point) -> ZoneId? {
+  claim every each in @assignments {
+    if each.restaurant.location == point { result == each.zone }
+  }
+
+  @layout.zone_at(Position.at(point))
+}
 
 // Returns the zone's corners.
 export fn ZoneMap.outline(self, zone: ZoneId) -> Outline fails Refusal { @layout.outline(zone) }

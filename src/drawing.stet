@@ -1,5 +1,7 @@
 // Finds the faces that a set of segments divides the plane into. It knows nothing of zones.
 
+part proofs/drawing_areas
+
 import ./fraction { Fraction }
 import ./position { Position }
 import ./rows { Entry, Rows }
@@ -25,10 +27,13 @@ pub type Drawing {
   rings: List<Ring>,
   rows: Rows,
 }
+  claim are_numbered_below(@edges, @face_count)
 
 // Returns a drawing with an edge for each segment, in order, or none if any two of them clash.
 pub fn Drawing.of(segments: [Frozen<Segment>]) -> Drawing? {
   require not segments.is_empty()
+
+  claim if result is some(drawing) { are_along(drawing.edges, segments) }
 
   if any_clash(segments) { return none }
 
@@ -41,9 +46,16 @@ pub fn Drawing.of(segments: [Frozen<Segment>]) -> Drawing? {
   rings.sort_with((a, b) => a.east_end.compare(b.east_end) > 0)
   var face_count = 1
   for ring in rings {
+    invariant face_count >= 1
+      and are_along(edges, segments)
+      and are_numbered_below(edges, face_count)
+
     face = if ring.is_hole { face_east_of(edges, rows, ring.east_end) } else { face_count }
     if not ring.is_hole { face_count += 1 }
+    if not 0 <= face < face_count { panic("a hole is in a face that has been numbered") }
     for step in ring.steps {
+      invariant are_along(edges, segments) and are_numbered_below(edges, face_count)
+
       if step.is_forward { edges[step.edge].left = face } else { edges[step.edge].right = face }
     }
   }
@@ -69,9 +81,13 @@ pub fn Drawing.edge_at(self, place: Position, is_wanted: pure fn(Edge) -> Bool) 
 pub fn Drawing.area(self, face: Face) -> Fraction {
   require face != outside
 
-  forward = @edges.filter(edge => edge.left == face).map(edge => edge.segment)
-  backward = @edges.filter(edge => edge.right == face).map(edge => edge.segment)
-  swept_area(forward).plus(swept_area(backward).negated())
+  claim is_area_of(result, @edges, face)
+
+  forward = swept_area(@edges.filter(edge => edge.left == face).map(edge => edge.segment))
+  backward = swept_area(@edges.filter(edge => edge.right == face).map(edge => edge.segment))
+  area = forward.minus(backward)
+  proof subtracting_swept_areas(area, forward, backward, @edges, face)
+  area
 }
 
 // Returns the corners of each of the face's rings, with the ring around it before its holes.

@@ -41,8 +41,11 @@ export fn Fraction.plus(self, other: Fraction) -> Fraction {
   Fraction.reduced(numerator, @denominator.mul(other.denominator))
 }
 
-pub fn Fraction.negated(self) -> Fraction {
-  Fraction { numerator: @numerator.neg(), denominator: @denominator }
+pub fn Fraction.minus(self, other: Fraction) -> Fraction {
+  claim result.is_difference_of(self, other)
+
+  numerator = @numerator.mul(other.denominator).sub(other.numerator.mul(@denominator))
+  Fraction.reduced(numerator, @denominator.mul(other.denominator))
 }
 
 // Returns -1, 0 or 1, as this is less than, equal to or greater than the other. In Rust, use this
@@ -80,6 +83,13 @@ pub spec fn Fraction.is_sum_of(self, a: Fraction, b: Fraction) -> Bool {
   )
 }
 
+pub spec fn Fraction.is_difference_of(self, a: Fraction, b: Fraction) -> Bool {
+  @is_ratio(
+    a.numerator.value() * b.denominator.value() - b.numerator.value() * a.denominator.value(),
+    a.denominator.value() * b.denominator.value(),
+  )
+}
+
 // Over a common denominator, adding fractions adds their counts.
 pub proof fn counts_add(
   sum: Fraction,
@@ -100,13 +110,32 @@ pub proof fn counts_add(
   same_ratio(sum, an * bd + bn * ad, ad * bd, a_count + b_count, unit)
 }
 
+pub proof fn counts_subtract(
+  difference: Fraction,
+  a: Fraction,
+  b: Fraction,
+  a_count: Int,
+  b_count: Int,
+  unit: Int,
+) {
+  require difference.is_difference_of(a, b), a.is_ratio(a_count, unit), b.is_ratio(b_count, unit)
+
+  claim difference.is_ratio(a_count - b_count, unit)
+
+  (an, ad) = (a.numerator.value(), a.denominator.value())
+  (bn, bd) = (b.numerator.value(), b.denominator.value())
+  big.multiply_both_sides(bd, an * unit, a_count * ad)
+  big.multiply_both_sides(ad, bn * unit, b_count * bd)
+  same_ratio(difference, an * bd - bn * ad, ad * bd, a_count - b_count, unit)
+}
+
 pub proof fn equal_counts(a: Fraction, b: Fraction, count: Int, unit: Int) {
   require unit > 0, a.is_ratio(count, unit), b.is_ratio(count, unit)
 
   claim a.is_ratio(b.numerator.value(), b.denominator.value())
 }
 
-pub proof fn same_ratio(fraction: Fraction, top: Int, bottom: Int, count: Int, unit: Int) {
+proof fn same_ratio(fraction: Fraction, top: Int, bottom: Int, count: Int, unit: Int) {
   require bottom > 0, fraction.is_ratio(top, bottom), top * unit == count * bottom
 
   claim fraction.is_ratio(count, unit)

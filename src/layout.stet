@@ -1,7 +1,7 @@
 // A city divided into zones. A Layout never changes, so an edit makes a new one.
 
 import ./city { City }
-import ./drawing { Drawing, Face, outside }
+import ./drawing { Drawing, Face, enclosing_the_pieces, fills, outside }
 import ./fraction { Fraction }
 import ./position { Corner, Position }
 import ./refusal { Refusal, ZoneId }
@@ -31,10 +31,14 @@ pub type Layout {
   pub readonly drawing: Drawing,
   pub readonly zones: List<ZoneId>,
 }
+  claim @zones.size == @drawing.face_count - 1
+    and every zone in @zones { @zones.count_of(zone) == 1 }
+  claim fills(@drawing.edges, @city.sides)
 
 // Returns the layout in which one zone covers the city.
 pub fn Layout.undivided(take city: Frozen<City>, zone: ZoneId) -> Layout {
-  drawing = Drawing.of(city.sides) else panic("a city's outline doesn't cross itself")
+  drawing = draw(city, []) catch _ { panic("a city's outline doesn't cross itself") }
+  if drawing.face_count != 2 { panic("an outline has one face inside it") }
   Layout { city, drawing, zones: [zone] }
 }
 
@@ -49,13 +53,18 @@ pub fn Layout.of_borders(take city: Frozen<City>, borders: [Border]) -> Layout f
 // Draws the segments in the city. The drawing's edges are those segments, in order, and then the
 // pieces that their ends divide the outline into.
 pub fn draw(city: City, segments: [Frozen<Segment>]) -> Drawing fails Refusal {
+  claim if succeeds { fills(result.edges, city.sides) }
+
   ends = segments.flat_map(segment => [segment.from, segment.to])
-  drawing = Drawing.of(segments + city.sides_divided_at(ends)) else fail :borders_cross
+  pieces = city.sides_divided_at(ends)
+  spec outline = pieces
+  drawing = Drawing.of(segments + pieces) else fail :borders_cross
   for at, edge in drawing.edges {
     is_outline = at >= segments.size
     if edge.left == outside or (edge.right == outside) != is_outline { fail :borders_cross }
   }
 
+  proof enclosing_the_pieces(drawing.edges, segments, outline, city.sides)
   drawing
 }
 
@@ -67,6 +76,7 @@ pub fn Layout.of_drawing(
   borders: [Border],
 ) -> Layout fails Refusal {
   require not borders.is_empty()
+  proved require fills(drawing.edges, city.sides)
 
   var named = List<ZoneId?>.filled(drawing.face_count - 1, none)
   for at, border in borders {

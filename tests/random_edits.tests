@@ -2,7 +2,7 @@
 // compares the results with the model.
 
 import random { Rng }
-import ../zones { Move, ZoneMap }
+import ../zones { Move, ZoneMap, areas_add_up }
 import ../src/fraction { Fraction }
 import ../src/layout { Outline }
 import ../src/position { Corner, Point }
@@ -186,6 +186,9 @@ test "random edits keep every rule" (seed: u64) {
     trial.check_moves(before, moves)
     trial.check_shapes()
   }
+
+  // The proof covers the calls that return, and this shows that they do.
+  expect areas_add_up(trial.map)
 
   loaded = ZoneMap.load(trial.map.save(), restaurants(trial.locations))
   expect loaded.zones() == trial.map.zones() and outlines(loaded) == outlines(trial.map)
