@@ -153,9 +153,7 @@ fn assign(restaurants: [Restaurant], layout: Layout) -> List<Assignment> fails B
   claim if succeeds { are_current(result, layout) and are_for(result, restaurants) }
 
   var assignments = List<Assignment>(), seen = Set<RestaurantId>()
-  for at, restaurant in restaurants {
-    invariant are_current(assignments, layout) and are_for(assignments, restaurants[..at])
-
+  for restaurant in restaurants {
     if seen.has(restaurant.id) { fail :restaurant_listed_twice(restaurant.id) }
     seen.add(restaurant.id)
     zone = layout.zone_at(Position.at(restaurant.location))

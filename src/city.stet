@@ -45,6 +45,7 @@ pub fn City.sides_divided_at(self, places: [Position]) -> List<Frozen<Segment>> 
 
   var pieces = List<Frozen<Segment>>()
   for at, side in @sides {
+    // The pieces so far sweep the same area as the sides that are done.
     invariant divide(pieces, @sides[..at])
 
     // Most sides are left whole, and every layout shares those.

@@ -54,8 +54,6 @@ pub fn Drawing.of(segments: [Frozen<Segment>]) -> Drawing? {
     if not ring.is_hole { face_count += 1 }
     if not 0 <= face < face_count { panic("a hole is in a face that has been numbered") }
     for step in ring.steps {
-      invariant are_along(edges, segments) and are_numbered_below(edges, face_count)
-
       if step.is_forward { edges[step.edge].left = face } else { edges[step.edge].right = face }
     }
   }

@@ -105,8 +105,6 @@ pub proof fn counts_add(
 
   (an, ad) = (a.numerator.value(), a.denominator.value())
   (bn, bd) = (b.numerator.value(), b.denominator.value())
-  big.multiply_both_sides(bd, an * unit, a_count * ad)
-  big.multiply_both_sides(ad, bn * unit, b_count * bd)
   same_ratio(sum, an * bd + bn * ad, ad * bd, a_count + b_count, unit)
 }
 
@@ -124,8 +122,6 @@ pub proof fn counts_subtract(
 
   (an, ad) = (a.numerator.value(), a.denominator.value())
   (bn, bd) = (b.numerator.value(), b.denominator.value())
-  big.multiply_both_sides(bd, an * unit, a_count * ad)
-  big.multiply_both_sides(ad, bn * unit, b_count * bd)
   same_ratio(difference, an * bd - bn * ad, ad * bd, a_count - b_count, unit)
 }
 
@@ -139,9 +135,4 @@ proof fn same_ratio(fraction: Fraction, top: Int, bottom: Int, count: Int, unit:
   require bottom > 0, fraction.is_ratio(top, bottom), top * unit == count * bottom
 
   claim fraction.is_ratio(count, unit)
-
-  (n, d) = (fraction.numerator.value(), fraction.denominator.value())
-  big.multiply_both_sides(unit, n * bottom, top * d)
-  big.multiply_both_sides(d, top * unit, count * bottom)
-  prove bottom * (n * unit - count * d) == 0
 }

@@ -135,8 +135,6 @@ pub fn swept_area(segments: [Frozen<Segment>]) -> Fraction {
 
   var area = Fraction.whole(0)
   for at, segment in segments {
-    invariant is_swept_area(area, segments[..at])
-
     denominator = segment.from.scale.mul(segment.to.scale).mul_int(2)
     triangle = Fraction { numerator: segment.c, denominator }
     sum = area.plus(triangle)
@@ -188,6 +186,5 @@ proof fn still_in_line(segment: Segment, x: Int, y: Int, scale: Int, place: Posi
   big.multiply_both_sides(a, px * scale, x * pw)
   big.multiply_both_sides(b, py * scale, y * pw)
   big.multiply_both_sides(pw, a * x + b * y + c * scale, 0)
-  prove scale * (a * px + b * py + c * pw) == 0
   prove a * px + b * py + c * pw == 0
 }

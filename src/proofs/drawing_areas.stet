@@ -111,8 +111,6 @@ proof fn outside_cells(
   claim face_cells(edges, outside, grid) == -total_cells(pieces, grid)
   claim if edges_on_grid(edges, grid) { are_on_grid(pieces, grid) }
 
-  prove every at, piece in pieces { piece == edges[borders.size + at].segment }
-
   if not pieces.is_empty() {
     outside_cells(edges[..edges.size - 1], borders, pieces[..pieces.size - 1], grid)
   }

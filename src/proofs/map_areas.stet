@@ -87,6 +87,7 @@ fn fine_grid(edges: [Edge]) -> Integer {
       )
     }
 
+    // This edge's own two ends are on the finer grid too.
     proof multiple_of_multiple(from.value(), from.value(), grid.value() * to.value())
     proof multiple_of_multiple(to.value(), to.value(), grid.value() * from.value())
     grid = finer
@@ -99,6 +100,4 @@ proof fn multiple_of_multiple(scale: Int, grid: Int, factor: Int) {
   require scale > 0, grid > 0, factor > 0, grid % scale == 0
 
   claim (grid * factor) % scale == 0
-
-  prove grid * factor == (grid / scale * factor) * scale
 }

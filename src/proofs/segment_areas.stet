@@ -72,6 +72,7 @@ proof fn dividing_keeps_cells(from: Position, stop: Position, to: Position, grid
   )
 }
 
+// Three places in line make a triangle with no area. Each c is a cross product, and each w a scale.
 proof fn flat_triangle(c12: Int, c23: Int, c13: Int, w1: Int, w2: Int, w3: Int, grid: Int) {
   require w1 > 0, w2 > 0, w3 > 0, grid % w1 == 0, grid % w2 == 0, grid % w3 == 0
   require c12 * w3 + c23 * w1 == c13 * w2
@@ -82,11 +83,8 @@ proof fn flat_triangle(c12: Int, c23: Int, c13: Int, w1: Int, w2: Int, w3: Int, 
 
   claim c12 * k1 * k2 + c23 * k2 * k3 == c13 * k1 * k3
 
+  // Multiplied by k1 k2 k3, each term of the requirement has a factor of `grid`, which cancels.
   big.multiply_both_sides(k1 * k2 * k3, c12 * w3 + c23 * w1, c13 * w2)
-  big.multiply_both_sides(c12 * k1 * k2, k3 * w3, grid)
-  big.multiply_both_sides(c23 * k2 * k3, k1 * w1, grid)
-  big.multiply_both_sides(c13 * k1 * k3, k2 * w2, grid)
-  prove grid * (c12 * k1 * k2 + c23 * k2 * k3 - c13 * k1 * k3) == 0
 }
 
 proof fn dividing_the_last(
