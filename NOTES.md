@@ -18,3 +18,24 @@
 5. An edit that's refused changes nothing.
 6. Two neighbors always agree on where their border is.
 7. A saved map comes back as it was.
+
+## Other rules
+- An outline may run in either direction, and may repeat a corner in a row or at both ends. It needs
+  three corners, and may not cross or touch itself. A city is one piece, with no holes.
+- Restaurants may share a location, but not an id. Moves are listed in the restaurants' order.
+- Zone ids count up from 1 and are never used again, even after a save. A refused split uses none.
+- Neighbors share a stretch of border. Zones that only meet at a corner can't be merged.
+- A split has to make exactly two pieces. A line that ends inside the zone is refused and not
+  extended, and so is one that crosses itself there.
+- A line is given in whole numbers, so it meets a corner that has fractions only if it passes exactly
+  through it, as the line that made the corner does.
+- A split or a merge never moves a restaurant into or out of any other zone.
+- A merge removes the corners that it leaves in the middle of a straight border.
+- An island that touches its surrounding zone's edge at one corner isn't listed as a hole. That
+  zone's outer ring goes around it, and has the corner twice.
+- A drag is judged by where the corner ends up, and not by its path. It can't drop a corner on
+  another corner or a border, drop an inner corner on the outline, carry a border over an island or
+  turn an island inside out.
+- One border's end can't slide past another's. If the outline has only two, the dragged one is taken
+  to have gone the other way around the city.
+- A save has no restaurants in it. Bytes that aren't a sound map are refused, but there's no checksum.
