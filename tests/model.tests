@@ -49,9 +49,7 @@ pub fn Model.is_sound(self) -> Bool {
 
   listed.size == sides.size
     and sides.all(side => side.0 != side.1 and sides.all(other => not runs_into(side, other)))
-    and unshared.all(
-      side => @city.sides.any(outer => is_on(outer, side.0) and is_on(outer, side.1))
-    )
+    and unshared.all(side => @is_along_outline(side))
     and twice_area(sides) == twice_area(@city.sides)
     and @zones.all(zone => zone.is_one_piece())
 }
@@ -64,6 +62,41 @@ pub fn Polygon.locate(self, place: Place) -> Location {
   if @sides.any(side => is_on(side, place)) { return :on_border }
   if surrounds(@sides, place) { :inside } else { :outside }
 }
+
+// Returns the position of each zone that has the place, by the rule in README.md.
+pub fn Model.owners(self, place: Place) -> List<Int> {
+  is_on_outline = @city.locate(place) == :on_border
+  var owners = List<Int>()
+  for at, zone in @zones {
+    is_owner = match zone.locate(place) {
+      :inside => true
+      :outside => false
+      :on_border if is_on_outline => zone.sides.any(side => {
+        is_on(side, place) and side.1 != place and @is_along_outline(side)
+      })
+      :on_border => @has_just_east(zone, place)
+    }
+
+    if is_owner { owners.push(at) }
+  }
+
+  owners
+}
+
+pub fn Model.is_along_outline(self, side: (Place, Place)) -> Bool {
+  @city.sides.any(outer => is_on(outer, side.0) and is_on(outer, side.1))
+}
+
+// Magnifies the zone so much that a step to the east can't cross any side that the place isn't on,
+// and a far smaller step to the north only gets off a side that runs due east.
+fn Model.has_just_east(self, zone: Polygon, place: Place) -> Bool {
+  step = @scale.shl(40)
+  zoom = step.mul(step)
+  sides = zone.sides.map(((from, to)) => (from.times(zoom), to.times(zoom)))
+  surrounds(sides, Place { x: place.x.mul(zoom).add(step), y: place.y.mul(zoom).add_int(1) })
+}
+
+fn Place.times(self, factor: Integer) -> Place { Place { x: @x.mul(factor), y: @y.mul(factor) } }
 
 // Returns 1, 0 or -1, as the place is to the left of the line, on it or to its right.
 pub fn side_of(line: (Place, Place), place: Place) -> Int {

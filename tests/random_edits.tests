@@ -142,10 +142,8 @@ fn Trial.check_shapes(self) {
   for each in grid(@step) {
     owner = @map.zone_at(each)
     expect (owner is none) == not @locations.has(each)
-    for at, zone in zones {
-      location = model.zones[at].locate(model.place(each))
-      expect location == :on_border or (location == :inside) == (owner == zone)
-    }
+    owners = model.owners(model.place(each)).map(at => zones[at])
+    expect owners.size <= 1 and owners.first() == owner
   }
 }
 
