@@ -9,23 +9,30 @@ import ../src/position { Corner, Point }
 // A place with both coordinates multiplied by the model's scale, which makes them whole.
 pub data Place { x: Integer, y: Integer }
 
+pub type Side = (Place, Place)
+
+// A zone's sides, in a form that doesn't depend on a model's scale or on where a ring starts.
+pub type Shape = Set<(Corner, Corner)>
+
 // The sides of a zone or a city, each with the inside on its left.
-pub data Polygon { rings: List<List<Place>>, sides: List<(Place, Place)> }
+pub data Polygon { rings: List<List<Place>>, sides: List<Side> }
 
 pub data Model { scale: Integer, city: Polygon, zones: List<Polygon> }
 
 pub type Location = inside | on_border | outside
 
-// The city's corners have to run counterclockwise.
-pub fn Model.of(city: [Point], outlines: [Outline]) -> Model {
+// The city's corners have to run counterclockwise. The scale also suits any other corners that are
+// given, and the places halfway between corners.
+pub fn Model.of(city: [Point], outlines: [Outline], others: [Corner] = []) -> Model {
   rings = outlines.map(outline => [outline.outer] + outline.holes)
   var scale = Integer.from_int(1)
-  for corner in rings.join([]).join([]) {
+  for corner in rings.join([]).join([]) + others {
     for Fraction { denominator, .. } in [corner.x, corner.y] {
       if quotient(scale, denominator).mul(denominator) != scale { scale = scale.mul(denominator) }
     }
   }
 
+  scale = scale.mul_int(2)
   Model {
     scale,
     city: Polygon.of([city.map(point => Corner.at(point))], scale),
@@ -35,6 +42,30 @@ pub fn Model.of(city: [Point], outlines: [Outline]) -> Model {
 
 pub fn Model.place(self, point: Point) -> Place {
   Place { x: @scale.mul_int(point.x), y: @scale.mul_int(point.y) }
+}
+
+pub fn Model.place_of(self, corner: Corner) -> Place { scaled(corner, @scale) }
+
+pub fn Model.corner(self, place: Place) -> Corner {
+  Corner { x: Fraction.reduced(place.x, @scale), y: Fraction.reduced(place.y, @scale) }
+}
+
+// Returns the corner that's `part / whole` of the way along the side.
+pub fn Model.corner_along(self, side: Side, part: Integer, whole: Integer) -> Corner {
+  (from, to) = side
+  x = from.x.mul(whole).add(to.x.sub(from.x).mul(part))
+  y = from.y.mul(whole).add(to.y.sub(from.y).mul(part))
+  Corner { x: Fraction.reduced(x, whole.mul(@scale)), y: Fraction.reduced(y, whole.mul(@scale)) }
+}
+
+pub fn Model.shape(self, sides: [Side]) -> Shape {
+  Set.of(sides.map(((from, to)) => (@corner(from), @corner(to))))
+}
+
+pub fn shapes(outlines: [Outline]) -> List<Shape> {
+  outlines.map(
+    outline => Set.of(([outline.outer] + outline.holes).flat_map(ring => sides_of(ring)))
+  )
 }
 
 pub fn Model.has_area(self, polygon: Polygon, area: Fraction) -> Bool {
@@ -83,7 +114,7 @@ pub fn Model.owners(self, place: Place) -> List<Int> {
   owners
 }
 
-pub fn Model.is_along_outline(self, side: (Place, Place)) -> Bool {
+pub fn Model.is_along_outline(self, side: Side) -> Bool {
   @city.sides.any(outer => is_on(outer, side.0) and is_on(outer, side.1))
 }
 
@@ -99,17 +130,43 @@ fn Model.has_just_east(self, zone: Polygon, place: Place) -> Bool {
 fn Place.times(self, factor: Integer) -> Place { Place { x: @x.mul(factor), y: @y.mul(factor) } }
 
 // Returns 1, 0 or -1, as the place is to the left of the line, on it or to its right.
-pub fn side_of(line: (Place, Place), place: Place) -> Int {
+pub fn side_of(line: Side, place: Place) -> Int { cross(line, place).sign() }
+
+// This is in proportion to how far the place is to the left of the line.
+pub fn cross(line: Side, place: Place) -> Integer {
   (from, to) = line
-  to.x.sub(from.x).mul(place.y.sub(from.y)).compare(to.y.sub(from.y).mul(place.x.sub(from.x)))
+  to.x.sub(from.x).mul(place.y.sub(from.y)).sub(to.y.sub(from.y).mul(place.x.sub(from.x)))
+}
+
+// This is in proportion to how far along the line the place is.
+pub fn dot(line: Side, place: Place) -> Integer {
+  (from, to) = line
+  to.x.sub(from.x).mul(place.x.sub(from.x)).add(to.y.sub(from.y).mul(place.y.sub(from.y)))
+}
+
+pub fn middle(side: Side) -> Place {
+  Place { x: side.0.x.add(side.1.x).shr(1), y: side.0.y.add(side.1.y).shr(1) }
+}
+
+// Returns the pieces that the places on the side divide it into, in order.
+pub fn divided(side: Side, places: [Place]) -> List<Side> {
+  var stops = places.filter(place => is_on(side, place)) + [side.0, side.1]
+  stops.sort_with((a, b) => dot(side, a).compare(dot(side, b)) < 0)
+  stops.dedup()
+  List.filled_by(stops.size - 1, at => (stops[at], stops[at + 1]))
+}
+
+pub fn reversed(side: Side) -> Side { (side.1, side.0) }
+
+fn scaled(corner: Corner, scale: Integer) -> Place {
+  Place {
+    x: quotient(corner.x.numerator.mul(scale), corner.x.denominator),
+    y: quotient(corner.y.numerator.mul(scale), corner.y.denominator),
+  }
 }
 
 fn Polygon.of(corners: [List<Corner>], scale: Integer) -> Polygon {
-  rings = corners.map(ring => ring.map(corner => Place {
-    x: quotient(corner.x.numerator.mul(scale), corner.x.denominator),
-    y: quotient(corner.y.numerator.mul(scale), corner.y.denominator),
-  }))
-
+  rings = corners.map(ring => ring.map(corner => scaled(corner, scale)))
   Polygon { rings, sides: rings.flat_map(ring => sides_of(ring)) }
 }
 
@@ -124,8 +181,8 @@ fn Polygon.is_one_piece(self) -> Bool {
 }
 
 // Takes a ring apart wherever it returns to a corner.
-fn loops_of(ring: [Place]) -> List<List<(Place, Place)>> {
-  var loops = List<List<(Place, Place)>>(), path = List<Place>()
+fn loops_of(ring: [Place]) -> List<List<Side>> {
+  var loops = List<List<Side>>(), path = List<Place>()
   for place in ring {
     if path.find(place) is some(at) { loops.push(sides_of(path.split_off(at))) }
     path.push(place)
@@ -134,12 +191,12 @@ fn loops_of(ring: [Place]) -> List<List<(Place, Place)>> {
   loops + [sides_of(path)]
 }
 
-fn sides_of(ring: [Place]) -> List<(Place, Place)> {
+fn sides_of<T: Copy>(ring: [T]) -> List<(T, T)> {
   List.filled_by(ring.size, at => (ring[at], ring[(at + 1) % ring.size]))
 }
 
 // Counts the sides that are due south of the place. The library looks east.
-fn surrounds(sides: [(Place, Place)], place: Place) -> Bool {
+fn surrounds(sides: [Side], place: Place) -> Bool {
   below = sides.count(((from, to)) => {
     (from.x.compare(place.x) > 0) != (to.x.compare(place.x) > 0)
       and side_of((from, to), place) == to.x.compare(from.x)
@@ -148,7 +205,7 @@ fn surrounds(sides: [(Place, Place)], place: Place) -> Bool {
   below % 2 == 1
 }
 
-fn is_on(side: (Place, Place), place: Place) -> Bool {
+pub fn is_on(side: Side, place: Place) -> Bool {
   (from, to) = side
   from.x.compare(place.x) * to.x.compare(place.x) <= 0
     and from.y.compare(place.y) * to.y.compare(place.y) <= 0
@@ -156,16 +213,18 @@ fn is_on(side: (Place, Place), place: Place) -> Bool {
 }
 
 // Returns true if the side crosses the other, or starts partway along it.
-fn runs_into(side: (Place, Place), other: (Place, Place)) -> Bool {
+pub fn runs_into(side: Side, other: Side) -> Bool {
   if side.0 == other.0 or side.0 == other.1 { return false }
-  is_on(other, side.0) or (straddles(side, other) and straddles(other, side))
+  is_on(other, side.0) or crosses(side, other)
 }
 
-fn straddles(side: (Place, Place), line: (Place, Place)) -> Bool {
-  side_of(line, side.0) * side_of(line, side.1) < 0
+pub fn crosses(side: Side, other: Side) -> Bool {
+  straddles(side, other) and straddles(other, side)
 }
 
-fn twice_area(sides: [(Place, Place)]) -> Integer {
+fn straddles(side: Side, line: Side) -> Bool { side_of(line, side.0) * side_of(line, side.1) < 0 }
+
+fn twice_area(sides: [Side]) -> Integer {
   var total = Integer.from_int(0)
   for (from, to) in sides { total = total.add(from.x.sub(to.x).mul(from.y.add(to.y))) }
   total

@@ -8,7 +8,8 @@ import ../src/layout { Outline }
 import ../src/position { Corner, Point }
 import ../src/refusal { RestaurantId, ZoneId }
 import ./helpers { point, points, restaurants }
-import ./model { Model, side_of }
+import ./model { Model, shapes, side_of }
+import ./model_edits { wanted_split }
 
 // The first two are convex.
 const cities: List<List<(i32, i32)>> = [
@@ -24,9 +25,9 @@ const huge_step = 429_496_727
 // A city with a restaurant at each of its grid points.
 type Trial { map: ZoneMap, city: List<Point>, locations: List<Point>, step: Int, rng: Rng }
 
-fn Trial.new(seed: u64, city_count: Size) -> Trial {
+fn Trial.new(seed: u64, city_count: Size, small_step: Int = 1) -> Trial {
   var rng = random.new(seed)
-  step = if rng.below(4) == 0 { huge_step } else { 1 }
+  step = if rng.below(4) == 0 { huge_step } else { small_step }
   city = cities[rng.below(city_count)].map(((x, y)) => grid_point(x, y, step))
   empty = Model.of(city, [])
   locations = grid(step).filter(each => empty.city.locate(empty.place(each)) != :outside)
@@ -59,12 +60,56 @@ fn Trial.any_line(edit self) -> List<Point> {
   lines[@rng.below(lines.size)]
 }
 
+// Returns a line that works its way across the city in dozens of short legs. Now and then it
+// wanders, and may run into itself.
+fn Trial.street(edit self) -> List<Point> {
+  (block, is_turned, is_wandering) = (@step / 5, @rng.below(2) == 0, @rng.below(4) == 0)
+  var line = List<Point>(), along = -22, across = @rng.below(31) - 15
+  while along <= 22 {
+    (x, y) = if is_turned { (across, -along) } else { (along, across) }
+    line.push(point(i32(x * block), i32(y * block)))
+    along += if is_wandering and along > -22 and @rng.below(12) == 0 { -1 } else { 1 }
+    across = (across + @rng.below(3) - 1).clamp(-22, 22)
+  }
+
+  line
+}
+
+// Returns a line of up to nine legs between grid points, which may end where it began.
+fn Trial.scribble(edit self) -> List<Point> {
+  var line = List<Point>(), x = @rng.below(9), y = @rng.below(9)
+  for _ in 0..2 + @rng.below(8) {
+    line.push(grid_point(x, y, @step))
+    x = (x + @rng.below(7) - 3).clamp(-1, 9)
+    y = (y + @rng.below(7) - 3).clamp(-1, 9)
+  }
+
+  if @rng.below(3) == 0 { line + [line[0]] } else { line }
+}
+
 fn outlines(map: ZoneMap) -> List<Outline> { map.zones().map(zone => map.outline(zone)) }
 
-fn Trial.split(edit self) -> List<Move> {
-  (zone, line) = (@any_zone(), @any_line())
+// A split has to leave the shapes that the model does, or be refused for the same reason.
+fn Trial.split(edit self, zone: ZoneId, line: [Point]) -> List<Move> {
   before = copy @map
-  split = @map.split(zone, line)
+  at = before.zones().find(zone) else panic("it's on the map")
+  wanted = wanted_split(@city, outlines(before), at, line) catch refusal {
+    _ = @map.split(zone, line) catch other {
+      expect other == refusal
+      fail other
+    }
+
+    panic("a split was allowed, though {refusal}")
+  }
+
+  split = @map.split(zone, line) catch refusal { panic("a sound split was refused: {refusal}") }
+  var found = shapes(outlines(@map))
+  new_shape = found.pop() else panic("there's a new zone")
+  (from, to) = wanted.first_cut
+  expect found[at].has((from, to)) and new_shape.has((to, from))
+  found[at].add_all(new_shape)
+  expect found == wanted.shapes
+
   expect @map.zones() == before.zones() + [split.new_zone]
   expect @map.area(zone).plus(@map.area(split.new_zone)) == before.area(zone)
   expect split.moves.all(move => move.from == zone and move.to == split.new_zone)
@@ -162,35 +207,56 @@ fn Trial.check_moves(self, before: ZoneMap, moves: [Move]) {
   expect moves == expected
 }
 
-fn Trial.any_edit(edit self) -> List<Move> {
-  match @rng.below(5) {
-    0 | 1 => @split()
-    2 => @merge()
-    else => @drag()
+type Edit = split | split_along_scribble | split_along_street | merge | drag
+
+fn Trial.make(edit self, kind: Edit) -> List<Move> {
+  match kind {
+    :split => @split(@any_zone(), @any_line())
+    :split_along_scribble => @split(@any_zone(), @scribble())
+    :split_along_street => @split(@any_zone(), @street())
+    :merge => @merge()
+    :drag => @drag()
   }
+}
+
+// Makes edits of these kinds, and checks the whole map after each.
+fn Trial.run(edit self, count: Size, kinds: [Edit]) {
+  for _ in 0..count {
+    before = copy @map
+    moves = @make(kinds[@rng.below(kinds.size)]) catch _ {
+      expect outlines(@map) == outlines(before)
+      @check_moves(before, [])
+      continue
+    }
+
+    @check_moves(before, moves)
+    @check_shapes()
+  }
+
+  // The proof covers the calls that return, and this shows that they do.
+  expect areas_add_up(@map)
+
+  loaded = ZoneMap.load(@map.save(), restaurants(@locations))
+  expect loaded.zones() == @map.zones() and outlines(loaded) == outlines(@map)
+  @check_moves(loaded, [])
 }
 
 test "random edits keep every rule" (seed: u64) {
   set_time_limit(120s)
   var trial = Trial(seed, cities.size)
-  for _ in 0..30 {
-    before = copy trial.map
-    moves = trial.any_edit() catch _ {
-      expect outlines(trial.map) == outlines(before)
-      trial.check_moves(before, [])
-      continue
-    }
+  trial.run(30, [:split, :split, :merge, :drag, :drag])
+}
 
-    trial.check_moves(before, moves)
-    trial.check_shapes()
-  }
+test "lines with many bends split a zone just when they should" (seed: u64) {
+  set_time_limit(120s)
+  var trial = Trial(seed, cities.size)
+  trial.run(30, [:split_along_scribble, :split_along_scribble, :split_along_scribble, :merge])
+}
 
-  // The proof covers the calls that return, and this shows that they do.
-  expect areas_add_up(trial.map)
-
-  loaded = ZoneMap.load(trial.map.save(), restaurants(trial.locations))
-  expect loaded.zones() == trial.map.zones() and outlines(loaded) == outlines(trial.map)
-  trial.check_moves(loaded, [])
+test "borders that follow streets keep every rule" (seed: u64) {
+  set_time_limit(120s)
+  var trial = Trial(seed, cities.size, small_step: 5)
+  trial.run(8, [:split_along_street, :split_along_street, :split_along_street, :merge, :drag])
 }
 
 test "a straight line splits a convex zone whenever it has corners on both sides" (seed: u64) {

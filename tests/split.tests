@@ -34,6 +34,18 @@ test "a line may bend, repeat a point and run along the border for a while" {
   expect shape(map, 2) == "4,0 12,0 12,4 4,4"
 }
 
+test "a cut follows every one of a thousand bends" {
+  var map = ZoneMap(points([(0, 0), (501, 0), (501, 501), (0, 501)]), [])
+  stairs = List.filled_by(1002, at => point(i32((at + 1) / 2), i32(at / 2 + 1)))
+
+  // This stops two legs short of the outline.
+  expect map.split(ZoneId(1), stairs[..999]) fails :line_does_not_divide
+  _ = map.split(ZoneId(1), stairs)
+  corners = stairs[..1001].map(each => "{each.x},{each.y}")
+  expect shape(map, 1) == (corners + ["0,501"]).join(" ")
+  expect shape(map, 2) == (["0,0 501,0 501,501"] + corners.reversed()).join(" ")
+}
+
 test "a closed line cuts out an island, and a line across it cuts the zone around it" {
   var map = square_city([(5, 5)])
   expect cut(edit map, 1, [(4, 4), (4, 8), (8, 8), (8, 4), (4, 4)]) == [move(0, 1, 2)]
