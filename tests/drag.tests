@@ -26,6 +26,22 @@ test "a border's end slides along the outline, onto the city's corners and past 
   expect shape(map, 1) == "0,0 12,0 12,5 6,12 0,12"
 }
 
+test "a border's end slides to any side, and to the earliest in a tie" {
+  var map = square_city()
+  _ = cut(edit map, 1, [(6, 0), (6, 6), (12, 6)])
+  expect map.drag(Corner.at(point(6, 0)), point(1, 3)).corner == Corner.at(point(0, 3))
+  expect map.drag(Corner.at(point(0, 3)), point(2, 2)).corner == Corner.at(point(2, 0))
+}
+
+test "a border's end slides from one place with fractions to another" {
+  var map = ZoneMap(points([(0, 0), (12, 0), (0, 9)]), [])
+  _ = cut(edit map, 1, [(2, 0), (2, 9)])
+  corners = map.outline(ZoneId(2)).outer
+  end = corners.first_where(each => "{each.y}" == "15/2") else panic("the cut ends there")
+  _ = map.drag(end, point(6, 6))
+  expect shape(map, 2) == "2,0 12,0 132/25,126/25"
+}
+
 test "a corner between whole numbers can be dragged" {
   var map = square_city()
   _ = cut(edit map, 1, [(0, 0), (12, 5)])

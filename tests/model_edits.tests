@@ -1,10 +1,15 @@
 // What each edit should do to the model's polygons, worked out from README.md and NOTES.md. Zones
 // are named by their positions in the list of outlines.
 
+import big { Integer }
+import ../src/fraction { Fraction }
 import ../src/layout { Outline }
 import ../src/position { Corner, Point }
 import ../src/refusal { Refusal }
-import ./model { Model, Place, Shape, Side, cross, crosses, divided, middle, reversed, runs_into }
+import ./model {
+  Model, Place, Shape, Side, cross, crosses, divided, dot, is_on, middle, reversed, runs_into,
+  shapes,
+}
 
 pub data WantedSplit {
   // The zone that was split has the sides of both of its pieces.
@@ -47,6 +52,90 @@ pub fn wanted_split(city: [Point], outlines: [Outline], zone: Int, line: [Point]
     shapes: sides.map(each => model.shape(each)),
     first_cut: (model.corner(cuts[0].0), model.corner(cuts[0].1)),
   }
+}
+
+pub data WantedDrag { shapes: List<Shape>, corner: Corner }
+
+pub fn wanted_drag(city: [Point], outlines: [Outline], corner: Corner, to: Point) -> WantedDrag
+    fails Refusal {
+  nearest = nearest_on_outline(city, to)
+  model = Model.of(city, outlines, [corner, nearest])
+  borders =
+    model.zones.flat_map(zone => zone.sides).filter(side => not model.is_along_outline(side))
+  ends = borders.map(side => side.0)
+  from = model.place_of(corner)
+  if not ends.has(from) {
+    fail if model.city.rings[0].has(from) { :outline_is_fixed } else { :no_such_corner }
+  }
+
+  slides = model.city.locate(from) == :on_border
+  target = if slides { model.place_of(nearest) } else { model.place(to) }
+  if target != from and ends.has(target) { fail :borders_cross }
+  if not slides and model.city.locate(target) != :inside { fail :borders_cross }
+
+  dragged = model.zones.map(zone => {
+    rings = zone.rings.map(ring => {
+      dragged_ring(model, ring, ends, from, target).map(place => model.corner(place))
+    })
+
+    Outline { outer: rings[0], holes: copy rings[1..] }
+  })
+
+  if not Model.of(city, dragged).is_sound() { fail :borders_cross }
+  WantedDrag { shapes: shapes(dragged), corner: model.corner(target) }
+}
+
+// Moves one of the borders' ends. Where the ring followed the outline from one end to another, it
+// still does, past whichever of the city's corners are now between them.
+fn dragged_ring(model: Model, ring: [Place], ends: [Place], from: Place, to: Place) -> List<Place> {
+  if not ring.any(place => ends.has(place)) { return copy ring }
+
+  var dragged = List<Place>()
+  for at, place in ring {
+    if not ends.has(place) { continue }
+    ahead = ring[at + 1..] + ring[..at + 1]
+    next = ahead.first_where(each => ends.has(each)) else panic("the ring comes back")
+    (start, stop) = (if place == from { to } else { place }, if next == from { to } else { next })
+    dragged.push(start)
+    if model.is_along_outline((place, ahead[0])) {
+      dragged.extend(corners_between(model, start, stop))
+    }
+  }
+
+  dragged
+}
+
+// Returns the city's corners that are passed in going counterclockwise from one place on the
+// outline to another, or all the way around to the same one.
+fn corners_between(model: Model, start: Place, stop: Place) -> List<Place> {
+  around = model.city.sides.flat_map(side => divided(side, [start, stop])).map(side => side.0)
+  at = around.find(start) else panic("it's on the outline")
+  ahead = around[at + 1..] + around[..at + 1]
+  copy ahead[..ahead.find(stop) else panic("it's on the outline")]
+}
+
+// Tries each corner, and each place where a side is at right angles to the way to the point.
+pub fn nearest_on_outline(city: [Point], to: Point) -> Corner {
+  model = Model.of(city, [])
+  var choices = List<Corner>()
+  for side in model.city.sides {
+    choices.push(model.corner(side.0))
+    (part, whole) = (dot(side, model.place(to)), dot(side, side.1))
+    if part.sign() > 0 and part.compare(whole) < 0 {
+      choices.push(model.corner_along(side, part, whole))
+    }
+  }
+
+  choices.sort_with((a, b) => squared_distance(a, to).compare(squared_distance(b, to)) < 0)
+  choices[0]
+}
+
+fn squared_distance(corner: Corner, to: Point) -> Fraction {
+  squared(corner.x.minus(Fraction.whole(to.x))).plus(squared(corner.y.minus(Fraction.whole(to.y))))
+}
+
+fn squared(number: Fraction) -> Fraction {
+  Fraction { numerator: number.numerator.pow(2), denominator: number.denominator.pow(2) }
 }
 
 fn legs(model: Model, line: [Point]) -> List<Side> {

@@ -9,7 +9,7 @@ import ../src/position { Corner, Point }
 import ../src/refusal { RestaurantId, ZoneId }
 import ./helpers { point, points, restaurants }
 import ./model { Model, shapes, side_of }
-import ./model_edits { wanted_split }
+import ./model_edits { wanted_drag, wanted_split }
 
 // The first two are convex.
 const cities: List<List<(i32, i32)>> = [
@@ -45,6 +45,21 @@ fn grid(step: Int) -> List<Point> {
 fn Trial.any_point(edit self) -> Point { grid_point(@rng.below(11) - 1, @rng.below(11) - 1, @step) }
 
 fn Trial.any_zone(edit self) -> ZoneId { @rng.choice(@map.zones()) else panic("there's a zone") }
+
+fn Trial.any_corner(edit self) -> Corner {
+  outline = @map.outline(@any_zone())
+  @rng.choice(outline.outer + outline.holes.join([])) else panic("a zone has corners")
+}
+
+// Returns a place where a border ends on the outline, if there is one.
+fn Trial.any_end(edit self) -> Corner {
+  model = Model.of(@city, outlines(@map))
+  ends = model.zones.flat_map(zone => zone.sides).filter(side => {
+    model.city.locate(side.0) == :on_border and not model.is_along_outline(side)
+  })
+
+  if @rng.choice(ends) is some(side) { model.corner(side.0) } else { @any_corner() }
+}
 
 // Returns a line whose ends are outside the city, on opposite sides of it.
 fn Trial.line_across(edit self) -> List<Point> {
@@ -130,42 +145,22 @@ fn Trial.merge(edit self) -> List<Move> {
   moves
 }
 
-// A drag of a corner inside the city has to be allowed exactly when the model finds it sound.
-fn Trial.drag(edit self) -> List<Move> {
-  (zone, to) = (@any_zone(), @any_point())
-  before = outlines(@map)
-  corners = before.flat_map(outline => outline.outer + outline.holes.join([]))
-  corner = @rng.choice(@map.outline(zone).outer) else panic("a zone has corners")
+// A drag has to end where the model's does and leave its shapes, or be refused for the same reason.
+fn Trial.drag(edit self, corner: Corner, to: Point) -> List<Move> {
+  zones = @map.zones()
+  wanted = wanted_drag(@city, outlines(@map), corner, to) catch refusal {
+    _ = @map.drag(corner, to) catch other {
+      expect other == refusal
+      fail other
+    }
 
-  target = Corner.at(to)
-  wanted = before.map(outline => Outline {
-    outer: replaced(outline.outer, corner, target),
-    holes: outline.holes.map(hole => replaced(hole, corner, target)),
-  })
-
-  probe = Model.of(@city, [Outline { outer: [corner], holes: [] }])
-  is_inside = probe.city.locate(probe.zones[0].rings[0][0]) == :inside
-  is_allowed = (target == corner or not corners.has(target)) and Model.of(@city, wanted).is_sound()
-
-  drag = @map.drag(corner, to) catch refusal {
-    expect not (is_inside and is_allowed)
-    fail refusal
+    panic("a drag was allowed, though {refusal}")
   }
 
-  if is_inside {
-    expect is_allowed and drag.corner == target
-    expect corner_sets(outlines(@map)) == corner_sets(wanted)
-  }
-
+  drag = @map.drag(corner, to) catch refusal { panic("a sound drag was refused: {refusal}") }
+  expect drag.corner == wanted.corner
+  expect @map.zones() == zones and shapes(outlines(@map)) == wanted.shapes
   drag.moves
-}
-
-fn replaced(ring: [Corner], from: Corner, to: Corner) -> List<Corner> {
-  ring.map(corner => if corner == from { to } else { corner })
-}
-
-fn corner_sets(zones: [Outline]) -> List<Set<Corner>> {
-  zones.map(outline => Set.of(outline.outer + outline.holes.join([])))
 }
 
 fn Trial.check_shapes(self) {
@@ -207,7 +202,7 @@ fn Trial.check_moves(self, before: ZoneMap, moves: [Move]) {
   expect moves == expected
 }
 
-type Edit = split | split_along_scribble | split_along_street | merge | drag
+type Edit = split | split_along_scribble | split_along_street | merge | drag | slide
 
 fn Trial.make(edit self, kind: Edit) -> List<Move> {
   match kind {
@@ -215,7 +210,8 @@ fn Trial.make(edit self, kind: Edit) -> List<Move> {
     :split_along_scribble => @split(@any_zone(), @scribble())
     :split_along_street => @split(@any_zone(), @street())
     :merge => @merge()
-    :drag => @drag()
+    :drag => @drag(@any_corner(), @any_point())
+    :slide => @drag(@any_end(), @any_point())
   }
 }
 
@@ -251,6 +247,12 @@ test "lines with many bends split a zone just when they should" (seed: u64) {
   set_time_limit(120s)
   var trial = Trial(seed, cities.size)
   trial.run(30, [:split_along_scribble, :split_along_scribble, :split_along_scribble, :merge])
+}
+
+test "a border's end slides to the nearest place, just when it should" (seed: u64) {
+  set_time_limit(120s)
+  var trial = Trial(seed, cities.size)
+  trial.run(30, [:split, :split_along_scribble, :merge, :slide, :slide, :slide, :slide])
 }
 
 test "borders that follow streets keep every rule" (seed: u64) {
