@@ -1,5 +1,6 @@
 // Drags a corner, along with the borders that end there.
 
+import ./drawing { outside }
 import ./layout { Layout }
 import ./position { Point, Position }
 import ./refusal { Refusal }
@@ -34,5 +35,23 @@ pub fn drag(layout: Layout, corner: Position, to: Point) -> (Layout, Position) f
   (before, after) = if slides { (corner, place) } else { (city.sides[0].from, city.sides[0].from) }
   if dragged.zone_at(after) != layout.zone_at(before) { fail :borders_cross }
 
+  // An island that touches the outline has one zone on both sides, so it could also get past
+  // another border's end and leave a sound layout.
+  if slides and next_end(dragged, place) != next_end(layout, corner) { fail :borders_cross }
+
   (dragged, place)
+}
+
+// Returns the next place counterclockwise along the outline where a border ends, if there's
+// another.
+fn next_end(layout: Layout, end: Position) -> Position? {
+  ends = Set.of(layout.borders().flat_map(border => [border.segment.from, border.segment.to]))
+  pieces = layout.drawing.edges.filter(edge => edge.right == outside)
+  start = pieces.find_where(piece => piece.segment.from == end) else panic("an end divides a side")
+  for step in 1..pieces.size {
+    place = pieces[(start + step) % pieces.size].segment.from
+    if ends.has(place) { return copy place }
+  }
+
+  none
 }

@@ -61,6 +61,7 @@ test "a drag can't make borders cross or touch, or leave the city" {
   }
 
   expect pull(edit map, (3, 0), (8, 0)) fails :borders_cross
+  expect pull(edit map, (8, 0), (3, 0)) fails :borders_cross
   expect pull(edit map, (3, 0), (10, 0)) fails :borders_cross
   expect shape(map, 2) == "3,0 8,0 8,8 8,12 3,12 3,6"
 }
@@ -84,6 +85,18 @@ test "a lone island can't change places with the zone around it" {
   expect pull(edit map, (4, 4), (11, 4)) fails :borders_cross
   expect pull(edit map, (6, 0), (6, 12)) fails :borders_cross
   expect pull(edit map, (6, 0), (12, 1)).is_empty()
+}
+
+test "an island that touches the outline can't slide past another border's end" {
+  var map = square_city()
+  _ = cut(edit map, 1, [(5, 0), (6, 1), (7, 0)])
+  _ = cut(edit map, 1, [(2, 0), (4, 8), (8, 8), (2, 0)])
+
+  // It's taken to have gone the other way around the city, until there are ends that way too.
+  expect pull(edit map, (2, 0), (10, 0)).is_empty()
+  _ = cut(edit map, 1, [(12, 10), (0, 10)])
+  expect pull(edit map, (10, 0), (2, 0)) fails :borders_cross
+  expect pull(edit map, (10, 0), (8, 0)).is_empty()
 }
 
 test "a border can't be laid along the outline or across a bay" {
