@@ -1,3 +1,6 @@
+import random { Rng }
+import ../tests/model { Model, shapes }
+
 fn corner(x: i32, y: i32) -> Corner { Corner.at(Point { x, y }) }
 
 fn border(from: Corner, to: Corner, left: Int, right: Int) -> SavedBorder {
@@ -31,4 +34,36 @@ test "a save has to hold a sound map" {
 
   for borders in unsound { expect decode(saved_square(borders)) fails :damaged_save }
   expect decode(saved_square([upright(3, 1, 2)], Int.max_value())) fails :damaged_save
+}
+
+// Returns borders along a few lines that may end anywhere, with any zones beside them.
+fn any_borders(edit rng: Rng) -> List<SavedBorder> {
+  var borders = List<SavedBorder>()
+  for _ in 0..1 + rng.below(3) {
+    (left, right) = (1 + rng.below(3), 1 + rng.below(3))
+    var line = List.filled_by(2 + rng.below(2), _ => {
+      corner(i32(3 * rng.below(5)), i32(3 * rng.below(4)))
+    })
+
+    if rng.below(4) == 0 { line.push(line[0]) }
+    for at in 1..line.size { borders.push(border(line[at - 1], line[at], left, right)) }
+  }
+
+  borders
+}
+
+test "whatever loads is a sound map, with the borders that were saved" (seed: u64) {
+  var rng = random.new(seed)
+  for _ in 0..300 {
+    borders = any_borders(edit rng)
+    (layout, _) = decode(saved_square(borders)) catch _ { continue }
+    outlines = layout.zones.map(zone => layout.outline(zone))
+    expect Model.of(layout.city.corners, outlines).is_sound()
+
+    for SavedBorder { from, to, left, right } in borders {
+      expect left != right
+      expect shapes([layout.outline(left)])[0].has((from, to))
+      expect shapes([layout.outline(right)])[0].has((to, from))
+    }
+  }
 }

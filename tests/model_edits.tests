@@ -54,6 +54,27 @@ pub fn wanted_split(city: [Point], outlines: [Outline], zone: Int, line: [Point]
   }
 }
 
+// Returns the shapes of the zones that are left.
+pub fn wanted_merge(city: [Point], outlines: [Outline], kept: Int, absorbed: Int) -> List<Shape> {
+  model = Model.of(city, outlines)
+  var sides = model.zones.map(zone => zone.sides)
+  both = sides[kept] + sides[absorbed]
+  sides[kept] = both.filter(side => not both.has(reversed(side)))
+  _ = sides.remove(absorbed)
+
+  for (end, _) in both.filter(side => both.has(reversed(side))) {
+    either_way = sides.join([]).flat_map(side => [side, reversed(side)])
+    [a, b] =
+      Set.of(either_way.filter(side => side.0 == end).map(side => side.1)).keys() else continue
+    if model.city.rings[0].has(end) or not is_on((a, b), end) { continue }
+    sides = sides.map(each => each.filter(side => side.0 != end).map(side => {
+      if side.1 != end { side } else if side.0 == a { (a, b) } else { (b, a) }
+    }))
+  }
+
+  sides.map(each => model.shape(each))
+}
+
 pub data WantedDrag { shapes: List<Shape>, corner: Corner }
 
 pub fn wanted_drag(city: [Point], outlines: [Outline], corner: Corner, to: Point) -> WantedDrag

@@ -9,7 +9,7 @@ import ../src/position { Corner, Point }
 import ../src/refusal { RestaurantId, ZoneId }
 import ./helpers { point, points, restaurants }
 import ./model { Model, shapes, side_of }
-import ./model_edits { wanted_drag, wanted_split }
+import ./model_edits { wanted_drag, wanted_merge, wanted_split }
 
 // The first two are convex.
 const cities: List<List<(i32, i32)>> = [
@@ -23,7 +23,14 @@ const cities: List<List<(i32, i32)>> = [
 const huge_step = 429_496_727
 
 // A city with a restaurant at each of its grid points.
-type Trial { map: ZoneMap, city: List<Point>, locations: List<Point>, step: Int, rng: Rng }
+type Trial {
+  map: ZoneMap,
+  city: List<Point>,
+  locations: List<Point>,
+  step: Int,
+  rng: Rng,
+  split_count: Int = 0,
+}
 
 fn Trial.new(seed: u64, city_count: Size, small_step: Int = 1) -> Trial {
   var rng = random.new(seed)
@@ -104,10 +111,14 @@ fn Trial.scribble(edit self) -> List<Point> {
 
 fn outlines(map: ZoneMap) -> List<Outline> { map.zones().map(zone => map.outline(zone)) }
 
+fn position_of(zone: ZoneId, map: ZoneMap) -> Int {
+  map.zones().find(zone) else panic("it's on the map")
+}
+
 // A split has to leave the shapes that the model does, or be refused for the same reason.
 fn Trial.split(edit self, zone: ZoneId, line: [Point]) -> List<Move> {
   before = copy @map
-  at = before.zones().find(zone) else panic("it's on the map")
+  at = position_of(zone, before)
   wanted = wanted_split(@city, outlines(before), at, line) catch refusal {
     _ = @map.split(zone, line) catch other {
       expect other == refusal
@@ -125,6 +136,8 @@ fn Trial.split(edit self, zone: ZoneId, line: [Point]) -> List<Move> {
   found[at].add_all(new_shape)
   expect found == wanted.shapes
 
+  @split_count += 1
+  expect split.new_zone == ZoneId(1 + @split_count)
   expect @map.zones() == before.zones() + [split.new_zone]
   expect @map.area(zone).plus(@map.area(split.new_zone)) == before.area(zone)
   expect split.moves.all(move => move.from == zone and move.to == split.new_zone)
@@ -139,6 +152,13 @@ fn Trial.merge(edit self) -> List<Move> {
     fail refusal
   }
 
+  expect before.neighbors(kept).has(absorbed)
+  expect shapes(outlines(@map)) == wanted_merge(
+    @city,
+    outlines(before),
+    position_of(kept, before),
+    position_of(absorbed, before),
+  )
   expect @map.zones() == before.zones().filter(zone => zone != absorbed)
   expect @map.area(kept) == before.area(kept).plus(before.area(absorbed))
   expect moves.map(move => move.restaurant) == before.restaurants_in(absorbed)
@@ -161,6 +181,14 @@ fn Trial.drag(edit self, corner: Corner, to: Point) -> List<Move> {
   expect drag.corner == wanted.corner
   expect @map.zones() == zones and shapes(outlines(@map)) == wanted.shapes
   drag.moves
+}
+
+// Carries on with a map that has been saved and loaded.
+fn Trial.reload(edit self) -> List<Move> {
+  loaded = ZoneMap.load(@map.save(), restaurants(@locations))
+  expect loaded.zones() == @map.zones() and outlines(loaded) == outlines(@map)
+  @map = loaded
+  []
 }
 
 fn Trial.check_shapes(self) {
@@ -202,7 +230,7 @@ fn Trial.check_moves(self, before: ZoneMap, moves: [Move]) {
   expect moves == expected
 }
 
-type Edit = split | split_along_scribble | split_along_street | merge | drag | slide
+type Edit = split | split_along_scribble | split_along_street | merge | drag | slide | reload
 
 fn Trial.make(edit self, kind: Edit) -> List<Move> {
   match kind {
@@ -210,6 +238,7 @@ fn Trial.make(edit self, kind: Edit) -> List<Move> {
     :split_along_scribble => @split(@any_zone(), @scribble())
     :split_along_street => @split(@any_zone(), @street())
     :merge => @merge()
+    :reload => @reload()
     :drag => @drag(@any_corner(), @any_point())
     :slide => @drag(@any_end(), @any_point())
   }
@@ -232,9 +261,8 @@ fn Trial.run(edit self, count: Size, kinds: [Edit]) {
   // The proof covers the calls that return, and this shows that they do.
   expect areas_add_up(@map)
 
-  loaded = ZoneMap.load(@map.save(), restaurants(@locations))
-  expect loaded.zones() == @map.zones() and outlines(loaded) == outlines(@map)
-  @check_moves(loaded, [])
+  unsaved = copy @map
+  @check_moves(unsaved, @reload())
 }
 
 test "random edits keep every rule" (seed: u64) {
@@ -253,6 +281,12 @@ test "a border's end slides to the nearest place, just when it should" (seed: u6
   set_time_limit(120s)
   var trial = Trial(seed, cities.size)
   trial.run(30, [:split, :split_along_scribble, :merge, :slide, :slide, :slide, :slide])
+}
+
+test "merges leave no stray corners, and no id is used again even after a save" (seed: u64) {
+  set_time_limit(120s)
+  var trial = Trial(seed, cities.size)
+  trial.run(40, [:split, :split, :split, :merge, :merge, :reload])
 }
 
 test "borders that follow streets keep every rule" (seed: u64) {
