@@ -5,7 +5,7 @@ part proofs/drawing_areas
 import ./fraction { Fraction }
 import ./position { Position }
 import ./rows { Entry, Rows }
-import ./segment { Segment, any_clash, swept_area }
+import ./segment { Segment, any_clash, are_apart, swept_area }
 
 // A connected region, which may have holes. Faces are numbered from 0, which is `outside`.
 pub type Face = Int
@@ -28,6 +28,10 @@ pub type Drawing {
   rows: Rows,
 }
   claim are_numbered_below(@edges, @face_count)
+  // No two edges cross, overlap or touch, except at an end of both.
+  claim every i, a in @edges {
+    every j, b in @edges { i == j or are_apart(a.segment, b.segment) }
+  }
 
 // Returns a drawing with an edge for each segment, in order, or none if any two of them clash.
 pub fn Drawing.of(segments: [Frozen<Segment>]) -> Drawing? {

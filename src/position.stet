@@ -1,5 +1,7 @@
 // Places on the map. X grows to the east, and y to the north.
 
+part proofs/position_order
+
 import big { Integer }
 import ./fraction { Fraction, common_factor, exact_quotient }
 
@@ -79,7 +81,7 @@ pub fn Position.halfway_to(self, other: Position) -> Position {
 
 // Returns -1, 0 or 1, as this is west of the other, level with it or east of it.
 pub fn Position.compare_x(self, other: Position) -> Int {
-  claim result == sign_of(@x.value() * other.scale.value() - other.x.value() * @scale.value())
+  claim result == sign_of(x_gap(self, other))
 
   proof ranks_keep_order(
     @x_rank,
@@ -95,7 +97,7 @@ pub fn Position.compare_x(self, other: Position) -> Int {
 
 // Returns -1, 0 or 1, as this is south of the other, level with it or north of it.
 pub fn Position.compare_y(self, other: Position) -> Int {
-  claim result == sign_of(@y.value() * other.scale.value() - other.y.value() * @scale.value())
+  claim result == sign_of(y_gap(self, other))
 
   proof ranks_keep_order(
     @y_rank,
@@ -112,6 +114,8 @@ pub fn Position.compare_y(self, other: Position) -> Int {
 // Orders positions from west to east, and then from south to north. So it also orders those on any
 // one line from end to end.
 pub fn Position.compare(self, other: Position) -> Int {
+  claim result == order_of(self, other)
+
   by_x = @compare_x(other)
   if by_x != 0 { by_x } else { @compare_y(other) }
 }
@@ -128,6 +132,24 @@ fn rank(number: Integer, scale: Integer) -> Rank? {
 
 pub spec fn sign_of(number: Int) -> Int {
   if number > 0 { 1 } else if number < 0 { -1 } else { 0 }
+}
+
+// How far east of `b` the place `a` is, times the positive number that clears their denominators.
+pub spec fn x_gap(a: Position, b: Position) -> Int {
+  opaque
+  a.x.value() * b.scale.value() - b.x.value() * a.scale.value()
+}
+
+// The same, for how far north it is.
+pub spec fn y_gap(a: Position, b: Position) -> Int {
+  opaque
+  a.y.value() * b.scale.value() - b.y.value() * a.scale.value()
+}
+
+// This is 0 exactly when the two are the same place. Proofs can't use `==` for that, since it's
+// only tested that a Position is in its lowest terms.
+pub spec fn order_of(a: Position, b: Position) -> Int {
+  if x_gap(a, b) != 0 { sign_of(x_gap(a, b)) } else { sign_of(y_gap(a, b)) }
 }
 
 spec fn is_rank(found: Int, number: Int, scale: Int) -> Bool {

@@ -1,10 +1,10 @@
 // Straight segments between positions, and exact tests of how they meet.
 
-part proofs/segment_areas
+part proofs/segment_areas, proofs/segment_meetings
 
 import big { Integer }
 import ./fraction { Fraction }
-import ./position { Position, Rank, sign_of }
+import ./position { Position, Rank, order_of, sign_of }
 
 // The smallest upright rectangle of ranks that holds a segment.
 pub data Bounds { west: Rank, east: Rank, south: Rank, north: Rank }
@@ -30,6 +30,10 @@ pub type Segment {
   claim @a.value() == @from.y.value() * @to.scale.value() - @to.y.value() * @from.scale.value()
   claim @b.value() == @to.x.value() * @from.scale.value() - @from.x.value() * @to.scale.value()
   claim @c.value() == @from.x.value() * @to.y.value() - @to.x.value() * @from.y.value()
+  claim @bounds.west == min(@from.x_rank, @to.x_rank)
+    and @bounds.east == max(@from.x_rank, @to.x_rank)
+    and @bounds.south == min(@from.y_rank, @to.y_rank)
+    and @bounds.north == max(@from.y_rank, @to.y_rank)
 
 pub fn Segment.new(take from: Position, take to: Position) -> Segment {
   bounds = Bounds {
@@ -56,19 +60,34 @@ pub fn Segment.side_of(self, place: Position) -> Int {
 // Returns 1 if the other heads to the left of this one, -1 if to the right, and 0 if it's parallel.
 pub fn Segment.turn_to(self, other: Segment) -> Int { @a.mul(other.b).compare(@b.mul(other.a)) }
 
-pub fn Segment.ends_at(self, place: Position) -> Bool { @from == place or @to == place }
+pub fn Segment.ends_at(self, place: Position) -> Bool {
+  claim result == @is_end(place)
+
+  @from.compare(place) == 0 or @to.compare(place) == 0
+}
 
 // Returns true if the place is on the segment, and isn't one of its ends.
 pub fn Segment.passes_through(self, place: Position) -> Bool {
+  claim result == is_between(@from, @to, place)
+
+  proof within_bounds(self, place)
   @bounds.has(place) and @from.compare(place) * place.compare(@to) > 0 and @side_of(place) == 0
 }
 
 pub fn Segment.has(self, place: Position) -> Bool {
+  claim result == @holds(place)
+
+  proof within_bounds(self, place)
   @bounds.has(place) and (@ends_at(place) or @passes_through(place))
 }
 
 // Returns true if each has an end on either side of the other.
 pub fn Segment.crosses(self, other: Segment) -> Bool {
+  claim result
+    == (@bounds.overlaps(other.bounds) and straddles(self, other) and straddles(other, self))
+
+  proof ends_are_in_line(self, other.from)
+  proof ends_are_in_line(self, other.to)
   @bounds.overlaps(other.bounds)
     and not @ends_at(other.from)
     and not @ends_at(other.to)
@@ -78,6 +97,9 @@ pub fn Segment.crosses(self, other: Segment) -> Bool {
 
 // Returns true if the two meet anywhere other than at one end of each.
 pub fn Segment.clashes_with(self, other: Segment) -> Bool {
+  claim if not result { are_apart(self, other) }
+
+  proof clashes_are_found(self, other)
   @crosses(other)
     or @passes_through(other.from)
     or @passes_through(other.to)
@@ -147,12 +169,28 @@ pub fn swept_area(segments: [Frozen<Segment>]) -> Fraction {
 
 // Returns true if any two of the segments clash.
 pub fn any_clash(segments: [Frozen<Segment>]) -> Bool {
+  claim if not result { are_all_apart(segments) }
+
   // In this order, each segment need only be tried against those that start before it ends.
   var order = List.filled_by(segments.size, at => (segments[at].bounds, at))
   order.sort_by_int(((bounds, _)) => bounds.west)
 
+  proof bounds_separate(segments)
+  prove every each in order {
+    0 <= each.1 < segments.size and each.0 == segments[each.1].bounds
+  }
+
+  prove every i in 0..segments.size { order.has((segments[i].bounds, i)) }
   for done, (bounds, at) in order {
-    for (other_bounds, other) in order[done + 1..] {
+    invariant every i in 0..done {
+      every j in i + 1..order.size { are_apart(segments[order[i].1], segments[order[j].1]) }
+    }
+
+    for tried, (other_bounds, other) in order[done + 1..] {
+      invariant every j in done + 1..done + 1 + tried {
+        are_apart(segments[at], segments[order[j].1])
+      }
+
       if other_bounds.west > bounds.east { break }
       if bounds.overlaps(other_bounds) and segments[at].clashes_with(segments[other]) {
         return true
@@ -163,9 +201,39 @@ pub fn any_clash(segments: [Frozen<Segment>]) -> Bool {
   false
 }
 
+// The place is in line with the other two, and strictly between them.
+pub spec fn is_between(from: Position, to: Position, place: Position) -> Bool {
+  leftness(from, to, place) == 0
+    and order_of(from, place) != 0
+    and order_of(from, place) == order_of(place, to)
+}
+
+pub spec fn Segment.is_end(self, place: Position) -> Bool {
+  order_of(@from, place) == 0 or order_of(@to, place) == 0
+}
+
+pub spec fn Segment.holds(self, place: Position) -> Bool {
+  @is_end(place) or is_between(@from, @to, place)
+}
+
+// Any place that the two share, with fractions or without, is an end of both.
+pub spec fn are_apart(a: Segment, b: Segment) -> Bool {
+  opaque
+  every place: Position {
+    if a.holds(place) and b.holds(place) { a.is_end(place) and b.is_end(place) }
+  }
+}
+
+pub spec fn are_all_apart(segments: [Frozen<Segment>]) -> Bool {
+  every i, a in segments {
+    every j, b in segments { i == j or are_apart(a, b) }
+  }
+}
+
 // The cross product of `to - from` and `place - from`, times the positive number that clears their
 // denominators. It's 0 exactly when the three are in line.
 spec fn leftness(from: Position, to: Position, place: Position) -> Int {
+  opaque
   (x1, y1, w1) = (from.x.value(), from.y.value(), from.scale.value())
   (x2, y2, w2) = (to.x.value(), to.y.value(), to.scale.value())
   (x3, y3, w3) = (place.x.value(), place.y.value(), place.scale.value())
