@@ -1,11 +1,11 @@
 // Finds the faces that a set of segments divides the plane into. It knows nothing of zones.
 
-part proofs/drawing_areas
+part proofs/drawing_areas, proofs/drawing_rays
 
 import ./fraction { Fraction }
 import ./position { Position }
 import ./rows { Entry, Rows }
-import ./segment { Segment, any_clash, are_apart, swept_area }
+import ./segment { Segment, any_clash, are_apart, passage_by_bounds, swept_area }
 
 // A connected region, which may have holes. Faces are numbered from 0, which is `outside`.
 pub type Face = Int
@@ -28,6 +28,7 @@ pub type Drawing {
   rows: Rows,
 }
   claim are_numbered_below(@edges, @face_count)
+  claim @rows.indexes(segments_of(@edges))
   // No two edges cross, overlap or touch, except at an end of both.
   claim every i, a in @edges {
     every j, b in @edges { i == j or are_apart(a.segment, b.segment) }
@@ -67,10 +68,20 @@ pub fn Drawing.of(segments: [Frozen<Segment>]) -> Drawing? {
 
 // Returns the face that holds the place. For a place on an edge, it's the face just to the east, or
 // just to the north if the edge runs due east from there.
-pub fn Drawing.face_at(self, place: Position) -> Face { face_east_of(@edges, @rows, place) }
+pub fn Drawing.face_at(self, place: Position) -> Face {
+  claim result == ray_total(@edges, place)
+
+  face_east_of(@edges, @rows, place)
+}
 
 // Returns an edge that has the place and meets the condition, if there is one.
 pub fn Drawing.edge_at(self, place: Position, is_wanted: pure fn(Edge) -> Bool) -> read Edge? {
+  claim (result is not none) == any edge in @edges { is_wanted(edge) and edge.segment.holds(place) }
+  claim if result is some(edge) {
+    @edges.has(edge) and is_wanted(edge) and edge.segment.holds(place)
+  }
+
+  proof holders_are_near(@edges, @rows, place)
   for entry in @rows.near(place.y_rank) {
     if not entry.bounds.has(place) { continue }
     edge = @edges[entry.at]
@@ -103,8 +114,21 @@ pub fn Drawing.rings_of(self, face: Face) -> List<List<Position>> {
 // start, in any order. The ray starts a hair to the east and runs a far finer hair to the north, so
 // that it never meets a corner.
 fn face_east_of(edges: [Edge], rows: Rows, place: Position) -> Face {
+  claim if rows.indexes(segments_of(edges)) { result == ray_total(edges, place) }
+
+  proof ray_meets_near(edges, rows, place)
+  row = rows.near(place.y_rank)
   var face = outside
-  for Entry { at, bounds } in rows.near(place.y_rank) {
+  for done, Entry { at, bounds } in row {
+    invariant if rows.indexes(segments_of(edges)) {
+      face == row[..done].sum(entry => entry_change(entry, edges, place))
+    }
+
+    prove if rows.indexes(segments_of(edges)) and bounds.south <= place.y_rank <= bounds.north {
+      0 <= at < edges.size and bounds == edges[at].segment.bounds
+    }
+
+    proof if at < edges.size { passage_by_bounds(edges[at].segment, place) }
     if bounds.east < place.x_rank or not bounds.south <= place.y_rank <= bounds.north { continue }
     Edge { segment, left, right } = edges[at]
 
@@ -202,4 +226,15 @@ fn Step.is_before(self, other: Step, edges: [Edge]) -> Bool {
 // Due north counts as east, and due south doesn't.
 fn Step.heads_east(self, edges: [Edge]) -> Bool {
   @start(edges).compare(@reversed().start(edges)) < 0
+}
+
+// How much the face's number changes, where the ray east from the place meets the edge.
+pub spec fn Edge.change(self, place: Position) -> Int {
+  passage = @segment.passage(place)
+  if passage > 0 { @left - @right } else if passage < 0 { @right - @left } else { 0 }
+}
+
+// What `face_east_of` would find if it tried every edge, and took no shortcuts.
+pub spec fn ray_total(edges: [Edge], place: Position) -> Int {
+  edges.sum(edge => edge.change(place))
 }

@@ -1,10 +1,10 @@
 // Straight segments between positions, and exact tests of how they meet.
 
-part proofs/segment_areas, proofs/segment_meetings
+part proofs/segment_areas, proofs/segment_meetings, proofs/segment_passages
 
 import big { Integer }
 import ./fraction { Fraction }
-import ./position { Position, Rank, order_of, sign_of }
+import ./position { Position, Rank, order_of, sign_of, y_gap }
 
 // The smallest upright rectangle of ranks that holds a segment.
 pub data Bounds { west: Rank, east: Rank, south: Rank, north: Rank }
@@ -214,6 +214,16 @@ pub spec fn Segment.is_end(self, place: Position) -> Bool {
 
 pub spec fn Segment.holds(self, place: Position) -> Bool {
   @is_end(place) or is_between(@from, @to, place)
+}
+
+// This is 1 if the segment passes east of the place heading north, -1 if it does so heading south,
+// and otherwise 0. An end that's level with the place counts as south of it, and a segment that
+// holds the place isn't east of it. Added up around a ring, it says whether the ring surrounds a
+// spot a hair east of the place, and a far finer hair north.
+pub spec fn Segment.passage(self, place: Position) -> Int {
+  opaque
+  heading = Int(y_gap(@to, place) > 0) - Int(y_gap(@from, place) > 0)
+  if sign_of(leftness(@from, @to, place)) == heading { heading } else { 0 }
 }
 
 // Any place that the two share, with fractions or without, is an end of both.

@@ -68,7 +68,7 @@ proof fn parallel(x1: Int, y1: Int, x2: Int, y2: Int) {
   claim if x1 != 0 and sign_of(x1) == sign_of(x2) { sign_of(y1) == sign_of(y2) }
 }
 
-proof fn within_bounds(segment: Segment, place: Position) {
+pub proof fn within_bounds(segment: Segment, place: Position) {
   claim if segment.holds(place) { segment.bounds.has(place) }
 
   ranks_follow_gaps(segment.from, place)
