@@ -6,6 +6,7 @@ import ./fraction { Fraction }
 import ./position { Position }
 import ./rows { Entry, Rows }
 import ./segment { Segment, any_clash, are_apart, passage_by_bounds, swept_area }
+import ./sweep { faces_fit }
 
 // A connected region, which may have holes. Faces are numbered from 0, which is `outside`.
 pub type Face = Int
@@ -29,6 +30,7 @@ pub type Drawing {
 }
   claim are_numbered_below(@edges, @face_count)
   claim @rows.indexes(segments_of(@edges))
+  claim has_one_face_everywhere(@edges)
   // No two edges cross, overlap or touch, except at an end of both.
   claim every i, a in @edges {
     every j, b in @edges { i == j or are_apart(a.segment, b.segment) }
@@ -63,6 +65,7 @@ pub fn Drawing.of(segments: [Frozen<Segment>]) -> Drawing? {
     }
   }
 
+  if not faces_fit(edges) { panic("the faces of segments that don't clash fit together") }
   Drawing { edges, face_count, rings, rows }
 }
 
@@ -237,4 +240,31 @@ pub spec fn Edge.change(self, place: Position) -> Int {
 // What `face_east_of` would find if it tried every edge, and took no shortcuts.
 pub spec fn ray_total(edges: [Edge], place: Position) -> Int {
   edges.sum(edge => edge.change(place))
+}
+
+// This is 1 if the ray east from the place leaves the face at this edge, and -1 if it enters it.
+pub spec fn Edge.exits(self, face: Face, place: Position) -> Int {
+  passage = @segment.passage(place)
+  sides = Int(@left == face) - Int(@right == face)
+  if passage > 0 { sides } else if passage < 0 { -sides } else { 0 }
+}
+
+// How many times the face's own edges wind around the place: 1 if it's inside them, and 0 if not.
+pub spec fn winding(edges: [Edge], face: Face, place: Position) -> Int {
+  edges.sum(edge => edge.exits(face, place))
+}
+
+// The place is inside the edges of the face that the ray finds, and of no other. The edges of
+// `outside` run clockwise, so they wind -1 times around a place that isn't in it.
+pub spec fn is_in_one_face(edges: [Edge], place: Position) -> Bool {
+  every face: Face {
+    winding(edges, face, place) == Int(face == ray_total(edges, place)) - Int(face == outside)
+  }
+}
+
+// That goes for every place whose y is a whole number, and so for every Point.
+pub spec fn has_one_face_everywhere(edges: [Edge]) -> Bool {
+  every place: Position {
+    if place.y_rank % 2 == 0 { is_in_one_face(edges, place) }
+  }
 }

@@ -125,6 +125,17 @@ pub fn Segment.crossing(self, other: Segment) -> Position? {
   place
 }
 
+// Returns -1, 0 or 1, as this is west of the other at this height, meets it there or
+// is east of it. Neither may run due east or west.
+pub fn Segment.compare_at(self, other: Segment, y: Int) -> Int {
+  claim result == order_at(self, other, y)
+
+  ours = @b.mul_int(y).add(@c).mul(other.a)
+  theirs = other.b.mul_int(y).add(other.c).mul(@a)
+  prove gap_at(self, other, y) == theirs.value() - ours.value()
+  theirs.compare(ours) * @a.sign() * other.a.sign()
+}
+
 // Divides the segment at those of the places that it passes through, and returns the pieces in
 // order.
 pub fn Segment.divided_at(self, places: [Position]) -> List<Frozen<Segment>> {

@@ -38,3 +38,144 @@ proof fn turning(x1: Int, y1: Int, x2: Int, y2: Int, turn: Int, scale: Int) {
   claim if heading != 0 and x1 > 0 and x2 > 0 { sign_of(turn) == heading }
   claim if heading != 0 and x1 < 0 and x2 < 0 { sign_of(turn) == -heading }
 }
+
+// The segment passes the line that runs a hair north of this rank, if the rank is even.
+pub spec fn Segment.spans(self, y_rank: Int) -> Bool { @bounds.south <= y_rank < @bounds.north }
+
+// A ray at a whole height that meets the first segment goes on to meet the second, if that's there.
+pub spec fn is_west_of(first: Segment, second: Segment) -> Bool {
+  opaque
+  every place: Position {
+    if place.y_rank % 2 == 0 and first.passage(place) != 0 and second.spans(place.y_rank) {
+      second.passage(place) != 0
+    }
+  }
+}
+
+// At a height y, a segment is where x is -(b y + c) / a.
+pub spec fn order_at(first: Segment, second: Segment, y: Int) -> Int {
+  sign_of(gap_at(first, second, y)) * sign_of(first.a.value()) * sign_of(second.a.value())
+}
+
+spec fn gap_at(first: Segment, second: Segment, y: Int) -> Int {
+  opaque
+  (second.b.value() * y + second.c.value()) * first.a.value()
+    - (first.b.value() * y + first.c.value()) * second.a.value()
+}
+
+spec fn heading_of(segment: Segment) -> Int { sign_of(segment.to.y_rank - segment.from.y_rank) }
+
+pub proof fn passage_at_whole_height(segment: Segment, place: Position) {
+  require place.y_rank % 2 == 0
+
+  claim segment.passage(place)
+    == if segment.spans(place.y_rank)
+        and side(segment.from, segment.to, place) == heading_of(segment) {
+          heading_of(segment)
+        } else {
+          0
+        }
+
+  claim if segment.spans(place.y_rank) { sign_of(segment.a.value()) == -heading_of(segment) }
+
+  ranks_follow_gaps(segment.from, place)
+  ranks_follow_gaps(segment.to, place)
+  ranks_follow_gaps(segment.from, segment.to)
+  prove segment.a.value() == y_gap(segment.from, segment.to)
+}
+
+// Two straight lines that are in order at two heights are in order between them.
+proof fn in_order_between(first: Segment, second: Segment, low: Int, y: Int, high: Int) {
+  require low <= y <= high, order_at(first, second, low) <= 0, order_at(first, second, high) <= 0
+
+  claim order_at(first, second, y) <= 0
+
+  if low < y < high {
+    (bottom, top) = (gap_at(first, second, low), gap_at(first, second, high))
+    weighted_sum(high - y, bottom, y - low, top, high - low, gap_at(first, second, y))
+  }
+}
+
+proof fn meets_in_order(first: Segment, second: Segment, place: Position) {
+  require place.y_rank % 2 == 0, first.passage(place) != 0, second.spans(place.y_rank)
+  require first.bounds.east < second.bounds.west or order_at(first, second, place.y_rank / 2) <= 0
+
+  claim second.passage(place) != 0
+
+  passage_at_whole_height(first, place)
+  passage_at_whole_height(second, place)
+  if first.bounds.east < second.bounds.west {
+    passage_by_bounds(first, place)
+    passage_by_bounds(second, place)
+    ranks_follow_gaps(second.from, place)
+    ranks_follow_gaps(second.to, place)
+    return
+  }
+
+  y = place.y_rank / 2
+  (ours, theirs) = (leftness(first.from, first.to, place), leftness(second.from, second.to, place))
+  line_at_height(first, place, y)
+  line_at_height(second, place, y)
+  prove theirs * first.a.value() - ours * second.a.value()
+    == gap_at(first, second, y) * place.scale.value()
+  west_of_both(
+    first.a.value(),
+    ours,
+    second.a.value(),
+    theirs,
+    gap_at(first, second, y),
+    place.scale.value(),
+  )
+}
+
+proof fn line_at_height(segment: Segment, place: Position, y: Int) {
+  require place.y_rank == 2 * y
+
+  claim leftness(segment.from, segment.to, place)
+    == segment.a.value() * place.x.value()
+      + (segment.b.value() * y + segment.c.value()) * place.scale.value()
+
+  prove place.y.value() == y * place.scale.value()
+
+  leftness_by_line(segment, place)
+}
+
+proof fn leftness_by_line(segment: Segment, place: Position) {
+  claim leftness(segment.from, segment.to, place)
+    == segment.a.value() * place.x.value()
+      + segment.b.value() * place.y.value()
+      + segment.c.value() * place.scale.value()
+}
+
+proof fn west_of_both(a1: Int, left1: Int, a2: Int, left2: Int, gap: Int, scale: Int) {
+  require a1 != 0, a2 != 0, scale > 0, left2 * a1 - left1 * a2 == gap * scale
+  require sign_of(left1) == -sign_of(a1), sign_of(gap) * sign_of(a1) * sign_of(a2) <= 0
+
+  claim sign_of(left2) == -sign_of(a2)
+}
+
+// The whole heights that both span are all from `low` to `high`.
+pub proof fn west_throughout(first: Segment, second: Segment, low: Int, high: Int) {
+  require max(first.bounds.south, second.bounds.south) > 2 * (low - 1)
+  require min(first.bounds.north, second.bounds.north) <= 2 * (high + 1)
+
+  claim if first.bounds.east < second.bounds.west
+      or (order_at(first, second, low) <= 0 and order_at(first, second, high) <= 0) {
+    is_west_of(first, second)
+  }
+
+  is_clear = first.bounds.east < second.bounds.west
+  if not is_clear and (order_at(first, second, low) > 0 or order_at(first, second, high) > 0) {
+    return
+  }
+
+  prove every place: Position {
+    if place.y_rank % 2 == 0 and first.passage(place) != 0 and second.spans(place.y_rank) {
+      second.passage(place) != 0
+    }
+  } by {
+    passage_at_whole_height(first, place)
+    if not is_clear { in_order_between(first, second, low, place.y_rank / 2, high) }
+    meets_in_order(first, second, place)
+  }
+}
