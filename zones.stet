@@ -99,6 +99,7 @@ export fn ZoneMap.zones(self) -> List<ZoneId> { @layout.zones.sorted_by(zone => 
 // belongs to the zone just east of it, or just north if the border runs due east from there. A
 // point on the city's outline belongs to the zone that has the outline just counterclockwise of it.
 export fn ZoneMap.zone_at(self, point: Point) -> ZoneId? {
+  claim @layout.is_zone_at(result, Position.at(point))
   claim every each in @assignments {
     if each.restaurant.location == point { result == each.zone }
   }

@@ -2,10 +2,13 @@
 
 import big { Integer }
 import ./fraction { Fraction }
-import ./position { Point, Position }
+import ./position { Point, Position, order_of, points_are_distinct }
 import ./refusal { BadInput }
 import ./rows { Rows }
-import ./segment { Segment, any_clash, divide, dividing_in_turn, swept_area }
+import ./segment {
+  Segment, any_clash, divide, dividing_in_turn, is_simple_ring, retrace, retracing_in_turn,
+  swept_area, total_passage,
+}
 
 // The outline runs counterclockwise, so the city is on the left of each of its sides.
 pub type City {
@@ -13,6 +16,7 @@ pub type City {
   pub readonly sides: List<Frozen<Segment>>,
   rows: Rows,
 }
+  claim is_simple_ring(@sides)
 
 // Takes the corners in either direction. One may be repeated in a row, or at both ends of the list.
 pub fn City.new(outline: [Point]) -> City fails BadInput {
@@ -27,6 +31,14 @@ pub fn City.new(outline: [Point]) -> City fails BadInput {
   })
 
   if Set.of(corners).size < corners.size or any_clash(sides) { fail :outline_crosses_itself }
+  prove every at, side in sides { side.from == Position.at(corners[at]) }
+  prove every i in 0..sides.size {
+    every j in 0..sides.size { i == j or order_of(sides[i].from, sides[j].from) != 0 }
+  } by {
+    points_are_distinct(corners[i], corners[j])
+    prove i == j or corners[i] != corners[j]
+  }
+
   City { corners, rows: Rows.of(sides), sides }
 }
 
@@ -36,7 +48,7 @@ pub fn City.is_on_outline(self, place: Position) -> Bool { @side_with(place) is 
 
 // Returns the outline's sides, divided at those of the places that are on them.
 pub fn City.sides_divided_at(self, places: [Position]) -> List<Frozen<Segment>> {
-  claim divide(result, @sides)
+  claim divide(result, @sides) and retrace(result, @sides)
 
   var places_on = List.filled(@sides.size, List<Position>())
   for place in places {
@@ -46,7 +58,7 @@ pub fn City.sides_divided_at(self, places: [Position]) -> List<Frozen<Segment>> 
   var pieces = List<Frozen<Segment>>()
   for at, side in @sides {
     // The pieces so far sweep the same area as the sides that are done.
-    invariant divide(pieces, @sides[..at])
+    invariant divide(pieces, @sides[..at]) and retrace(pieces, @sides[..at])
 
     // Most sides are left whole, and every layout shares those.
     more: List<Frozen<Segment>> = if places_on[at].is_empty() {
@@ -56,6 +68,7 @@ pub fn City.sides_divided_at(self, places: [Position]) -> List<Frozen<Segment>> 
     }
 
     proof dividing_in_turn(pieces, @sides[..at], more, side)
+    proof retracing_in_turn(pieces, @sides[..at], more, side)
     pieces.append(more)
   }
 
@@ -108,4 +121,13 @@ fn twice_signed_area(corners: [Point]) -> i128 {
   }
 
   total
+}
+
+pub spec fn City.has_on_outline(self, place: Position) -> Bool {
+  any side in @sides { side.holds(place) }
+}
+
+// The place is on the outline, or the outline winds around it.
+pub spec fn City.has(self, place: Position) -> Bool {
+  @has_on_outline(place) or total_passage(@sides, place) != 0
 }

@@ -28,7 +28,7 @@ pub type Drawing {
   rings: List<Ring>,
   rows: Rows,
 }
-  claim are_numbered_below(@edges, @face_count)
+  claim @face_count >= 1 and are_numbered_below(@edges, @face_count)
   claim @rows.indexes(segments_of(@edges))
   claim has_one_face_everywhere(@edges)
   // No two edges cross, overlap or touch, except at an end of both.
@@ -77,18 +77,31 @@ pub fn Drawing.face_at(self, place: Position) -> Face {
   face_east_of(@edges, @rows, place)
 }
 
-// Returns an edge that has the place and meets the condition, if there is one.
-pub fn Drawing.edge_at(self, place: Position, is_wanted: pure fn(Edge) -> Bool) -> read Edge? {
-  claim (result is not none) == any edge in @edges { is_wanted(edge) and edge.segment.holds(place) }
-  claim if result is some(edge) {
-    @edges.has(edge) and is_wanted(edge) and edge.segment.holds(place)
+// Returns an edge that has the place, if there is one.
+pub fn Drawing.edge_at(self, place: Position) -> read Edge? {
+  claim (result is not none) == any edge in @edges { edge.segment.holds(place) }
+  claim if result is some(edge) { @edges.has(edge) and edge.segment.holds(place) }
+
+  proof holders_are_near(@edges, @rows, place)
+  for entry in @rows.near(place.y_rank) {
+    if entry.bounds.has(place) and @edges[entry.at].segment.has(place) { return @edges[entry.at] }
   }
+
+  none
+}
+
+// Returns an edge that runs on from the place with `outside` on its right, if there is one.
+pub fn Drawing.outline_from(self, place: Position) -> read Edge? {
+  claim (result is not none) == any edge in @edges { edge.is_outline_from(place) }
+  claim if result is some(edge) { @edges.has(edge) and edge.is_outline_from(place) }
 
   proof holders_are_near(@edges, @rows, place)
   for entry in @rows.near(place.y_rank) {
     if not entry.bounds.has(place) { continue }
     edge = @edges[entry.at]
-    if is_wanted(edge) and edge.segment.has(place) { return edge }
+    if edge.right == outside and edge.segment.has(place) and edge.segment.to.compare(place) != 0 {
+      return edge
+    }
   }
 
   none
@@ -257,8 +270,9 @@ pub spec fn winding(edges: [Edge], face: Face, place: Position) -> Int {
 // The place is inside the edges of the face that the ray finds, and of no other. The edges of
 // `outside` run clockwise, so they wind -1 times around a place that isn't in it.
 pub spec fn is_in_one_face(edges: [Edge], place: Position) -> Bool {
-  every face: Face {
-    winding(edges, face, place) == Int(face == ray_total(edges, place)) - Int(face == outside)
+  found = ray_total(edges, place)
+  Int.min_value() <= found <= Int.max_value() and every face: Face {
+    winding(edges, face, place) == Int(face == found) - Int(face == outside)
   }
 }
 

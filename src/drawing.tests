@@ -48,6 +48,6 @@ test "islands that touch at their east end make one hole" {
 test "a loose segment has one face on both sides" {
   drawing = draw(path([(1, 1), (2, 3)]) + square(0, 4))
   expect drawing.face_count == 2 and drawing.edges[0].left == 1 and drawing.edges[0].right == 1
-  expect drawing.edge_at(at(2, 3), _ => true)?.right == 1
-  expect drawing.edge_at(at(2, 2), _ => true) is none
+  expect drawing.edge_at(at(2, 3))?.right == 1
+  expect drawing.edge_at(at(2, 2)) is none
 }

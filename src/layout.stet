@@ -1,7 +1,11 @@
 // A city divided into zones. A Layout never changes, so an edit makes a new one.
 
+part proofs/layout_points
+
 import ./city { City }
-import ./drawing { Drawing, Face, enclosing_the_pieces, fills, outside }
+import ./drawing {
+  Drawing, Face, enclosing_the_pieces, fills, follow, following_the_pieces, outside, winding,
+}
 import ./fraction { Fraction }
 import ./position { Corner, Position }
 import ./refusal { Refusal, ZoneId }
@@ -33,7 +37,7 @@ pub type Layout {
 }
   claim @zones.size == @drawing.face_count - 1
     and every zone in @zones { @zones.count_of(zone) == 1 }
-  claim fills(@drawing.edges, @city.sides)
+  claim fills(@drawing.edges, @city.sides) and follow(@drawing.edges, @city.sides)
 
 // Returns the layout in which one zone covers the city.
 pub fn Layout.undivided(take city: Frozen<City>, zone: ZoneId) -> Layout {
@@ -53,7 +57,9 @@ pub fn Layout.of_borders(take city: Frozen<City>, borders: [Border]) -> Layout f
 // Draws the segments in the city. The drawing's edges are those segments, in order, and then the
 // pieces that their ends divide the outline into.
 pub fn draw(city: City, segments: [Frozen<Segment>]) -> Drawing fails Refusal {
-  claim if succeeds { fills(result.edges, city.sides) }
+  claim if succeeds {
+    fills(result.edges, city.sides) and follow(result.edges, city.sides)
+  }
 
   ends = segments.flat_map(segment => [segment.from, segment.to])
   pieces = city.sides_divided_at(ends)
@@ -65,6 +71,7 @@ pub fn draw(city: City, segments: [Frozen<Segment>]) -> Drawing fails Refusal {
   }
 
   proof enclosing_the_pieces(drawing.edges, segments, outline, city.sides)
+  proof following_the_pieces(drawing.edges, segments, outline, city.sides)
   drawing
 }
 
@@ -76,7 +83,7 @@ pub fn Layout.of_drawing(
   borders: [Border],
 ) -> Layout fails Refusal {
   require not borders.is_empty()
-  proved require fills(drawing.edges, city.sides)
+  proved require fills(drawing.edges, city.sides) and follow(drawing.edges, city.sides)
 
   var named = List<ZoneId?>.filled(drawing.face_count - 1, none)
   for at, border in borders {
@@ -104,9 +111,12 @@ pub fn Layout.borders(self) -> List<Border> {
 
 // Returns the zone that has the place, or none if it's outside the city.
 pub fn Layout.zone_at(self, place: Position) -> ZoneId? {
+  claim if place.y_rank % 2 == 0 { @is_zone_at(result, place) }
+
   // East of a place on the outline there may be no zone, so it goes with the outline just ahead.
-  ahead = @drawing.edge_at(place, edge => edge.right == outside and edge.segment.to != place)
-  @zone_of(ahead?.left else @drawing.face_at(place))
+  face = @drawing.outline_from(place)?.left else @drawing.face_at(place)
+  proof if place.y_rank % 2 == 0 { face_has_the_place(self, face, place) }
+  @zone_of(face)
 }
 
 // Returns the zones that share a stretch of border with this one, oldest first.
@@ -136,4 +146,20 @@ fn Layout.zone_of(self, face: Face) -> ZoneId? {
 pub fn Layout.face_of(self, zone: ZoneId) -> Face {
   at = @zones.find(zone) else fail Refusal.no_such_zone(zone)
   at + 1
+}
+
+// The place is in the zone by the rule in README.md, and judging by that zone's own edges alone.
+pub spec fn Layout.zone_has(self, at: Int, place: Position) -> Bool {
+  if @city.has_on_outline(place) {
+    any edge in @drawing.edges { edge.left == at + 1 and edge.is_outline_from(place) }
+  } else {
+    winding(@drawing.edges, at + 1, place) != 0
+  }
+}
+
+// A place in the city is in the zone that was found, and in no other. Any other place is in none.
+pub spec fn Layout.is_zone_at(self, found: ZoneId?, place: Position) -> Bool {
+  (found is not none) == @city.has(place)
+    and (if found is some(zone) { @zones.has(zone) })
+    and every at, zone in @zones { @zone_has(at, place) == (found == zone) }
 }

@@ -139,7 +139,7 @@ pub fn Segment.compare_at(self, other: Segment, y: Int) -> Int {
 // Divides the segment at those of the places that it passes through, and returns the pieces in
 // order.
 pub fn Segment.divided_at(self, places: [Position]) -> List<Frozen<Segment>> {
-  claim divide(result, [Frozen.of(copy self)])
+  claim divide(result, [Frozen.of(copy self)]) and retrace(result, [Frozen.of(copy self)])
 
   direction = @from.compare(@to)
   var stops = places.filter(place => @passes_through(place))
@@ -148,11 +148,13 @@ pub fn Segment.divided_at(self, places: [Position]) -> List<Frozen<Segment>> {
   var pieces = List<Frozen<Segment>>(), rest = Frozen.of(copy self)
   for stop in stops {
     invariant divide(pieces + [rest], [Frozen.of(copy self)])
+    invariant retrace(pieces + [rest], [Frozen.of(copy self)])
 
     if not rest.passes_through(stop) { continue }  // It was listed twice.
     piece = Frozen.of(Segment(copy rest.from, stop))
     after = Frozen.of(Segment(stop, copy rest.to))
     proof dividing_the_last(pieces, rest, piece, after, [Frozen.of(copy self)])
+    proof retracing_the_last(pieces, rest, piece, after, [Frozen.of(copy self)])
     pieces.push(piece)
     rest = after
   }
@@ -227,6 +229,12 @@ pub spec fn Segment.holds(self, place: Position) -> Bool {
   @is_end(place) or is_between(@from, @to, place)
 }
 
+// The segment has the place, and goes on from it.
+pub spec fn Segment.leads_from(self, place: Position) -> Bool {
+  opaque
+  @holds(place) and order_of(@to, place) != 0
+}
+
 // This is 1 if the segment passes east of the place heading north, -1 if it does so heading south,
 // and otherwise 0. An end that's level with the place counts as south of it, and a segment that
 // holds the place isn't east of it. Added up around a ring, it says whether the ring surrounds a
@@ -235,6 +243,22 @@ pub spec fn Segment.passage(self, place: Position) -> Int {
   opaque
   heading = Int(y_gap(@to, place) > 0) - Int(y_gap(@from, place) > 0)
   if sign_of(leftness(@from, @to, place)) == heading { heading } else { 0 }
+}
+
+pub spec fn total_passage(segments: [Frozen<Segment>], place: Position) -> Int {
+  segments.sum(segment => segment.passage(place))
+}
+
+pub spec fn ways_on(segments: [Frozen<Segment>], place: Position) -> Int {
+  segments.count(segment => segment.leads_from(place))
+}
+
+// The pieces run through the same places as the segments, and wind around the same places.
+pub spec fn retrace(pieces: [Frozen<Segment>], segments: [Frozen<Segment>]) -> Bool {
+  every place: Position {
+    total_passage(pieces, place) == total_passage(segments, place)
+      and ways_on(pieces, place) == ways_on(segments, place)
+  }
 }
 
 // Any place that the two share, with fractions or without, is an end of both.

@@ -48,9 +48,7 @@ fn parts_inside(layout: Layout, face: Face, line: [Point]) -> List<Frozen<Segmen
     // Between the places where it meets the edges, the leg is all inside or else not at all.
     for part in leg.divided_at(meeting_places(leg, edges)) {
       middle = part.from.halfway_to(part.to)
-      if drawing.face_at(middle) == face and drawing.edge_at(middle, _ => true) is none {
-        parts.push(part)
-      }
+      if drawing.face_at(middle) == face and drawing.edge_at(middle) is none { parts.push(part) }
     }
   }
 

@@ -3,7 +3,7 @@
 part of drawing
 
 import ../rows { entries_of, reaching }
-import ../segment { within_bounds }
+import ../segment { retrace, total_passage, ways_on, within_bounds }
 
 spec fn segments_of(edges: [Edge]) -> [Frozen<Segment>] { edges.map(edge => edge.segment) }
 
@@ -90,4 +90,69 @@ proof fn holders_are_near(edges: [Edge], rows: Rows, place: Position) {
     entries = entries_of(segments_of(edges))
     prove reaching(entries, place.y_rank).has(entries[at])
   }
+}
+
+// The edge is the stretch of outline that runs on counterclockwise from the place.
+pub spec fn Edge.is_outline_from(self, place: Position) -> Bool {
+  @right == outside and @segment.leads_from(place)
+}
+
+// The edges that have `outside` beside them run along the outline, with it on their right.
+pub spec fn follow(edges: [Edge], outline: [Frozen<Segment>]) -> Bool {
+  (every edge in edges { edge.left != outside }) and every place: Position {
+    winding(edges, outside, place) == -total_passage(outline, place)
+      and edges.count(edge => edge.is_outline_from(place)) == ways_on(outline, place)
+  }
+}
+
+proof fn outside_winding(
+  edges: [Edge],
+  borders: [Frozen<Segment>],
+  pieces: [Frozen<Segment>],
+  place: Position,
+) {
+  require end_in_outline(edges, borders, pieces)
+
+  claim winding(edges, outside, place) == -total_passage(pieces, place)
+  claim edges.count(edge => edge.is_outline_from(place)) == ways_on(pieces, place)
+
+  if not pieces.is_empty() {
+    outside_winding(edges[..edges.size - 1], borders, pieces[..pieces.size - 1], place)
+  }
+}
+
+pub proof fn following_the_pieces(
+  edges: [Edge],
+  borders: [Frozen<Segment>],
+  pieces: [Frozen<Segment>],
+  outline: [Frozen<Segment>],
+) {
+  require end_in_outline(edges, borders, pieces), retrace(pieces, outline)
+
+  claim follow(edges, outline)
+
+  prove every place: Position {
+    winding(edges, outside, place) == -total_passage(pieces, place)
+      and edges.count(edge => edge.is_outline_from(place)) == ways_on(pieces, place)
+  } by {
+    outside_winding(edges, borders, pieces, place)
+  }
+}
+
+// Only a face that has edges can be wound around, so the ray finds one of the drawing's.
+pub proof fn ray_finds_a_face(drawing: Drawing, place: Position) {
+  require place.y_rank % 2 == 0
+
+  spec face = ray_total(drawing.edges, place)
+
+  claim 0 <= face < drawing.face_count
+
+  prove is_in_one_face(drawing.edges, place)
+  unnumbered_faces_are_empty(drawing.edges, drawing.face_count, face, place)
+}
+
+proof fn unnumbered_faces_are_empty(edges: [Edge], count: Int, face: Int, place: Position) {
+  require are_numbered_below(edges, count)
+
+  claim 0 <= face < count or winding(edges, face, place) == 0
 }

@@ -52,3 +52,9 @@ pub proof fn ranks_follow_gaps(a: Position, b: Position) {
   ranks_keep_order(a.x_rank, a.x.value(), a.scale.value(), b.x_rank, b.x.value(), b.scale.value())
   ranks_keep_order(a.y_rank, a.y.value(), a.scale.value(), b.y_rank, b.y.value(), b.scale.value())
 }
+
+pub proof fn points_are_distinct(a: Point, b: Point) {
+  claim a == b or order_of(Position.at(a), Position.at(b)) != 0
+
+  ranks_follow_gaps(Position.at(a), Position.at(b))
+}

@@ -179,3 +179,100 @@ pub proof fn west_throughout(first: Segment, second: Segment, low: Int, high: In
     meets_in_order(first, second, place)
   }
 }
+
+// A stop in a segment changes neither which side of it a place is on, nor which places it has.
+proof fn stopping_on_the_way(whole: Segment, first: Segment, second: Segment, place: Position) {
+  require is_between(whole.from, whole.to, first.to)
+  require first.from == whole.from, first.to == second.from, second.to == whole.to
+
+  claim first.passage(place) + second.passage(place) == whole.passage(place)
+  claim Int(first.leads_from(place)) + Int(second.leads_from(place)) == Int(whole.leads_from(place))
+
+  (from, stop, to) = (whole.from, first.to, whole.to)
+  pieces_have_same_sides(from, stop, to, place)
+  same_heading(from, to, stop)
+  gaps_add(from, stop, place)
+  gaps_add(stop, to, place)
+  prove first.passage(place) + second.passage(place) == whole.passage(place)
+
+  ends_are_in_line(first, place)
+  ends_are_in_line(second, place)
+  orders_add(from, stop, to)
+  orders_add(from, stop, place)
+  orders_add(stop, to, place)
+  all_orders(stop, to, place)
+}
+
+proof fn pieces_have_same_sides(from: Position, stop: Position, to: Position, place: Position) {
+  require is_between(from, to, stop)
+
+  claim side(from, stop, place) == side(from, to, place)
+  claim side(stop, to, place) == side(from, to, place)
+
+  sides_mix(from, to, stop, place, from)
+  sides_mix(from, to, stop, to, place)
+  corners_turn(place, from, stop)
+  corners_turn(place, from, to)
+  corners_turn(to, place, stop)
+  corners_turn(to, place, from)
+}
+
+proof fn retracing_the_last(
+  pieces: [Frozen<Segment>],
+  last: Frozen<Segment>,
+  piece: Frozen<Segment>,
+  after: Frozen<Segment>,
+  whole: [Frozen<Segment>],
+) {
+  require retrace(pieces + [last], whole), is_between(last.from, last.to, piece.to)
+  require piece.from == last.from, piece.to == after.from, after.to == last.to
+
+  claim retrace(pieces + [piece] + [after], whole)
+
+  prove every place: Position {
+    piece.passage(place) + after.passage(place) == last.passage(place)
+      and Int(piece.leads_from(place)) + Int(after.leads_from(place)) == Int(last.leads_from(place))
+  } by {
+    stopping_on_the_way(last, piece, after, place)
+  }
+}
+
+pub proof fn retracing_in_turn(
+  pieces: [Frozen<Segment>],
+  segments: [Frozen<Segment>],
+  more: [Frozen<Segment>],
+  next: Frozen<Segment>,
+) {
+  require retrace(pieces, segments), retrace(more, [next])
+
+  claim retrace(pieces + more, segments + [next])
+}
+
+// Each segment ends where the next one starts, and the last where the first does. They meet nowhere
+// else.
+pub spec fn is_simple_ring(segments: [Frozen<Segment>]) -> Bool {
+  segments.size >= 3 and are_all_apart(segments) and every at, segment in segments {
+    segment.to == segments[if at + 1 < segments.size { at + 1 } else { 0 }].from
+      and every other in 0..segments.size {
+        other == at or order_of(segment.from, segments[other].from) != 0
+      }
+  }
+}
+
+// There's exactly one way on from each place that a ring has.
+pub proof fn ring_leads_on(ring: [Frozen<Segment>], place: Position) {
+  require is_simple_ring(ring)
+
+  claim ways_on(ring, place) == Int(any segment in ring { segment.holds(place) })
+
+  at = ring.find_where(segment => segment.holds(place)) else return
+  next = if at + 1 < ring.size { at + 1 } else { 0 }
+  all_orders(ring[next].from, ring[next].to, place)
+  only = if ring[at].leads_from(place) { at } else { next }
+  prove ring[only].leads_from(place)
+  prove every other in 0..ring.size { other == only or not ring[other].leads_from(place) } by {
+    all_orders(ring[only].from, ring[other].from, place)
+  }
+
+  prove ways_on(ring[..only], place) == 0 and ways_on(ring[only + 1..], place) == 0
+}

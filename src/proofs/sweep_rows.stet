@@ -127,6 +127,7 @@ proof fn chain_cancels(row: [Span], face: Face, place: Position) {
 
   spec start = total_change(row, place)
 
+  claim Int.min_value() <= start <= Int.max_value()
   claim total_exits(row, face, place) == Int(face == start) - Int(face == outside)
   claim if not row.is_empty() and row[0].segment.passage(place) != 0 { start == row[0].west }
 
@@ -170,6 +171,9 @@ proof fn row_fits(row: [Span], spans: [Span], next: Int, edges: [Edge], y: Int, 
   prove every place: Position {
     if place.y_rank % 2 == 0 and 2 * y <= place.y_rank < 2 * until { is_in_one_face(edges, place) }
   } by {
+    only_the_row_counts(spans, next, y, outside, place)
+    reordering(row, spans[..next].filter(span => span.end > y), outside, place)
+    chain_cancels(row, outside, place)
     prove every face: Face {
       winding(edges, face, place) == Int(face == ray_total(edges, place)) - Int(face == outside)
     } by {
