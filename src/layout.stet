@@ -1,10 +1,11 @@
 // A city divided into zones. A Layout never changes, so an edit makes a new one.
 
-part proofs/layout_points
+part proofs/layout_borders, proofs/layout_points
 
 import ./city { City }
 import ./drawing {
-  Drawing, Face, enclosing_the_pieces, fills, follow, following_the_pieces, outside, winding,
+  Drawing, Edge, Face, are_along, enclosing_the_pieces, fills, follow, following_the_pieces,
+  outside, winding,
 }
 import ./fraction { Fraction }
 import ./position { Corner, Position }
@@ -38,17 +39,25 @@ pub type Layout {
   claim @zones.size == @drawing.face_count - 1
     and every zone in @zones { @zones.count_of(zone) == 1 }
   claim fills(@drawing.edges, @city.sides) and follow(@drawing.edges, @city.sides)
+  claim divide_into(borders_along(@drawing.edges, @zones), @zones)
 
 // Returns the layout in which one zone covers the city.
 pub fn Layout.undivided(take city: Frozen<City>, zone: ZoneId) -> Layout {
+  claim identical(result.city, city) and result.zones == [zone] and result.all_borders().is_empty()
+
   drawing = draw(city, []) catch _ { panic("a city's outline doesn't cross itself") }
   if drawing.face_count != 2 { panic("an outline has one face inside it") }
+  proof reading_back(drawing.edges, [zone], [])
   Layout { city, drawing, zones: [zone] }
 }
 
 // Returns the layout that has these borders, if they make a sound one.
 pub fn Layout.of_borders(take city: Frozen<City>, borders: [Border]) -> Layout fails Refusal {
   require not borders.is_empty()
+
+  claim if succeeds {
+    identical(result.city, city) and result.all_borders() == borders
+  }
 
   drawing = draw(city, borders.map(border => border.segment))
   Layout.of_drawing(city, drawing, borders)
@@ -58,7 +67,9 @@ pub fn Layout.of_borders(take city: Frozen<City>, borders: [Border]) -> Layout f
 // pieces that their ends divide the outline into.
 pub fn draw(city: City, segments: [Frozen<Segment>]) -> Drawing fails Refusal {
   claim if succeeds {
-    fills(result.edges, city.sides) and follow(result.edges, city.sides)
+    fills(result.edges, city.sides)
+      and follow(result.edges, city.sides)
+      and start_with(result.edges, segments)
   }
 
   ends = segments.flat_map(segment => [segment.from, segment.to])
@@ -84,9 +95,24 @@ pub fn Layout.of_drawing(
 ) -> Layout fails Refusal {
   require not borders.is_empty()
   proved require fills(drawing.edges, city.sides) and follow(drawing.edges, city.sides)
+  proved require start_with(drawing.edges, borders.map(border => border.segment))
+
+  claim if succeeds {
+    identical(result.city, city) and result.all_borders() == borders
+  }
 
   var named = List<ZoneId?>.filled(drawing.face_count - 1, none)
   for at, border in borders {
+    invariant named.size == drawing.face_count - 1
+    invariant every done, earlier in borders[..at] {
+      Edge { left, right, .. } = drawing.edges[done]
+      left != right and named[left - 1] == earlier.left and named[right - 1] == earlier.right
+    }
+
+    invariant every name in named {
+      if name is some(zone) { is_beside(zone, borders[..at]) }
+    }
+
     edge = drawing.edges[at]
     if edge.left == edge.right { fail :borders_cross }
     for (face, zone) in [(edge.left, border.left), (edge.right, border.right)] {
@@ -97,11 +123,14 @@ pub fn Layout.of_drawing(
 
   zones = named.map(zone => zone else panic("in a divided city, every face has a border"))
   if Set.of(zones).size < zones.size { fail :zone_in_pieces }
+  proof reading_back(drawing.edges, zones, borders)
   Layout { city, drawing, zones }
 }
 
 // Returns the borders between zones, which leaves out the city's outline.
 pub fn Layout.borders(self) -> List<Border> {
+  claim result == @all_borders()
+
   @drawing.edges.filter_map(edge => Border {
     segment: edge.segment,
     left: try @zone_of(edge.left),
@@ -146,6 +175,24 @@ fn Layout.zone_of(self, face: Face) -> ZoneId? {
 pub fn Layout.face_of(self, zone: ZoneId) -> Face {
   at = @zones.find(zone) else fail Refusal.no_such_zone(zone)
   at + 1
+}
+
+pub spec fn Layout.all_borders(self) -> [Border] { borders_along(@drawing.edges, @zones) }
+
+pub spec fn is_beside(zone: ZoneId, borders: [Border]) -> Bool {
+  any border in borders { border.left == zone or border.right == zone }
+}
+
+// Each border is between two different zones, and each zone has a border unless it's the only one.
+spec fn divide_into(borders: [Border], zones: [ZoneId]) -> Bool {
+  (every border in borders {
+    border.left != border.right and zones.has(border.left) and zones.has(border.right)
+  })
+    and if borders.is_empty() {
+      zones.size == 1
+    } else {
+      every zone in zones { is_beside(zone, borders) }
+    }
 }
 
 // The place is in the zone by the rule in README.md, and judging by that zone's own edges alone.
