@@ -29,6 +29,9 @@ data Assignment { restaurant: Restaurant, zone: ZoneId }
 // A city, its zones and its restaurants.
 pub type ZoneMap { layout: Layout, assignments: List<Assignment>, newest_zone: ZoneId }
   claim are_current(@assignments, @layout)
+  // A split's new zone comes after `newest_zone`, so these two mean that no id is used again.
+  claim every zone in @layout.zones { 1 <= Int(zone) <= Int(@newest_zone) }
+  claim every method { Int(@newest_zone) >= Int(old @newest_zone) }
 
 // Makes a map in which zone 1 covers the whole city. The outline may run in either direction.
 export fn ZoneMap.new(outline: [Point], restaurants: [Restaurant]) -> ZoneMap fails BadInput {
@@ -64,10 +67,20 @@ export fn ZoneMap.split(edit self, zone: ZoneId, line: [Point]) -> Split fails R
   claim if succeeds { is_exact_report(result.moves, old self, self) }
   claim if fails { identical(self, old self) }
   claim identical(@layout.city, old @layout.city)
+  claim if succeeds {
+    Int(result.new_zone) == Int(old @newest_zone) + 1 and @newest_zone == result.new_zone
+  }
+
+  claim if succeeds {
+    every each: ZoneId {
+      @has(each) == ((old self).has(each) or each == result.new_zone)
+    }
+  }
 
   new_zone = ZoneId(Int(@newest_zone) + 1)
-  moves = @adopt(split(@layout, zone, line, new_zone))
+  layout = split(@layout, zone, line, new_zone)
   @newest_zone = new_zone
+  moves = @adopt(layout)
   Split { new_zone, moves }
 }
 
@@ -76,6 +89,9 @@ export fn ZoneMap.merge(edit self, kept: ZoneId, absorbed: ZoneId) -> List<Move>
   claim if succeeds { is_exact_report(result, old self, self) }
   claim if fails { identical(self, old self) }
   claim identical(@layout.city, old @layout.city)
+  claim if succeeds {
+    every each: ZoneId { @has(each) == ((old self).has(each) and each != absorbed) }
+  }
 
   @adopt(merge(@layout, kept, absorbed))
 }
@@ -86,6 +102,7 @@ export fn ZoneMap.drag(edit self, corner: Corner, to: Point) -> Drag fails Refus
   claim if succeeds { is_exact_report(result.moves, old self, self) }
   claim if fails { identical(self, old self) }
   claim identical(@layout.city, old @layout.city)
+  claim every each: ZoneId { @has(each) == (old self).has(each) }
 
   from = Position.of_corner(corner) else fail :no_such_corner
   (layout, place) = drag(@layout, from, to)
@@ -130,6 +147,8 @@ export fn ZoneMap.restaurants_in(self, zone: ZoneId) -> List<RestaurantId> fails
 
 // Switches to another layout of the same city, and returns the restaurants that it reassigns.
 fn ZoneMap.adopt(edit self, take layout: Layout) -> List<Move> {
+  proved require every zone in layout.zones { 1 <= Int(zone) <= Int(@newest_zone) }
+
   claim identical(@layout, layout) and @newest_zone == old @newest_zone
   claim is_exact_report(result, old self, self)
 
@@ -164,6 +183,8 @@ fn assign(restaurants: [Restaurant], layout: Layout) -> List<Assignment> fails B
 
   assignments
 }
+
+spec fn ZoneMap.has(self, zone: ZoneId) -> Bool { @layout.zones.has(zone) }
 
 // Each restaurant is assigned to the zone at its location.
 spec fn are_current(assignments: [Assignment], layout: Layout) -> Bool {

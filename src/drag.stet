@@ -1,13 +1,23 @@
 // Drags a corner, along with the borders that end there.
 
 import ./drawing { outside }
-import ./layout { Layout }
-import ./position { Point, Position }
-import ./refusal { Refusal }
+import ./layout { Border, Layout }
+import ./position { Point, Position, order_of }
+import ./refusal { Refusal, ZoneId }
 
 // Returns the new layout, and the place where the corner ends up.
 pub fn drag(layout: Layout, corner: Position, to: Point) -> (Layout, Position) fails Refusal {
+  claim if succeeds { identical(result.0.city, layout.city) }
+  claim if succeeds {
+    are_dragged(result.0.all_borders(), layout.all_borders(), corner, result.1)
+  }
+
+  claim if succeeds {
+    every each: ZoneId { result.0.zones.has(each) == layout.zones.has(each) }
+  }
+
   city = layout.city
+
   var borders = layout.borders()
   if not borders.any(border => border.segment.ends_at(corner)) {
     if city.sides.any(side => side.from == corner) { fail :outline_is_fixed }
@@ -24,7 +34,16 @@ pub fn drag(layout: Layout, corner: Position, to: Point) -> (Layout, Position) f
 
   if not slides and city.is_on_outline(place) { fail :borders_cross }
 
-  for edit border in borders {
+  for done, edit border in borders {
+    invariant borders.size == layout.all_borders().size
+    invariant every at, each in borders {
+      if at < done {
+        is_dragged(each, layout.all_borders()[at], corner, place)
+      } else {
+        each == layout.all_borders()[at]
+      }
+    }
+
     if border.segment.ends_at(corner) { border.move_end(corner, place) }
   }
 
@@ -54,4 +73,24 @@ fn next_end(layout: Layout, end: Position) -> Position? {
   }
 
   none
+}
+
+// The borders are between the same zones as before. Each end that was at the corner is now at the
+// place, and no other end has moved.
+pub spec fn are_dragged(
+  after: [Border],
+  before: [Border],
+  corner: Position,
+  place: Position,
+) -> Bool {
+  after.size == before.size
+    and every at, border in after { is_dragged(border, before[at], corner, place) }
+}
+
+spec fn is_dragged(after: Border, before: Border, corner: Position, place: Position) -> Bool {
+  (from, to) = (before.segment.from, before.segment.to)
+  after.left == before.left
+    and after.right == before.right
+    and after.segment.from == (if order_of(from, corner) == 0 { place } else { from })
+    and after.segment.to == (if order_of(to, corner) == 0 { place } else { to })
 }

@@ -1,6 +1,6 @@
 // A city divided into zones. A Layout never changes, so an edit makes a new one.
 
-part proofs/layout_borders, proofs/layout_points
+part proofs/layout_borders, proofs/layout_edits, proofs/layout_points
 
 import ./city { City }
 import ./drawing {
@@ -25,9 +25,27 @@ pub data Border { segment: Frozen<Segment>, left: ZoneId, right: ZoneId }
 
 // Moves the end that's at `corner` to `place`.
 pub fn Border.move_end(edit self, corner: Position, place: Position) {
-  from = if @segment.from == corner { place } else { @segment.from }
-  to = if @segment.to == corner { place } else { @segment.to }
+  from = if @segment.from.compare(corner) == 0 { place } else { @segment.from }
+  to = if @segment.to.compare(corner) == 0 { place } else { @segment.to }
   @segment = Frozen.of(Segment(copy from, copy to))
+}
+
+pub fn Border.has_corner(self, corner: Position) -> Bool {
+  @segment.from == corner or @segment.to == corner
+}
+
+// Returns the same border, heading the other way.
+pub fn Border.reversed(self) -> Border {
+  Border {
+    segment: Frozen.of(Segment(copy @segment.to, copy @segment.from)),
+    left: @right,
+    right: @left,
+  }
+}
+
+// Returns true if this starts where the other ends, with the same zones beside it.
+pub fn Border.continues(self, other: Border) -> Bool {
+  @segment.from == other.segment.to and @left == other.left and @right == other.right
 }
 
 // Each face of the drawing is one zone: face 1 is the first of `zones`, and so on.

@@ -1,22 +1,42 @@
 // Merges two neighboring zones.
 
-import ./layout { Border, Layout }
+import ./layout { Border, Layout, adding_a_border, is_beside, joining, keep_others, zone_is_alike }
 import ./position { Position }
 import ./refusal { Refusal, ZoneId }
+import ./segment { Segment }
 
 pub fn merge(layout: Layout, kept: ZoneId, absorbed: ZoneId) -> Layout fails Refusal {
+  claim if succeeds {
+    identical(result.city, layout.city) and layout.zones.has(absorbed)
+  }
+
+  claim if succeeds {
+    every each: ZoneId {
+      result.zones.has(each) == (layout.zones.has(each) and each != absorbed)
+    }
+  }
+
+  claim if succeeds {
+    keep_others(result.all_borders(), layout.all_borders(), kept, absorbed)
+  }
+
   neighbors = layout.neighbors(kept)
   if not layout.zones.has(absorbed) { fail :no_such_zone(absorbed) }
-  if not neighbors.has(absorbed) { fail :not_neighbors }
+  if absorbed == kept or not neighbors.has(absorbed) { fail :not_neighbors }
 
+  old_borders = layout.borders()
   var borders = List<Border>(), loose_ends = Set<Position>()
-  for Border { segment, left, right } in layout.borders() {
+  for done, Border { segment, left, right } in old_borders {
+    invariant keep_others(borders, old_borders[..done], kept, absorbed)
+      and not is_beside(absorbed, borders)
+
     border = Border {
       segment,
       left: if left == absorbed { kept } else { left },
       right: if right == absorbed { kept } else { right },
     }
 
+    proof adding_a_border(borders, old_borders[..done], border, old_borders[done], kept, absorbed)
     if border.left == border.right {
       loose_ends.add(segment.from)
       loose_ends.add(segment.to)
@@ -27,21 +47,33 @@ pub fn merge(layout: Layout, kept: ZoneId, absorbed: ZoneId) -> Layout fails Ref
 
   if borders.is_empty() { return Layout.undivided(layout.city, kept) }
   for end in loose_ends {
+    invariant keep_others(borders, old_borders, kept, absorbed) and not is_beside(absorbed, borders)
+
     if not layout.city.is_on_outline(end) { remove_if_straight(edit borders, end) }
   }
 
-  Layout.of_borders(layout.city, borders)
+  merged = Layout.of_borders(layout.city, borders)
+  if not merged.zones.has(kept) {
+    panic("while other zones are left, some border the merged one")
+  }
+
+  merged
 }
 
 // Removes a corner that has become just a place on one straight border. Otherwise daily splits and
 // merges would leave ever more of them.
 fn remove_if_straight(edit borders: List<Border>, corner: Position) {
-  [first, second] = borders.filter(border => border.segment.ends_at(corner)) else return
-  if first.segment.turn_to(second.segment) != 0 { return }
+  claim every zone: ZoneId { zone_is_alike(zone, borders, old borders) }
 
-  far_end = if second.segment.from == corner { second.segment.to } else { second.segment.from }
-  var joined = first
-  joined.move_end(corner, far_end)
-  borders.retain(border => not border.segment.ends_at(corner))
+  [first, second] = borders.filter(border => border.has_corner(corner)) else return
+  arriving = if first.segment.to == corner { first } else { first.reversed() }
+  leaving = if second.segment.from == corner { second } else { second.reversed() }
+  whole = Frozen.of(Segment(copy arriving.segment.from, copy leaving.segment.to))
+  if not whole.passes_through(arriving.segment.to) { return }
+  if not leaving.continues(arriving) { panic("only two zones meet where only two borders do") }
+
+  joined = Border { ..arriving, segment: whole }
+  proof joining(borders, corner, first, second, arriving, leaving, joined)
+  borders.retain(border => not border.has_corner(corner))
   borders.push(joined)
 }

@@ -139,6 +139,7 @@ pub fn Segment.compare_at(self, other: Segment, y: Int) -> Int {
 // Divides the segment at those of the places that it passes through, and returns the pieces in
 // order.
 pub fn Segment.divided_at(self, places: [Position]) -> List<Frozen<Segment>> {
+  claim not result.is_empty()
   claim divide(result, [Frozen.of(copy self)]) and retrace(result, [Frozen.of(copy self)])
 
   direction = @from.compare(@to)

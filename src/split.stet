@@ -1,38 +1,62 @@
 // Splits a zone along a line.
 
 import ./drawing { Edge, Face }
-import ./layout { Border, Layout, draw }
+import ./layout { Border, Layout, adding_pieces, draw, keep_others, relabeling }
 import ./position { Point, Position }
 import ./refusal { Refusal, ZoneId }
 import ./segment { Segment }
 
 pub fn split(layout: Layout, zone: ZoneId, line: [Point], new_zone: ZoneId) -> Layout
     fails Refusal {
+  claim if succeeds {
+    identical(result.city, layout.city) and layout.zones.has(zone)
+  }
+
+  claim if succeeds {
+    every each: ZoneId {
+      result.zones.has(each) == (layout.zones.has(each) or each == new_zone)
+    }
+  }
+
+  claim if succeeds {
+    keep_others(result.all_borders(), layout.all_borders(), zone, new_zone)
+  }
+
   cuts = parts_inside(layout, layout.face_of(zone), line)
   if cuts.is_empty() { fail :line_does_not_divide }
 
   // The cuts come first, and for now they have the same zone on both sides.
   var borders = cuts.map(segment => Border { segment, left: zone, right: zone })
   ends = cuts.flat_map(cut => [cut.from, cut.to])
-  for border in layout.borders() {
-    if not ends.any(end => border.segment.passes_through(end)) {
-      borders.push(border)
-      continue
+  old_borders = layout.borders()
+  for done, border in old_borders {
+    invariant borders.size > 0 and borders[0].left == zone and borders[0].right == zone
+    invariant keep_others(borders, old_borders[..done], zone, new_zone)
+
+    pieces: List<Frozen<Segment>> = if ends.any(end => border.segment.passes_through(end)) {
+      border.segment.divided_at(ends)
+    } else {
+      [border.segment]
     }
 
-    for piece in border.segment.divided_at(ends) {
-      borders.push(Border { ..border, segment: piece })
-    }
+    proof adding_pieces(borders, old_borders[..done], pieces, border, zone, new_zone)
+    borders.append(pieces.map(segment => Border { ..border, segment }))
   }
 
   drawing = draw(layout.city, borders.map(border => border.segment))
   new_face = piece_on_right(drawing.edges[..cuts.size])
-  for at, edit border in borders {
-    if drawing.edges[at].left == new_face { border.left = new_zone }
-    if drawing.edges[at].right == new_face { border.right = new_zone }
-  }
+  labeled = List.filled_by(borders.size, at => {
+    (Border { segment, left, right }, edge) = (borders[at], drawing.edges[at])
+    Border {
+      segment,
+      left: if left == zone and edge.left == new_face { new_zone } else { left },
+      right: if right == zone and edge.right == new_face { new_zone } else { right },
+    }
+  })
 
-  Layout.of_drawing(layout.city, drawing, borders)
+  prove labeled[0].left == zone and labeled[0].right == new_zone
+  proof relabeling(labeled, borders, zone, new_zone)
+  Layout.of_drawing(layout.city, drawing, labeled)
 }
 
 // Returns the parts of the line that are inside the face, and not along its edge, in order.

@@ -181,7 +181,7 @@ pub proof fn west_throughout(first: Segment, second: Segment, low: Int, high: In
 }
 
 // A stop in a segment changes neither which side of it a place is on, nor which places it has.
-proof fn stopping_on_the_way(whole: Segment, first: Segment, second: Segment, place: Position) {
+pub proof fn stopping_on_the_way(whole: Segment, first: Segment, second: Segment, place: Position) {
   require is_between(whole.from, whole.to, first.to)
   require first.from == whole.from, first.to == second.from, second.to == whole.to
 
@@ -275,4 +275,12 @@ pub proof fn ring_leads_on(ring: [Frozen<Segment>], place: Position) {
   }
 
   prove ways_on(ring[..only], place) == 0 and ways_on(ring[only + 1..], place) == 0
+}
+
+pub proof fn passing_backward(segment: Segment, reversed: Segment, place: Position) {
+  require reversed.from == segment.to, reversed.to == segment.from
+
+  claim reversed.passage(place) == -segment.passage(place)
+
+  corners_turn(segment.from, segment.to, place)
 }
