@@ -77,6 +77,13 @@ export fn ZoneMap.split(edit self, zone: ZoneId, line: [Point]) -> Split fails R
     }
   }
 
+  claim if succeeds {
+    every point: Point {
+      (before, after) = ((old self).zone_at(point), @zone_at(point))
+      after == before or (before == zone and after == result.new_zone)
+    }
+  }
+
   new_zone = ZoneId(Int(@newest_zone) + 1)
   layout = split(@layout, zone, line, new_zone)
   @newest_zone = new_zone
@@ -91,6 +98,13 @@ export fn ZoneMap.merge(edit self, kept: ZoneId, absorbed: ZoneId) -> List<Move>
   claim identical(@layout.city, old @layout.city)
   claim if succeeds {
     every each: ZoneId { @has(each) == ((old self).has(each) and each != absorbed) }
+  }
+
+  claim if succeeds {
+    every point: Point {
+      (before, after) = ((old self).zone_at(point), @zone_at(point))
+      if before == absorbed { after == kept } else { after == before }
+    }
   }
 
   @adopt(merge(@layout, kept, absorbed))

@@ -4,6 +4,7 @@ import ./layout { Border, Layout, adding_a_border, is_beside, joining, keep_othe
 import ./position { Position }
 import ./refusal { Refusal, ZoneId }
 import ./segment { Segment }
+import ./stretches { check_other_zones, keep_places }
 
 pub fn merge(layout: Layout, kept: ZoneId, absorbed: ZoneId) -> Layout fails Refusal {
   claim if succeeds {
@@ -18,6 +19,10 @@ pub fn merge(layout: Layout, kept: ZoneId, absorbed: ZoneId) -> Layout fails Ref
 
   claim if succeeds {
     keep_others(result.all_borders(), layout.all_borders(), kept, absorbed)
+  }
+
+  claim if succeeds {
+    keep_places(layout, result, kept, absorbed) and result.zones.has(kept)
   }
 
   neighbors = layout.neighbors(kept)
@@ -56,6 +61,8 @@ pub fn merge(layout: Layout, kept: ZoneId, absorbed: ZoneId) -> Layout fails Ref
   if not merged.zones.has(kept) {
     panic("while other zones are left, some border the merged one")
   }
+
+  check_other_zones(layout, merged, kept, absorbed)
 
   merged
 }

@@ -5,6 +5,7 @@ import ./layout { Border, Layout, adding_pieces, draw, keep_others, relabeling }
 import ./position { Point, Position }
 import ./refusal { Refusal, ZoneId }
 import ./segment { Segment }
+import ./stretches { check_other_zones, keep_places }
 
 pub fn split(layout: Layout, zone: ZoneId, line: [Point], new_zone: ZoneId) -> Layout
     fails Refusal {
@@ -21,6 +22,8 @@ pub fn split(layout: Layout, zone: ZoneId, line: [Point], new_zone: ZoneId) -> L
   claim if succeeds {
     keep_others(result.all_borders(), layout.all_borders(), zone, new_zone)
   }
+
+  claim if succeeds { keep_places(result, layout, zone, new_zone) }
 
   cuts = parts_inside(layout, layout.face_of(zone), line)
   if cuts.is_empty() { fail :line_does_not_divide }
@@ -56,7 +59,9 @@ pub fn split(layout: Layout, zone: ZoneId, line: [Point], new_zone: ZoneId) -> L
 
   prove labeled[0].left == zone and labeled[0].right == new_zone
   proof relabeling(labeled, borders, zone, new_zone)
-  Layout.of_drawing(layout.city, drawing, labeled)
+  divided = Layout.of_drawing(layout.city, drawing, labeled)
+  check_other_zones(divided, layout, zone, new_zone)
+  divided
 }
 
 // Returns the parts of the line that are inside the face, and not along its edge, in order.

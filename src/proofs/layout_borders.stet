@@ -20,7 +20,7 @@ spec fn border_along(edge: Edge, zones: [ZoneId]) -> Border? {
   Border { segment: edge.segment, left, right }
 }
 
-spec fn borders_along(edges: [Edge], zones: [ZoneId]) -> [Border] {
+pub spec fn borders_along(edges: [Edge], zones: [ZoneId]) -> [Border] {
   edges.filter_map(edge => border_along(edge, zones))
 }
 

@@ -10,7 +10,7 @@ spec fn Border.exits(self, zone: ZoneId, place: Position) -> Int {
 }
 
 // What the borders add to the number of times that the zone's edges wind around the place.
-spec fn border_winding(borders: [Border], zone: ZoneId, place: Position) -> Int {
+pub spec fn border_winding(borders: [Border], zone: ZoneId, place: Position) -> Int {
   borders.sum(border => border.exits(zone, place))
 }
 
