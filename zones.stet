@@ -4,7 +4,7 @@
 part src/proofs/map_areas
 
 import ./src/city { City }
-import ./src/drag { drag }
+import ./src/drag { are_dragged, drag }
 import ./src/fraction { Fraction }
 import ./src/layout { Layout, Outline }
 import ./src/merge { merge }
@@ -117,6 +117,15 @@ export fn ZoneMap.drag(edit self, corner: Corner, to: Point) -> Drag fails Refus
   claim if fails { identical(self, old self) }
   claim identical(@layout.city, old @layout.city)
   claim every each: ZoneId { @has(each) == (old self).has(each) }
+  claim if succeeds {
+    any start: Position {
+      any end: Position {
+        start.is_at(corner)
+          and end.is_at(result.corner)
+          and are_dragged(@layout.all_borders(), (old @layout).all_borders(), start, end)
+      }
+    }
+  }
 
   from = Position.of_corner(corner) else fail :no_such_corner
   (layout, place) = drag(@layout, from, to)
@@ -124,7 +133,11 @@ export fn ZoneMap.drag(edit self, corner: Corner, to: Point) -> Drag fails Refus
 }
 
 // Returns the zones, oldest first.
-export fn ZoneMap.zones(self) -> List<ZoneId> { @layout.zones.sorted_by(zone => Int(zone)) }
+export fn ZoneMap.zones(self) -> List<ZoneId> {
+  claim every each: ZoneId { result.count_of(each) == Int(@has(each)) }
+
+  @layout.zones.sorted_by(zone => Int(zone))
+}
 
 // Returns the zone that has the point, or none if it's outside the city. A point on a border
 // belongs to the zone just east of it, or just north if the border runs due east from there. A

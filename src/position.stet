@@ -60,6 +60,8 @@ pub fn Position.of_ratios(x: Integer, y: Integer, scale: Integer) -> Position? {
 }
 
 pub fn Position.of_corner(corner: Corner) -> Position? {
+  claim if result is some(place) { place.is_at(corner) }
+
   Corner { x, y } = corner
   Position.of_ratios(
     x.numerator.mul(y.denominator),
@@ -69,6 +71,8 @@ pub fn Position.of_corner(corner: Corner) -> Position? {
 }
 
 pub fn Position.corner(self) -> Corner {
+  claim @is_at(result)
+
   Corner { x: Fraction.reduced(@x, @scale), y: Fraction.reduced(@y, @scale) }
 }
 
@@ -132,6 +136,11 @@ fn rank(number: Integer, scale: Integer) -> Rank? {
 
 pub spec fn sign_of(number: Int) -> Int {
   if number > 0 { 1 } else if number < 0 { -1 } else { 0 }
+}
+
+pub spec fn Position.is_at(self, corner: Corner) -> Bool {
+  opaque
+  corner.x.is_ratio(@x.value(), @scale.value()) and corner.y.is_ratio(@y.value(), @scale.value())
 }
 
 // How far east of `b` the place `a` is, times the positive number that clears their denominators.
