@@ -39,6 +39,13 @@ pub fn City.new(outline: [Point]) -> City fails BadInput {
     prove i == j or corners[i] != corners[j]
   }
 
+  // Each side leads to the next.
+  prove every at, side in sides {
+    side.to == sides[if at + 1 < sides.size { at + 1 } else { 0 }].from
+  } by {
+    prove (at + 1) % sides.size == if at + 1 < sides.size { at + 1 } else { 0 }
+  }
+
   City { corners, rows: Rows.of(sides), sides }
 }
 

@@ -35,7 +35,6 @@ pub fn drag(layout: Layout, corner: Position, to: Point) -> (Layout, Position) f
   if not slides and city.is_on_outline(place) { fail :borders_cross }
 
   for done, edit border in borders {
-    invariant borders.size == layout.all_borders().size
     invariant every at, each in borders {
       if at < done {
         is_dragged(each, layout.all_borders()[at], corner, place)

@@ -140,10 +140,6 @@ fn face_east_of(edges: [Edge], rows: Rows, place: Position) -> Face {
       face == row[..done].sum(entry => entry_change(entry, edges, place))
     }
 
-    prove if rows.indexes(segments_of(edges)) and bounds.south <= place.y_rank <= bounds.north {
-      0 <= at < edges.size and bounds == edges[at].segment.bounds
-    }
-
     proof if at < edges.size { passage_by_bounds(edges[at].segment, place) }
     if bounds.east < place.x_rank or not bounds.south <= place.y_rank <= bounds.north { continue }
     Edge { segment, left, right } = edges[at]

@@ -65,7 +65,6 @@ pub fn Layout.undivided(take city: Frozen<City>, zone: ZoneId) -> Layout {
 
   drawing = draw(city, []) catch _ { panic("a city's outline doesn't cross itself") }
   if drawing.face_count != 2 { panic("an outline has one face inside it") }
-  proof reading_back(drawing.edges, [zone], [])
   Layout { city, drawing, zones: [zone] }
 }
 
@@ -121,7 +120,6 @@ pub fn Layout.of_drawing(
 
   var named = List<ZoneId?>.filled(drawing.face_count - 1, none)
   for at, border in borders {
-    invariant named.size == drawing.face_count - 1
     invariant every done, earlier in borders[..at] {
       Edge { left, right, .. } = drawing.edges[done]
       left != right and named[left - 1] == earlier.left and named[right - 1] == earlier.right

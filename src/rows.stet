@@ -102,8 +102,4 @@ proof fn row_has_all(entries: [Entry], y: Int, south: Int, height: Int) {
 
   claim reaching(entries.filter(each => is_in_row(each, row, south, height)), y)
     == reaching(entries, y)
-
-  prove every each in entries {
-    if each.bounds.south <= y <= each.bounds.north { is_in_row(each, row, south, height) }
-  }
 }

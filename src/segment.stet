@@ -86,6 +86,7 @@ pub fn Segment.crosses(self, other: Segment) -> Bool {
   claim result
     == (@bounds.overlaps(other.bounds) and straddles(self, other) and straddles(other, self))
 
+  // Segments that share an end can't straddle each other, so those two tests only save time.
   proof ends_are_in_line(self, other.from)
   proof ends_are_in_line(self, other.to)
   @bounds.overlaps(other.bounds)
@@ -148,6 +149,7 @@ pub fn Segment.divided_at(self, places: [Position]) -> List<Frozen<Segment>> {
 
   var pieces = List<Frozen<Segment>>(), rest = Frozen.of(copy self)
   for stop in stops {
+    // The pieces so far, and the rest, make up the whole segment.
     invariant divide(pieces + [rest], [Frozen.of(copy self)])
     invariant retrace(pieces + [rest], [Frozen.of(copy self)])
 
@@ -190,11 +192,7 @@ pub fn any_clash(segments: [Frozen<Segment>]) -> Bool {
   order.sort_by_int(((bounds, _)) => bounds.west)
 
   proof bounds_separate(segments)
-  prove every each in order {
-    0 <= each.1 < segments.size and each.0 == segments[each.1].bounds
-  }
 
-  prove every i in 0..segments.size { order.has((segments[i].bounds, i)) }
   for done, (bounds, at) in order {
     invariant every i in 0..done {
       every j in i + 1..order.size { are_apart(segments[order[i].1], segments[order[j].1]) }

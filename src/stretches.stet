@@ -35,6 +35,7 @@ fn share_outline_alike(fine: Layout, coarse: Layout, first: ZoneId, second: Zone
   (pieces, wholes) = (stretches_of(fine), stretches_of(coarse))
   var next = 0
   for done, whole in wholes {
+    // The pieces that have been used make up the stretches that are done.
     invariant 0 <= next <= pieces.size
       and keep_stretches(pieces[..next], wholes[..done], first, second)
 
@@ -44,7 +45,6 @@ fn share_outline_alike(fine: Layout, coarse: Layout, first: ZoneId, second: Zone
     if not make_up(group, whole.segment) { return false }
     if not group.all(piece => is_alike(piece.zone, whole.zone, first, second)) { return false }
     proof adding_a_stretch(pieces[..next], wholes[..done], group, whole, first, second)
-    prove pieces[..next] + group == pieces[..next + last + 1]
     next += last + 1
   }
 

@@ -23,8 +23,6 @@ proof fn near_are_edges(edges: [Edge], rows: Rows, y: Int) {
 
   prove every entry in rows.near(y) {
     if entry.bounds.south <= y <= entry.bounds.north { entries_of(segments_of(edges)).has(entry) }
-  } by {
-    prove reaching(rows.near(y), y).has(entry)
   }
 }
 
@@ -47,9 +45,7 @@ proof fn ray_meets_near(edges: [Edge], rows: Rows, place: Position) {
 
   if not rows.indexes(segments_of(edges)) { return }
   near_are_edges(edges, rows, place.y_rank)
-  entries = entries_of(segments_of(edges))
   only_reaching_count(row, edges, place)
-  only_reaching_count(entries, edges, place)
   entries_add_up(edges, place, edges.size)
 }
 
@@ -147,7 +143,6 @@ pub proof fn ray_finds_a_face(drawing: Drawing, place: Position) {
 
   claim 0 <= face < drawing.face_count
 
-  prove is_in_one_face(drawing.edges, place)
   unnumbered_faces_are_empty(drawing.edges, drawing.face_count, face, place)
 }
 

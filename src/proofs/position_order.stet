@@ -55,6 +55,4 @@ pub proof fn ranks_follow_gaps(a: Position, b: Position) {
 
 pub proof fn points_are_distinct(a: Point, b: Point) {
   claim a == b or order_of(Position.at(a), Position.at(b)) != 0
-
-  ranks_follow_gaps(Position.at(a), Position.at(b))
 }

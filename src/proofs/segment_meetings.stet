@@ -22,10 +22,6 @@ proof fn corners_turn(a: Position, b: Position, c: Position) {
   claim leftness(a, b, a) == 0 and leftness(a, b, b) == 0
 }
 
-proof fn leftness_by_gaps(a: Position, b: Position, c: Position) {
-  claim leftness(a, b, c) * b.scale.value() == x_gap(a, b) * y_gap(b, c) - y_gap(a, b) * x_gap(b, c)
-}
-
 proof fn same_place_same_side(from: Position, to: Position, a: Position, b: Position) {
   require order_of(a, b) == 0
 
@@ -33,15 +29,12 @@ proof fn same_place_same_side(from: Position, to: Position, a: Position, b: Posi
 
   prove leftness(from, to, a) * b.scale.value() - leftness(from, to, b) * a.scale.value()
     == y_gap(from, to) * x_gap(a, b) - x_gap(from, to) * y_gap(a, b)
-
-  weighted_sum(b.scale.value(), leftness(from, to, a), 1, 0, a.scale.value(), leftness(from, to, b))
 }
 
 proof fn ends_are_in_line(segment: Segment, place: Position) {
   claim if segment.is_end(place) { leftness(segment.from, segment.to, place) == 0 }
 
   (from, to) = (segment.from, segment.to)
-  corners_turn(from, to, place)
   if order_of(from, place) == 0 { same_place_same_side(from, to, from, place) }
   if order_of(to, place) == 0 { same_place_same_side(from, to, to, place) }
 }
@@ -54,9 +47,6 @@ proof fn same_heading(from: Position, to: Position, place: Position) {
   claim sign_of(y_gap(from, place)) == sign_of(y_gap(place, to))
 
   corners_turn(to, from, place)
-  corners_turn(from, to, place)
-  leftness_by_gaps(from, place, to)
-  prove x_gap(from, place) * y_gap(place, to) == y_gap(from, place) * x_gap(place, to)
   parallel(x_gap(from, place), y_gap(from, place), x_gap(place, to), y_gap(place, to))
 }
 
@@ -73,7 +63,6 @@ pub proof fn within_bounds(segment: Segment, place: Position) {
 
   ranks_follow_gaps(segment.from, place)
   ranks_follow_gaps(place, segment.to)
-  gaps_reverse(place, segment.to)
   if is_between(segment.from, segment.to, place) { same_heading(segment.from, segment.to, place) }
 }
 
@@ -85,11 +74,6 @@ proof fn leftness_mixes(from: Position, to: Position, place: Position, c: Positi
 
   claim x_gap(place, to) * first + x_gap(from, place) * second == x_gap(from, to) * sum
   claim y_gap(place, to) * first + y_gap(from, place) * second == y_gap(from, to) * sum
-
-  prove x_gap(place, to) * first + x_gap(from, place) * second - x_gap(from, to) * sum
-    == -x_gap(c, d) * leftness(from, to, place)
-  prove y_gap(place, to) * first + y_gap(from, place) * second - y_gap(from, to) * sum
-    == -y_gap(c, d) * leftness(from, to, place)
 }
 
 // A place between two others can only be on a side of the line through c and d that they allow.
@@ -118,7 +102,6 @@ proof fn one_line(a: Position, b: Position, c: Position, d: Position) {
   leftness_mixes(c, d, a, b, c)
   corners_turn(a, b, c)
   corners_turn(b, c, d)
-  prove x_gap(c, d) * leftness(a, b, c) == 0 and y_gap(c, d) * leftness(a, b, c) == 0
 }
 
 proof fn same_place_is_between(from: Position, to: Position, place: Position, other: Position) {
@@ -127,7 +110,6 @@ proof fn same_place_is_between(from: Position, to: Position, place: Position, ot
   claim is_between(from, to, other)
 
   same_place_same_side(from, to, other, place)
-  gaps_reverse(other, place)
   orders_add(from, place, other)
   orders_add(other, place, to)
 }
@@ -187,9 +169,6 @@ proof fn all_orders(a: Position, b: Position, place: Position) {
   claim order_of(a, place) == -order_of(place, a) and order_of(b, place) == -order_of(place, b)
   claim signs_add_to(order_of(a, place), order_of(place, b), order_of(a, b))
 
-  gaps_reverse(a, b)
-  gaps_reverse(a, place)
-  gaps_reverse(b, place)
   orders_add(a, place, b)
 }
 
@@ -198,6 +177,7 @@ proof fn sharing_a_place(a: Segment, b: Segment, place: Position) {
 
   claim clash(a, b)
 
+  // If the place is an end of either one, then the other passes through that end.
   if order_of(a.from, place) == 0 {
     same_place_is_between(b.from, b.to, place, a.from)
   } else if order_of(a.to, place) == 0 {

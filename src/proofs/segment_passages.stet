@@ -18,8 +18,6 @@ pub proof fn passage_by_bounds(segment: Segment, place: Position) {
   (from, to) = (segment.from, segment.to)
   ranks_follow_gaps(from, place)
   ranks_follow_gaps(to, place)
-  prove leftness(from, to, place) * place.scale.value()
-    == x_gap(from, place) * y_gap(to, place) - y_gap(from, place) * x_gap(to, place)
   turning(
     x_gap(from, place),
     y_gap(from, place),
@@ -81,7 +79,6 @@ pub proof fn passage_at_whole_height(segment: Segment, place: Position) {
   ranks_follow_gaps(segment.from, place)
   ranks_follow_gaps(segment.to, place)
   ranks_follow_gaps(segment.from, segment.to)
-  prove segment.a.value() == y_gap(segment.from, segment.to)
 }
 
 // Two straight lines that are in order at two heights are in order between them.
@@ -134,17 +131,6 @@ proof fn line_at_height(segment: Segment, place: Position, y: Int) {
   claim leftness(segment.from, segment.to, place)
     == segment.a.value() * place.x.value()
       + (segment.b.value() * y + segment.c.value()) * place.scale.value()
-
-  prove place.y.value() == y * place.scale.value()
-
-  leftness_by_line(segment, place)
-}
-
-proof fn leftness_by_line(segment: Segment, place: Position) {
-  claim leftness(segment.from, segment.to, place)
-    == segment.a.value() * place.x.value()
-      + segment.b.value() * place.y.value()
-      + segment.c.value() * place.scale.value()
 }
 
 proof fn west_of_both(a1: Int, left1: Int, a2: Int, left2: Int, gap: Int, scale: Int) {
@@ -197,9 +183,7 @@ pub proof fn stopping_on_the_way(whole: Segment, first: Segment, second: Segment
 
   ends_are_in_line(first, place)
   ends_are_in_line(second, place)
-  orders_add(from, stop, to)
   orders_add(from, stop, place)
-  orders_add(stop, to, place)
   all_orders(stop, to, place)
 }
 
@@ -211,10 +195,6 @@ proof fn pieces_have_same_sides(from: Position, stop: Position, to: Position, pl
 
   sides_mix(from, to, stop, place, from)
   sides_mix(from, to, stop, to, place)
-  corners_turn(place, from, stop)
-  corners_turn(place, from, to)
-  corners_turn(to, place, stop)
-  corners_turn(to, place, from)
 }
 
 proof fn retracing_the_last(
@@ -273,14 +253,10 @@ pub proof fn ring_leads_on(ring: [Frozen<Segment>], place: Position) {
   prove every other in 0..ring.size { other == only or not ring[other].leads_from(place) } by {
     all_orders(ring[only].from, ring[other].from, place)
   }
-
-  prove ways_on(ring[..only], place) == 0 and ways_on(ring[only + 1..], place) == 0
 }
 
 pub proof fn passing_backward(segment: Segment, reversed: Segment, place: Position) {
   require reversed.from == segment.to, reversed.to == segment.from
 
   claim reversed.passage(place) == -segment.passage(place)
-
-  corners_turn(segment.from, segment.to, place)
 }

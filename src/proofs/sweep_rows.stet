@@ -85,16 +85,6 @@ proof fn same_totals(spans: [Span], edges: [Edge], face: Face, place: Position) 
   }
 }
 
-proof fn reordering(spans: [Span], others: [Span], face: Face, place: Position) {
-  require is_permutation(spans, others)
-
-  claim total_change(spans, place) == total_change(others, place)
-  claim total_exits(spans, face, place) == total_exits(others, face, place)
-
-  permutation_sum(spans, others, span => span.change(place))
-  permutation_sum(spans, others, span => span.exits(face, place))
-}
-
 proof fn spans_stand_for_edges(spans: [Span], unsorted: [Span], edges: [Edge]) {
   require is_permutation(spans, unsorted), unsorted.size == edges.size
   require every at, span in unsorted { span.edge == at and span.is_of(edges[at]) }
@@ -109,12 +99,10 @@ proof fn spans_stand_for_edges(spans: [Span], unsorted: [Span], edges: [Edge]) {
     }
   } by {
     same_totals(unsorted, edges, outside, place)
-    reordering(spans, unsorted, outside, place)
     prove every face: Face {
       total_exits(spans, face, place) == winding(edges, face, place)
     } by {
       same_totals(unsorted, edges, face, place)
-      reordering(spans, unsorted, face, place)
     }
   }
 }
@@ -152,8 +140,6 @@ proof fn only_the_row_counts(spans: [Span], next: Int, y: Int, face: Face, place
   }
 
   prove total_change(spans[next..], place) == 0 and total_exits(spans[next..], face, place) == 0
-  prove total_change(spans[..next], place) == total_change(row, place)
-  prove total_exits(spans[..next], face, place) == total_exits(row, face, place)
 }
 
 proof fn row_fits(row: [Span], spans: [Span], next: Int, edges: [Edge], y: Int, until: Int) {
@@ -172,13 +158,11 @@ proof fn row_fits(row: [Span], spans: [Span], next: Int, edges: [Edge], y: Int, 
     if place.y_rank % 2 == 0 and 2 * y <= place.y_rank < 2 * until { is_in_one_face(edges, place) }
   } by {
     only_the_row_counts(spans, next, y, outside, place)
-    reordering(row, spans[..next].filter(span => span.end > y), outside, place)
     chain_cancels(row, outside, place)
     prove every face: Face {
       winding(edges, face, place) == Int(face == ray_total(edges, place)) - Int(face == outside)
     } by {
       only_the_row_counts(spans, next, y, face, place)
-      reordering(row, spans[..next].filter(span => span.end > y), face, place)
       chain_cancels(row, face, place)
     }
   }
