@@ -99,7 +99,7 @@ pub fn Drawing.outline_from(self, place: Position) -> read Edge? {
   for entry in @rows.near(place.y_rank) {
     if not entry.bounds.has(place) { continue }
     edge = @edges[entry.at]
-    if edge.right == outside and edge.segment.has(place) and edge.segment.to.compare(place) != 0 {
+    if edge.right == outside and edge.segment.has(place) and not edge.segment.to.is_same_as(place) {
       return edge
     }
   }

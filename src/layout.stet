@@ -25,8 +25,8 @@ pub data Border { segment: Frozen<Segment>, left: ZoneId, right: ZoneId }
 
 // Moves the end that's at `corner` to `place`.
 pub fn Border.move_end(edit self, corner: Position, place: Position) {
-  from = if @segment.from.compare(corner) == 0 { place } else { @segment.from }
-  to = if @segment.to.compare(corner) == 0 { place } else { @segment.to }
+  from = if @segment.from.is_same_as(corner) { place } else { @segment.from }
+  to = if @segment.to.is_same_as(corner) { place } else { @segment.to }
   @segment = Frozen.of(Segment(copy from, copy to))
 }
 

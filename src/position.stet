@@ -96,6 +96,7 @@ pub fn Position.compare_x(self, other: Position) -> Int {
     other.scale.value(),
   )
   if @x_rank != other.x_rank or @x_rank % 2 == 0 { return (@x_rank - other.x_rank).sign() }
+  if @scale == other.scale { return @x.compare(other.x) }
   @x.mul(other.scale).compare(other.x.mul(@scale))
 }
 
@@ -112,6 +113,7 @@ pub fn Position.compare_y(self, other: Position) -> Int {
     other.scale.value(),
   )
   if @y_rank != other.y_rank or @y_rank % 2 == 0 { return (@y_rank - other.y_rank).sign() }
+  if @scale == other.scale { return @y.compare(other.y) }
   @y.mul(other.scale).compare(other.y.mul(@scale))
 }
 
@@ -122,6 +124,14 @@ pub fn Position.compare(self, other: Position) -> Int {
 
   by_x = @compare_x(other)
   if by_x != 0 { by_x } else { @compare_y(other) }
+}
+
+// Returns true if the two are the same place. The ranks nearly always settle that.
+pub fn Position.is_same_as(self, other: Position) -> Bool {
+  claim result == (order_of(self, other) == 0)
+
+  proof ranks_follow_gaps(self, other)
+  @x_rank == other.x_rank and @y_rank == other.y_rank and @compare(other) == 0
 }
 
 fn rank(number: Integer, scale: Integer) -> Rank? {

@@ -63,7 +63,7 @@ pub fn Segment.turn_to(self, other: Segment) -> Int { @a.mul(other.b).compare(@b
 pub fn Segment.ends_at(self, place: Position) -> Bool {
   claim result == @is_end(place)
 
-  @from.compare(place) == 0 or @to.compare(place) == 0
+  @from.is_same_as(place) or @to.is_same_as(place)
 }
 
 // Returns true if the place is on the segment, and isn't one of its ends.
