@@ -36,6 +36,8 @@
 - A drag is judged by where the corner ends up, and not by its path. It can't drop a corner on
   another corner or a border, drop an inner corner on the outline, carry a border over an island or
   turn an island inside out.
-- One border's end can't slide past another's. If the outline has only two, the dragged one is taken
-  to have gone the other way around the city.
+- One border's end can't slide past another's, even if it's an island's tip. If it would pass all of
+  the others, it's taken to have gone the other way around the city.
+- If two places on the outline are equally near, a border's end slides to the one that comes first,
+  going counterclockwise from the first corner that was given.
 - A save has no restaurants in it. Bytes that aren't a sound map are refused, but there's no checksum.

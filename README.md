@@ -61,20 +61,47 @@ with 40 zones, 300 corners on the outline and 1,000 restaurants, and about 70 ms
 ## How far it's checked
 
 **Proved,** for every call that returns:
+- No two borders cross, overlap or touch, except at an end of both, and the same goes for a border
+  and the city's outline. Each border is between two different zones.
 - An edit reports exactly the restaurants whose `zone_at` changed, with their old and new zones.
 - An edit that's refused changes nothing, and no edit changes the city's outline.
-- On every map, each zone's `area` added together is exactly `city_area`. This rests on the checks
-  below. That a zone's area is the area inside its `outline` is only tested.
+- A split adds one zone and removes none. Its id is one that the map has never had, though that a
+  save remembers the used ids is only tested. A merge removes the absorbed zone, adds none, and
+  keeps all those that it doesn't name.
+- A drag keeps every zone. It moves the borders' ends that were at the corner to the place that it
+  returns, and no other end. That this is the right place is only tested.
+- On every map, each zone's `area` added together is exactly `city_area`.
 - Comparing two coordinates and finding which side of a line a point is on are exact, and the place
   where a cut crosses a border is exactly on both lines.
 
-**Checked on every edit and every load:** borders don't cross or leave the city, each region of the
-city is one zone, and no zone has two regions. The code of those checks is only tested.
+Some of those hold because an edit or a load that would break them is refused. None of them says
+that a sound edit is allowed.
 
-**Only tested:** that `zone_at` finds the right zone for every point in the city, borders included;
-outlines, neighbors and `restaurants_in`; that an edit has the shape that was asked for, and that a
-sound one isn't refused; and saving and loading. Beside the examples, the tests compare random edits
-with a plain model that shares no geometry with the library, and redraw a large city from Rust.
+**Checked on every call, by checks that are proved to be enough.** The code that traces the zones
+from the borders isn't proved. If it went wrong, the call would panic or be refused, and would never
+leave a map that breaks these rules:
+- Every whole-number point in the city is in exactly one zone, by the rule for borders above, and
+  `zone_at` returns that zone. No other point is in any. Each edit, load and new map is checked, for
+  all such points at once. Points with fractions, which `zone_at` can't be given, aren't covered.
+- A split only moves points from the zone that was split to the new one. A merge keeps the kept zone,
+  gives it all of the absorbed zone's points, and moves no others.
+
+**Checked on every edit and load, by code that's only tested:** no zone is in two pieces. It's proved
+that each region that's traced has its own zone, but not that a traced region is all in one piece.
+
+**Only tested:**
+- that a cut follows its line, with the new zone on its right, and that a merge leaves no stray corner
+- where a dragged corner lands, and which stretches of the outline each zone has after a drag
+- that an edit is refused only when it should be, and for the right reason
+- that the city has the outline that was given, and that a bad one is refused for the right reason
+- `outline`, `neighbors` and `restaurants_in`. So it's also only tested that a zone's area and its
+  points are those inside the corners that `outline` lists.
+- saving and loading
+
+Beside the examples, the tests make random splits, merges, drags and slides, with lines of up to
+dozens of bends. A plain model, which shares no geometry with the library, says what shapes each
+should leave or why it should be refused, and which one zone each point of a grid is in. They also
+load arbitrary borders, and redraw a large city from Rust.
 
 ## Where things are
 
@@ -83,6 +110,7 @@ with a plain model that shares no geometry with the library, and redraw a large 
 | zones.stet | The calls, and the restaurants |
 | src/split.stet, merge.stet, drag.stet | The edits, each of which proposes new borders |
 | src/layout.stet | Zones, and the checks that proposed borders have to pass |
+| src/sweep.stet, stretches.stet | The proved checks of the zones that were traced |
 | src/drawing.stet, city.stet, segment.stet and the rest | Exact geometry, saving and refusals |
-| src/proofs/ | Why the areas add up |
-| tests/, hosts/rust/ | Tests of whole maps, and the Rust caller, whose tests test/hosts.sh runs |
+| src/proofs/ | Why borders are apart, each point has one zone, edits leave the others alone and the areas add up |
+| tests/, hosts/rust/ | Tests of whole maps, the model, and the Rust caller, whose tests test/hosts.sh runs |

@@ -67,14 +67,14 @@ export fn ZoneMap.split(edit self, zone: ZoneId, line: [Point]) -> Split fails R
   claim if succeeds { is_exact_report(result.moves, old self, self) }
   claim if fails { identical(self, old self) }
   claim identical(@layout.city, old @layout.city)
-  claim if succeeds {
-    Int(result.new_zone) == Int(old @newest_zone) + 1 and @newest_zone == result.new_zone
-  }
 
+  // There's one more zone, with the next id, and it only takes points from the zone that was split.
   claim if succeeds {
-    every each: ZoneId {
-      @has(each) == ((old self).has(each) or each == result.new_zone)
-    }
+    Int(result.new_zone) == Int(old @newest_zone) + 1
+      and @newest_zone == result.new_zone
+      and every each: ZoneId {
+        @has(each) == ((old self).has(each) or each == result.new_zone)
+      }
   }
 
   claim if succeeds {
@@ -96,6 +96,8 @@ export fn ZoneMap.merge(edit self, kept: ZoneId, absorbed: ZoneId) -> List<Move>
   claim if succeeds { is_exact_report(result, old self, self) }
   claim if fails { identical(self, old self) }
   claim identical(@layout.city, old @layout.city)
+
+  // `absorbed` is gone, `kept` has its points, and nothing else has changed zones.
   claim if succeeds {
     every each: ZoneId { @has(each) == ((old self).has(each) and each != absorbed) }
   }
@@ -117,6 +119,8 @@ export fn ZoneMap.drag(edit self, corner: Corner, to: Point) -> Drag fails Refus
   claim if fails { identical(self, old self) }
   claim identical(@layout.city, old @layout.city)
   claim every each: ZoneId { @has(each) == (old self).has(each) }
+
+  // The borders' ends at the corner are now at the place that's returned, and no others have moved.
   claim if succeeds {
     any start: Position {
       any end: Position {
@@ -143,6 +147,7 @@ export fn ZoneMap.zones(self) -> List<ZoneId> {
 // belongs to the zone just east of it, or just north if the border runs due east from there. A
 // point on the city's outline belongs to the zone that has the outline just counterclockwise of it.
 export fn ZoneMap.zone_at(self, point: Point) -> ZoneId? {
+  // A point in the city is in this zone and no other, and any other point is in none.
   claim @layout.is_zone_at(result, Position.at(point))
   claim every each in @assignments {
     if each.restaurant.location == point { result == each.zone }

@@ -36,7 +36,8 @@ pub type Drawing {
     every j, b in @edges { i == j or are_apart(a.segment, b.segment) }
   }
 
-// Returns a drawing with an edge for each segment, in order, or none if any two of them clash.
+// Returns a drawing with an edge for each segment, in order, or none if any two of them clash. The
+// faces are found by code that's only tested, and then have to pass `faces_fit`.
 pub fn Drawing.of(segments: [Frozen<Segment>]) -> Drawing? {
   require not segments.is_empty()
 

@@ -59,7 +59,7 @@ pub fn merge(layout: Layout, kept: ZoneId, absorbed: ZoneId) -> Layout fails Ref
 
   merged = Layout.of_borders(layout.city, borders)
   if not merged.zones.has(kept) {
-    panic("while other zones are left, some border the merged one")
+    panic("a merged zone has a neighbor unless it's the only zone")
   }
 
   check_other_zones(layout, merged, kept, absorbed)
