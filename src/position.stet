@@ -84,7 +84,7 @@ pub fn Position.halfway_to(self, other: Position) -> Position {
 }
 
 // Returns -1, 0 or 1, as this is west of the other, level with it or east of it.
-pub fn Position.compare_x(self, other: Position) -> Int {
+pub inline fn Position.compare_x(self, other: Position) -> Int {
   claim result == sign_of(x_gap(self, other))
 
   proof ranks_keep_order(
@@ -96,12 +96,11 @@ pub fn Position.compare_x(self, other: Position) -> Int {
     other.scale.value(),
   )
   if @x_rank != other.x_rank or @x_rank % 2 == 0 { return (@x_rank - other.x_rank).sign() }
-  if @scale == other.scale { return @x.compare(other.x) }
-  @x.mul(other.scale).compare(other.x.mul(@scale))
+  compare_ratios(@x, @scale, other.x, other.scale)
 }
 
 // Returns -1, 0 or 1, as this is south of the other, level with it or north of it.
-pub fn Position.compare_y(self, other: Position) -> Int {
+pub inline fn Position.compare_y(self, other: Position) -> Int {
   claim result == sign_of(y_gap(self, other))
 
   proof ranks_keep_order(
@@ -113,8 +112,7 @@ pub fn Position.compare_y(self, other: Position) -> Int {
     other.scale.value(),
   )
   if @y_rank != other.y_rank or @y_rank % 2 == 0 { return (@y_rank - other.y_rank).sign() }
-  if @scale == other.scale { return @y.compare(other.y) }
-  @y.mul(other.scale).compare(other.y.mul(@scale))
+  compare_ratios(@y, @scale, other.y, other.scale)
 }
 
 // Orders positions from west to east, and then from south to north. So it also orders those on any
@@ -132,6 +130,15 @@ pub fn Position.is_same_as(self, other: Position) -> Bool {
 
   proof ranks_follow_gaps(self, other)
   @x_rank == other.x_rank and @y_rank == other.y_rank and @compare(other) == 0
+}
+
+// This is kept apart so that lookups can have the comparisons by rank inlined.
+fn compare_ratios(a: Integer, a_scale: Integer, b: Integer, b_scale: Integer) -> Int {
+  claim if a_scale.value() > 0 {
+    result == sign_of(a.value() * b_scale.value() - b.value() * a_scale.value())
+  }
+
+  if a_scale == b_scale { a.compare(b) } else { a.mul(b_scale).compare(b.mul(a_scale)) }
 }
 
 fn rank(number: Integer, scale: Integer) -> Rank? {
