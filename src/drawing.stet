@@ -84,8 +84,18 @@ pub fn Drawing.edge_at(self, place: Position) -> read Edge? {
   claim if result is some(edge) { @edges.has(edge) and edge.segment.holds(place) }
 
   proof holders_are_near(@edges, @rows, place)
-  for entry in @rows.near(place.y_rank) {
-    if entry.bounds.has(place) and @edges[entry.at].segment.has(place) { return @edges[entry.at] }
+  row = @rows.near(place.y_rank)
+  for done, entry in row {
+    // No edge that has been tried has the place. The proof is slow without this.
+    invariant every tried in row[..done] {
+      if tried.bounds.has(place) and tried.at < @edges.size {
+        not @edges[tried.at].segment.holds(place)
+      }
+    }
+
+    if not entry.bounds.has(place) { continue }
+    edge = @edges[entry.at]
+    if edge.segment.has(place) { return edge }
   }
 
   none
