@@ -1,0 +1,70 @@
+//! Checks that an edit takes about as long as checking the whole map, which is what a load does.
+//! Comparing the two suits a machine of any speed. To see the ratios, pass `--nocapture`.
+use std::{f64::consts::TAU, time::Instant};
+use stet_zones::*;
+
+/// The outline has this many corners, and each street has as many bends.
+const DETAIL: usize = 12_000;
+const RADIUS: f64 = 2_000_000.0;
+
+/// The most loads that an edit may cost.
+const LIMIT: f64 = 6.0;
+
+fn turned(x: f64, y: f64, angle: f64) -> Point {
+    let (sin, cos) = angle.sin_cos();
+    Point { x: (x * cos - y * sin) as i32, y: (x * sin + y * cos) as i32 }
+}
+
+fn round_city() -> ZoneMap {
+    let corner = |at| turned(RADIUS, 0.0, TAU * at as f64 / DETAIL as f64);
+    ZoneMap::new(&(0..DETAIL).map(corner).collect::<Vec<_>>(), &[]).unwrap()
+}
+
+/// A winding street right across the city, which passes this far to the left of its middle.
+fn street(angle: f64, offset: f64) -> Vec<Point> {
+    let bend = |at| {
+        let along = RADIUS * (2.2 * at as f64 / DETAIL as f64 - 1.1);
+        turned(along, offset + 50_000.0 * (along / 100_000.0).sin(), angle)
+    };
+    (0..=DETAIL).map(bend).collect()
+}
+
+fn timed_load(saved: &[u8]) -> (ZoneMap, f64) {
+    let start = Instant::now();
+    (ZoneMap::load(saved, &[]).unwrap(), start.elapsed().as_secs_f64())
+}
+
+/// Makes the edit, and compares its time with loading the larger of the maps before and after it.
+/// The machine may be busy, so an edit that seems slow gets a few more tries.
+fn check_speed<T>(name: &str, map: &mut ZoneMap, edit: impl Fn(&mut ZoneMap) -> T) -> T {
+    let saved = map.save().unwrap();
+    for _ in 0..5 {
+        let (mut draft, before) = timed_load(&saved);
+        let start = Instant::now();
+        let answer = edit(&mut draft);
+        let time = start.elapsed().as_secs_f64();
+        let (_, after) = timed_load(&draft.save().unwrap());
+
+        let loads = time / before.max(after);
+        println!("{name}: {loads:.1} loads");
+        if loads <= LIMIT {
+            *map = draft;
+            return answer;
+        }
+    }
+    panic!("{name} takes longer than {LIMIT} loads");
+}
+
+#[test]
+fn a_split_along_a_long_street_is_quick() {
+    let line = street(0.0, 0.0);
+    check_speed("split", &mut round_city(), |map| map.split(ZoneId(1), &line)).unwrap();
+}
+
+#[test]
+fn a_merge_across_a_long_street_is_quick() {
+    let mut map = round_city();
+    map.split(ZoneId(1), &street(0.0, RADIUS / 8.0)).unwrap();
+    map.split(ZoneId(2), &street(0.0, -RADIUS / 8.0)).unwrap();
+    check_speed("merge", &mut map, |map| map.merge(ZoneId(1), ZoneId(2))).unwrap();
+}
