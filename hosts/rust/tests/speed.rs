@@ -68,3 +68,35 @@ fn a_merge_across_a_long_street_is_quick() {
     map.split(ZoneId(2), &street(0.0, -RADIUS / 8.0)).unwrap();
     check_speed("merge", &mut map, |map| map.merge(ZoneId(1), ZoneId(2))).unwrap();
 }
+
+#[test]
+fn every_kind_of_edit_is_quick_whichever_way_the_streets_run() {
+    for angle in [0.0, TAU / 8.0, TAU / 4.0] {
+        let (mut map, left) = (round_city(), ZoneId(1));
+        let mut split = |name, zone, line: &[Point]| {
+            check_speed(name, &mut map, |map| map.split(zone, line)).map(|split| split.new_zone)
+        };
+
+        let main_street = street(angle, 0.0);
+        let right = split("first split", left, &main_street).unwrap();
+        let far_right = split("parallel split", right, &street(angle, -RADIUS / 4.0)).unwrap();
+        let quarter = split("crossing split", left, &street(angle + TAU / 4.0, 0.0)).unwrap();
+        split("split along a border", right, &main_street).unwrap_err();
+        let weaving: Vec<_> = main_street.iter().step_by(3).copied().collect();
+        split("split that weaves over a border", right, &weaving).unwrap_err();
+
+        let bend = main_street[DETAIL / 4];
+        let (corner, to) = (Corner::at(&bend).unwrap(), Point { x: bend.x + 9, y: bend.y + 9 });
+        check_speed("drag", &mut map, |map| map.drag(&corner, &to)).unwrap();
+
+        let corners = map.outline(far_right).unwrap().outer;
+        let is_whole = |number: &Fraction| number.denominator.magnitude.limbs == [1];
+        let end = corners.iter().find(|each| !is_whole(&each.x) || !is_whole(&each.y)).unwrap();
+        let [x, y] = [&end.x, &end.y].map(|number| number.to_float().unwrap() as i32);
+        check_speed("slide", &mut map, |map| map.drag(end, &Point { x, y })).unwrap();
+
+        for absorbed in [quarter, right, far_right] {
+            check_speed("merge", &mut map, |map| map.merge(left, absorbed)).unwrap();
+        }
+    }
+}
