@@ -51,7 +51,15 @@ pub fn merge(layout: Layout, kept: ZoneId, absorbed: ZoneId) -> Layout fails Ref
   }
 
   if borders.is_empty() { return Layout.undivided(layout.city, kept) }
-  for end in loose_ends {
+
+  // Most loose ends were only bends in the border that's gone, and no other border has them.
+  var junctions = Set<Position>()
+  for Border { segment, .. } in borders {
+    if loose_ends.has(segment.from) { junctions.add(segment.from) }
+    if loose_ends.has(segment.to) { junctions.add(segment.to) }
+  }
+
+  for end in junctions {
     invariant keep_others(borders, old_borders, kept, absorbed) and not is_beside(absorbed, borders)
 
     if not layout.city.is_on_outline(end) { remove_if_straight(edit borders, end) }

@@ -70,6 +70,29 @@ pub fn Rows.near(self, y: Rank) -> [Entry] {
   if 0 <= row < @rows.size { @rows[row][..] } else { [] }
 }
 
+// Returns those of the segments whose bounds overlap these, in order. The segments have to be the
+// ones that were indexed.
+pub fn Rows.overlapping(
+  self,
+  segments: [Frozen<Segment>],
+  bounds: Bounds,
+) -> List<Frozen<Segment>> {
+  first = max((bounds.south - @south).floor_div(@height), 0)
+  last = min((bounds.north - @south).floor_div(@height), @rows.size - 1)
+
+  var found = List<Size>()
+  for row in first..last + 1 {
+    for entry in @rows[row] {
+      if entry.bounds.overlaps(bounds) { found.push(entry.at) }
+    }
+  }
+
+  // A segment may be in several of those rows.
+  found.sort()
+  found.dedup()
+  found.map(at => segments[at])
+}
+
 // At any height, `near` gives each of the segments that reach it, once.
 pub spec fn Rows.indexes(self, segments: [Frozen<Segment>]) -> Bool {
   every y: Rank { reaching(@near(y), y) == reaching(entries_of(segments), y) }

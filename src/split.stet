@@ -4,6 +4,7 @@ import ./drawing { Edge, Face }
 import ./layout { Border, Layout, adding_pieces, draw, keep_others, relabeling }
 import ./position { Point, Position }
 import ./refusal { Refusal, ZoneId }
+import ./rows { Rows }
 import ./segment { Segment }
 import ./stretches { check_other_zones, keep_places }
 
@@ -30,12 +31,13 @@ pub fn split(layout: Layout, zone: ZoneId, line: [Point], new_zone: ZoneId) -> L
 
   // The cuts come first, and for now they have the same zone on both sides.
   var borders = cuts.map(segment => Border { segment, left: zone, right: zone })
-  ends = cuts.flat_map(cut => [cut.from, cut.to])
+  cut_rows = Rows.of(cuts)
   old_borders = layout.borders()
   for done, border in old_borders {
     invariant borders.size > 0 and borders[0].left == zone and borders[0].right == zone
     invariant keep_others(borders, old_borders[..done], zone, new_zone)
 
+    ends = cut_rows.overlapping(cuts, border.segment.bounds).flat_map(cut => [cut.from, cut.to])
     pieces: List<Frozen<Segment>> = if ends.any(end => border.segment.passes_through(end)) {
       border.segment.divided_at(ends)
     } else {
@@ -68,14 +70,16 @@ pub fn split(layout: Layout, zone: ZoneId, line: [Point], new_zone: ZoneId) -> L
 fn parts_inside(layout: Layout, face: Face, line: [Point]) -> List<Frozen<Segment>> {
   drawing = layout.drawing
   edges = drawing.edges.filter(edge => edge.left == face or edge.right == face)
+  sides = edges.map(edge => edge.segment)
+  rows = Rows.of(sides)
 
   var parts = List<Frozen<Segment>>()
   for at in 1..line.size {
     if line[at - 1] == line[at] { continue }
     leg = Segment(Position.at(line[at - 1]), Position.at(line[at]))
 
-    // Between the places where it meets the edges, the leg is all inside or else not at all.
-    for part in leg.divided_at(meeting_places(leg, edges)) {
+    // Between the places where it meets the sides, the leg is all inside or else not at all.
+    for part in leg.divided_at(meeting_places(leg, rows.overlapping(sides, leg.bounds))) {
       middle = part.from.halfway_to(part.to)
       if drawing.face_at(middle) == face and drawing.edge_at(middle) is none { parts.push(part) }
     }
@@ -84,9 +88,9 @@ fn parts_inside(layout: Layout, face: Face, line: [Point]) -> List<Frozen<Segmen
   parts
 }
 
-fn meeting_places(leg: Segment, edges: [Edge]) -> List<Position> {
+fn meeting_places(leg: Segment, segments: [Frozen<Segment>]) -> List<Position> {
   var places = List<Position>()
-  for Edge { segment, .. } in edges {
+  for segment in segments {
     if leg.crossing(segment) is some(place) { places.push(place) }
     if leg.passes_through(segment.from) { places.push(segment.from) }
     if leg.passes_through(segment.to) { places.push(segment.to) }
