@@ -1,5 +1,6 @@
 import random { Rng }
 import ../tests/model { Model, shapes }
+import ../zones { ZoneMap }
 
 fn corner(x: i32, y: i32) -> Corner { Corner.at(Point { x, y }) }
 
@@ -66,4 +67,10 @@ test "whatever loads is a sound map, with the borders that were saved" (seed: u6
       expect shapes([layout.outline(right)])[0].has((to, from))
     }
   }
+}
+
+test "a map that has used the last id can still be saved and loaded" {
+  var map = ZoneMap.load(saved_square([upright(3, 1, 2)], 1 << 62), [])
+  _ = map.split(ZoneId(2), [Point { x: 6, y: 0 }, Point { x: 6, y: 9 }]) catch _ {}
+  expect ZoneMap.load(map.save(), []) succeeds
 }
