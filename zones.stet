@@ -9,7 +9,7 @@ import ./src/fraction { Fraction }
 import ./src/layout { Layout, Outline }
 import ./src/merge { merge }
 import ./src/position { Corner, Point, Position }
-import ./src/refusal { BadInput, Refusal, RestaurantId, ZoneId }
+import ./src/refusal { BadInput, Refusal, RestaurantId, ZoneId, last_zone_id }
 import ./src/saved
 import ./src/split { split }
 
@@ -32,6 +32,7 @@ pub type ZoneMap { layout: Layout, assignments: List<Assignment>, newest_zone: Z
   // A split's new zone comes after `newest_zone`, so these two mean that no id is used again.
   claim every zone in @layout.zones { 1 <= Int(zone) <= Int(@newest_zone) }
   claim every method { Int(@newest_zone) >= Int(old @newest_zone) }
+  claim Int(@newest_zone) <= last_zone_id
 
 // Makes a map in which zone 1 covers the whole city. The outline may run in either direction.
 export fn ZoneMap.new(outline: [Point], restaurants: [Restaurant]) -> ZoneMap fails BadInput {

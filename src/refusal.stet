@@ -3,6 +3,9 @@
 // Names a zone. A map numbers its zones from 1, and never uses a number twice.
 pub type ZoneId = distinct Int
 
+// No map could be split this many times, but a save could say that it was.
+pub const last_zone_id = 1 << 62
+
 // The caller's own number for a restaurant.
 pub type RestaurantId = distinct Int
 

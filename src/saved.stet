@@ -5,7 +5,7 @@ import bytes { Bytes }
 import ./city { City }
 import ./layout { Border, Layout }
 import ./position { Corner, Point, Position }
-import ./refusal { BadInput, ZoneId }
+import ./refusal { BadInput, ZoneId, last_zone_id }
 import ./segment { Segment }
 
 data SavedMap is Bytes { outline: List<Point>, zones: SavedZones, newest_zone: ZoneId }
@@ -13,6 +13,9 @@ type SavedZones = undivided(ZoneId) | divided(List<SavedBorder>)
 data SavedBorder { from: Corner, to: Corner, left: ZoneId, right: ZoneId }
 
 pub fn encode(layout: Layout, newest_zone: ZoneId) -> List<u8> {
+  // A load never refuses a save for its ids.
+  proved require has_sound_ids(layout, newest_zone)
+
   borders = layout.borders().map(border => SavedBorder {
     from: border.segment.from.corner(),
     to: border.segment.to.corner(),
@@ -33,14 +36,12 @@ pub fn encode(layout: Layout, newest_zone: ZoneId) -> List<u8> {
 pub fn decode(content: [u8]) -> (Layout, ZoneId) fails BadInput {
   saved = bytes.try_decode<SavedMap>(content) else fail :damaged_save
   layout = saved.layout() else fail :damaged_save
-
-  // No map could be split 2^62 times, and a larger number might leave no ids for new zones.
-  newest = Int(saved.newest_zone)
-  if newest > 1 << 62 or not layout.zones.all(zone => 1 <= Int(zone) <= newest) {
-    fail :damaged_save
-  }
-
+  if not has_sound_ids(layout, saved.newest_zone) { fail :damaged_save }
   (layout, saved.newest_zone)
+}
+
+fn has_sound_ids(layout: Layout, newest_zone: ZoneId) -> Bool {
+  Int(newest_zone) <= last_zone_id and layout.zones.all(zone => 1 <= Int(zone) <= Int(newest_zone))
 }
 
 fn SavedMap.layout(self) -> Layout? {
