@@ -24,6 +24,7 @@
   three corners, and may not cross or touch itself. A city is one piece, with no holes.
 - Restaurants may share a location, but not an id. Moves are listed in the restaurants' order.
 - Zone ids count up from 1 and are never used again, even after a save. A refused split uses none.
+  The last is 2^62, and a map that's loaded with that one used refuses to be split.
 - Neighbors share a stretch of border. Zones that only meet at a corner can't be merged.
 - A split has to make exactly two pieces. A line that ends inside the zone is refused and not
   extended, and so is one that crosses itself there.

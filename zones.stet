@@ -85,6 +85,7 @@ export fn ZoneMap.split(edit self, zone: ZoneId, line: [Point]) -> Split fails R
     }
   }
 
+  if Int(@newest_zone) == last_zone_id { fail :no_ids_left }
   new_zone = ZoneId(Int(@newest_zone) + 1)
   layout = split(@layout, zone, line, new_zone)
   @newest_zone = new_zone

@@ -44,6 +44,8 @@ pub type Refusal =
   | no_such_corner
   // The corner is one of the city's own, and no border between zones ends there.
   | outline_is_fixed
+  // The map was loaded from a save that had used up the zone ids, so it can't be split again.
+  | no_ids_left
 
 pub Refusal is Shown {
   fn text(self) -> Text {
@@ -55,6 +57,7 @@ pub Refusal is Shown {
       :not_neighbors => "the zones aren't neighbors"
       :no_such_corner => "there's no corner there"
       :outline_is_fixed => "the city's outline can't be moved"
+      :no_ids_left => "the map has used every zone id"
     }
   }
 }

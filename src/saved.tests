@@ -70,7 +70,9 @@ test "whatever loads is a sound map, with the borders that were saved" (seed: u6
 }
 
 test "a map that has used the last id can still be saved and loaded" {
-  var map = ZoneMap.load(saved_square([upright(3, 1, 2)], 1 << 62), [])
-  _ = map.split(ZoneId(2), [Point { x: 6, y: 0 }, Point { x: 6, y: 9 }]) catch _ {}
+  var map = ZoneMap.load(saved_square([upright(3, 1, 2)], (1 << 62) - 1), [])
+  line = [Point { x: 0, y: 4 }, Point { x: 9, y: 4 }]
+  expect map.split(ZoneId(1), line).new_zone == ZoneId(1 << 62)
+  expect map.split(ZoneId(2), line) fails :no_ids_left
   expect ZoneMap.load(map.save(), []) succeeds
 }
