@@ -65,7 +65,10 @@ pub fn merge(layout: Layout, kept: ZoneId, absorbed: ZoneId) -> Layout fails Ref
     if not layout.city.is_on_outline(end) { remove_if_straight(edit borders, end) }
   }
 
-  merged = Layout.of_borders(layout.city, borders)
+  merged = Layout.of_borders(layout.city, borders) catch _ {
+    panic("joining two neighbors leaves a sound layout")
+  }
+
   if not merged.zones.has(kept) {
     panic("a merged zone has a neighbor unless it's the only zone")
   }

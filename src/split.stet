@@ -61,7 +61,10 @@ pub fn split(layout: Layout, zone: ZoneId, line: [Point], new_zone: ZoneId) -> L
 
   prove labeled[0].left == zone and labeled[0].right == new_zone
   proof relabeling(labeled, borders, zone, new_zone)
-  divided = Layout.of_drawing(layout.city, drawing, labeled)
+  divided = Layout.of_drawing(layout.city, drawing, labeled) catch _ {
+    panic("cuts that make two pieces leave a sound layout")
+  }
+
   check_other_zones(divided, layout, zone, new_zone)
   divided
 }

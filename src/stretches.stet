@@ -56,7 +56,7 @@ fn stretches_of(layout: Layout) -> List<Stretch> {
 
   layout.drawing.edges.filter_map(edge => {
     if edge.right != outside { return none }
-    Stretch { segment: edge.segment, zone: try layout.zones.get(edge.left - 1) }
+    Stretch { segment: edge.segment, zone: layout.zones[edge.left - 1] }
   })
 }
 
