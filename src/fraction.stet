@@ -51,6 +51,11 @@ pub fn Fraction.minus(self, other: Fraction) -> Fraction {
 // Returns -1, 0 or 1, as this is less than, equal to or greater than the other. In Rust, use this
 // and not `<`, which compares the numerators first.
 export fn Fraction.compare(self, other: Fraction) -> Int {
+  spec gap =
+    @numerator.value() * other.denominator.value() - other.numerator.value() * @denominator.value()
+
+  claim result == if gap < 0 { -1 } else if gap == 0 { 0 } else { 1 }
+
   @numerator.mul(other.denominator).compare(other.numerator.mul(@denominator))
 }
 

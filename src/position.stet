@@ -13,6 +13,8 @@ pub data Corner { x: Fraction, y: Fraction }
 
 // Returns the corner at a point.
 export fn Corner.at(point: Point) -> Corner {
+  claim result.x.is_ratio(point.x, 1) and result.y.is_ratio(point.y, 1)
+
   Corner { x: Fraction.whole(point.x), y: Fraction.whole(point.y) }
 }
 
@@ -32,6 +34,8 @@ pub type Position {
     and is_rank(@y_rank, @y.value(), @scale.value())
 
 pub fn Position.at(point: Point) -> Position {
+  claim result.x.value() == point.x and result.y.value() == point.y and result.scale.value() == 1
+
   Position {
     x: Integer.from_int(point.x),
     y: Integer.from_int(point.y),
