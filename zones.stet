@@ -57,6 +57,7 @@ export fn ZoneMap.save(self) -> List<u8> { saved.encode(@layout, @newest_zone) }
 export fn ZoneMap.set_restaurants(edit self, restaurants: [Restaurant]) fails BadInput {
   claim if succeeds { are_for(@assignments, restaurants) } else { identical(self, old self) }
   claim identical(@layout, old @layout)
+  claim succeeds == are_acceptable(restaurants, @layout)
 
   @assignments = assign(restaurants, @layout)
 }
@@ -175,6 +176,15 @@ export fn ZoneMap.city_area(self) -> Fraction { @layout.city.area() }
 
 // Returns the zone's restaurants, in the order that they were given.
 export fn ZoneMap.restaurants_in(self, zone: ZoneId) -> List<RestaurantId> fails Refusal {
+  claim succeeds == @has(zone)
+  claim if succeeds {
+    every id: RestaurantId {
+      result.has(id) == any each in @assignments {
+        each.restaurant.id == id and @layout.zone_at(Position.at(each.restaurant.location)) == zone
+      }
+    }
+  }
+
   if not @layout.zones.has(zone) { fail :no_such_zone(zone) }
   @assignments.filter(each => each.zone == zone).map(each => each.restaurant.id)
 }
@@ -205,9 +215,12 @@ fn ZoneMap.adopt(edit self, take layout: Layout) -> List<Move> {
 
 fn assign(restaurants: [Restaurant], layout: Layout) -> List<Assignment> fails BadInput {
   claim if succeeds { are_current(result, layout) and are_for(result, restaurants) }
+  claim succeeds == are_acceptable(restaurants, layout)
 
   var assignments = List<Assignment>(), seen = Set<RestaurantId>()
-  for restaurant in restaurants {
+  for done, restaurant in restaurants {
+    invariant every id: RestaurantId { seen.has(id) == is_listed(id, restaurants[..done]) }
+
     if seen.has(restaurant.id) { fail :restaurant_listed_twice(restaurant.id) }
     seen.add(restaurant.id)
     zone = layout.zone_at(Position.at(restaurant.location))
@@ -225,6 +238,18 @@ spec fn are_current(assignments: [Assignment], layout: Layout) -> Bool {
   every each in assignments {
     layout.zone_at(Position.at(each.restaurant.location)) == each.zone
   }
+}
+
+// Each restaurant is in the city, and no two have the same id.
+spec fn are_acceptable(restaurants: [Restaurant], layout: Layout) -> Bool {
+  every at, restaurant in restaurants {
+    layout.city.has(Position.at(restaurant.location))
+      and not is_listed(restaurant.id, restaurants[..at])
+  }
+}
+
+spec fn is_listed(id: RestaurantId, restaurants: [Restaurant]) -> Bool {
+  any restaurant in restaurants { restaurant.id == id }
 }
 
 spec fn are_for(assignments: [Assignment], restaurants: [Restaurant]) -> Bool {
