@@ -96,6 +96,7 @@ export fn ZoneMap.split(edit self, zone: ZoneId, line: [Point]) -> Split fails R
 
 // Adds `absorbed` to its neighbor `kept`, and removes the border between them.
 export fn ZoneMap.merge(edit self, kept: ZoneId, absorbed: ZoneId) -> List<Move> fails Refusal {
+  claim succeeds == (old @layout).are_neighbors(kept, absorbed)
   claim if succeeds { is_exact_report(result, old self, self) }
   claim if fails { identical(self, old self) }
   claim identical(@layout.city, old @layout.city)
@@ -165,6 +166,11 @@ export fn ZoneMap.outline(self, zone: ZoneId) -> Outline fails Refusal { @layout
 // Returns the zones that share a stretch of border with this one, oldest first. Meeting at a corner
 // isn't enough.
 export fn ZoneMap.neighbors(self, zone: ZoneId) -> List<ZoneId> fails Refusal {
+  claim succeeds == @has(zone)
+  claim if succeeds {
+    every other: ZoneId { result.has(other) == @layout.are_neighbors(zone, other) }
+  }
+
   @layout.neighbors(zone)
 }
 

@@ -166,14 +166,29 @@ pub fn Layout.zone_at(self, place: Position) -> ZoneId? {
 
 // Returns the zones that share a stretch of border with this one, oldest first.
 pub fn Layout.neighbors(self, zone: ZoneId) -> List<ZoneId> {
+  claim succeeds == @zones.has(zone)
+  claim if succeeds {
+    every other: ZoneId { result.has(other) == @are_neighbors(zone, other) }
+  }
+
   face = @face_of(zone)
   var faces = Set<Face>()
-  for edge in @drawing.edges {
+  for done, edge in @drawing.edges {
+    invariant every other: Face {
+      faces.has(other) == share_an_edge(face, other, @drawing.edges[..done])
+    }
+
     if edge.left == face { faces.add(edge.right) }
     if edge.right == face { faces.add(edge.left) }
   }
 
-  faces.filter_map(other => @zone_of(other)).sorted_by(neighbor => Int(neighbor))
+  found = faces.filter_map(other => @zone_of(other))
+  prove every at, other in @zones { found.has(other) == faces.has(at + 1) }
+  prove every at, other in @zones { faces.has(at + 1) == @are_neighbors(zone, other) } by {
+    borders_are_edges(@drawing.edges, @zones, face - 1, at)
+  }
+
+  found.sorted_by(neighbor => Int(neighbor))
 }
 
 pub fn Layout.area(self, zone: ZoneId) -> Fraction { @drawing.area(@face_of(zone)) }
@@ -194,6 +209,16 @@ pub fn Layout.face_of(self, zone: ZoneId) -> Face {
 }
 
 pub spec fn Layout.all_borders(self) -> [Border] { borders_along(@drawing.edges, @zones) }
+
+pub spec fn Layout.are_neighbors(self, a: ZoneId, b: ZoneId) -> Bool {
+  share_a_border(a, b, @all_borders())
+}
+
+spec fn share_a_border(a: ZoneId, b: ZoneId, borders: [Border]) -> Bool {
+  any border in borders {
+    (border.left == a and border.right == b) or (border.left == b and border.right == a)
+  }
+}
 
 pub spec fn is_beside(zone: ZoneId, borders: [Border]) -> Bool {
   any border in borders { border.left == zone or border.right == zone }

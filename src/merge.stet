@@ -7,6 +7,7 @@ import ./segment { Segment }
 import ./stretches { check_other_zones, keep_places }
 
 pub fn merge(layout: Layout, kept: ZoneId, absorbed: ZoneId) -> Layout fails Refusal {
+  claim succeeds == layout.are_neighbors(kept, absorbed)
   claim if succeeds {
     identical(result.city, layout.city) and layout.zones.has(absorbed)
   }

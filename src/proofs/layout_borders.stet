@@ -35,3 +35,22 @@ proof fn reading_back(edges: [Edge], zones: [ZoneId], borders: [Border]) {
     reading_back(edges[..last], zones, borders[..min(last, borders.size)])
   }
 }
+
+spec fn share_an_edge(a: Face, b: Face, edges: [Edge]) -> Bool {
+  any edge in edges {
+    (edge.left == a and edge.right == b) or (edge.left == b and edge.right == a)
+  }
+}
+
+// Two zones share a border just when their faces share an edge.
+proof fn borders_are_edges(edges: [Edge], zones: [ZoneId], a: Int, b: Int) {
+  require 0 <= a < zones.size, 0 <= b < zones.size
+  require every at, zone in zones {
+    (zone == zones[a]) == (at == a) and (zone == zones[b]) == (at == b)
+  }
+
+  claim share_a_border(zones[a], zones[b], borders_along(edges, zones))
+    == share_an_edge(a + 1, b + 1, edges)
+
+  if not edges.is_empty() { borders_are_edges(edges[..edges.size - 1], zones, a, b) }
+}
