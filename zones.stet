@@ -45,13 +45,19 @@ export fn ZoneMap.new(outline: [Point], restaurants: [Restaurant]) -> ZoneMap fa
 // Makes a map from what `save` returned.
 export fn ZoneMap.load(content: [u8], restaurants: [Restaurant]) -> ZoneMap fails BadInput {
   claim if succeeds { are_for(result.assignments, restaurants) }
+  claim if succeeds { saved.newest_zone_in(content) == result.newest_zone }
 
   (layout, newest_zone) = saved.decode(content)
   ZoneMap { assignments: assign(restaurants, layout), layout, newest_zone }
 }
 
 // Returns the city's outline and its zones as bytes to store. The restaurants aren't included.
-export fn ZoneMap.save(self) -> List<u8> { saved.encode(@layout, @newest_zone) }
+export fn ZoneMap.save(self) -> List<u8> {
+  // With `load`'s claim, this means that a map remembers which ids it has used.
+  claim saved.newest_zone_in(result) == @newest_zone
+
+  saved.encode(@layout, @newest_zone)
+}
 
 // Replaces the list of restaurants, as when one opens, closes or moves.
 export fn ZoneMap.set_restaurants(edit self, restaurants: [Restaurant]) fails BadInput {

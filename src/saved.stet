@@ -16,6 +16,8 @@ pub fn encode(layout: Layout, newest_zone: ZoneId) -> List<u8> {
   // A load never refuses a save for its ids.
   proved require has_sound_ids(layout, newest_zone)
 
+  claim newest_zone_in(result) == newest_zone
+
   borders = layout.borders().map(border => SavedBorder {
     from: border.segment.from.corner(),
     to: border.segment.to.corner(),
@@ -34,6 +36,8 @@ pub fn encode(layout: Layout, newest_zone: ZoneId) -> List<u8> {
 
 // Returns the layout and its newest zone. The layout has to pass the same checks as after an edit.
 pub fn decode(content: [u8]) -> (Layout, ZoneId) fails BadInput {
+  claim if succeeds { newest_zone_in(content) == result.1 }
+
   saved = bytes.try_decode<SavedMap>(content) else fail :damaged_save
   layout = saved.layout() else fail :damaged_save
   if not has_sound_ids(layout, saved.newest_zone) { fail :damaged_save }
@@ -62,4 +66,8 @@ fn SavedBorder.border(self) -> Border? {
   to = try Position.of_corner(@to)
   if from == to { return none }
   Border { segment: Frozen.of(Segment(from, to)), left: @left, right: @right }
+}
+
+pub spec fn newest_zone_in(content: [u8]) -> ZoneId? {
+  bytes.try_decode<SavedMap>(content)?.newest_zone
 }
