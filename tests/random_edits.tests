@@ -3,6 +3,7 @@
 
 import random { Rng }
 import ../zones { Move, ZoneMap, areas_add_up }
+import ../src/city { City }
 import ../src/fraction { Fraction }
 import ../src/layout { Outline }
 import ../src/position { Corner, Point }
@@ -36,6 +37,22 @@ fn Trial.new(seed: u64, city_count: Size, small_step: Int = 1) -> Trial {
   var rng = random.new(seed)
   step = if rng.below(4) == 0 { huge_step } else { small_step }
   city = cities[rng.below(city_count)].map(((x, y)) => grid_point(x, y, step))
+  Trial.in_city(city, step, rng)
+}
+
+// The city has up to eight corners, anywhere on the grid, so it often has spikes and narrow bays.
+fn Trial.in_any_city(seed: u64) -> Trial {
+  var rng = random.new(seed)
+  step = if rng.below(4) == 0 { huge_step } else { 1 }
+  count = 3 + rng.below(6)
+  loop {
+    outline = List.filled_by(count, _ => grid_point(rng.below(9), rng.below(9), step))
+    city = City(outline) catch _ { continue }
+    return Trial.in_city(city.corners, step, rng)
+  }
+}
+
+fn Trial.in_city(take city: List<Point>, step: Int, take rng: Rng) -> Trial {
   empty = Model.of(city, [])
   locations = grid(step).filter(each => empty.city.locate(empty.place(each)) != :outside)
   Trial { map: ZoneMap(city, restaurants(locations)), city, locations, step, rng }
@@ -269,6 +286,12 @@ test "random edits keep every rule" (seed: u64) {
   set_time_limit(120s)
   var trial = Trial(seed, cities.size)
   trial.run(30, [:split, :split, :merge, :drag, :drag])
+}
+
+test "random edits keep every rule in a city of any shape" (seed: u64) {
+  set_time_limit(120s)
+  var trial = Trial.in_any_city(seed)
+  trial.run(30, [:split, :split, :split_along_scribble, :merge, :drag, :slide, :reload])
 }
 
 test "lines with many bends split a zone just when they should" (seed: u64) {
