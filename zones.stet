@@ -212,6 +212,8 @@ fn ZoneMap.adopt(edit self, take layout: Layout) -> List<Move> {
   for at, Assignment { restaurant, zone: from } in @assignments {
     invariant assignments.size == at
     invariant every i in 0..at { assignments[i].restaurant == @assignments[i].restaurant }
+
+    // The restaurants that are done have their zones in the new layout.
     invariant are_current(assignments, layout)
     invariant moves == changes(@assignments, assignments)
 

@@ -36,7 +36,6 @@ pub fn City.new(outline: [Point]) -> City fails BadInput {
     every j in 0..sides.size { i == j or order_of(sides[i].from, sides[j].from) != 0 }
   } by {
     points_are_distinct(corners[i], corners[j])
-    prove i == j or corners[i] != corners[j]
   }
 
   // Each side leads to the next.

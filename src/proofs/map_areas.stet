@@ -58,10 +58,7 @@ proof fn zones_are_faces(layout: Layout, count: Int, grid: Int) {
       + face_cells(edges, 0, grid)
     == range_list(0, count + 1).sum(face => face_cells(edges, face, grid))
 
-  if count > 0 {
-    prove layout.zones.find(layout.zones[count - 1]) == count - 1
-    zones_are_faces(layout, count - 1, grid)
-  }
+  if count > 0 { zones_are_faces(layout, count - 1, grid) }
 }
 
 // Returns a grid that has every corner on it.
@@ -87,8 +84,10 @@ fn fine_grid(edges: [Edge]) -> Integer {
       )
     }
 
-    // This edge's own two ends are on the finer grid too.
+    // This edge's start is on the finer grid too.
     proof multiple_of_multiple(from.value(), from.value(), grid.value() * to.value())
+
+    // So is its end.
     proof multiple_of_multiple(to.value(), to.value(), grid.value() * from.value())
     grid = finer
   }

@@ -179,6 +179,8 @@ pub proof fn stopping_on_the_way(whole: Segment, first: Segment, second: Segment
   same_heading(from, to, stop)
   gaps_add(from, stop, place)
   gaps_add(stop, to, place)
+
+  // A ray that meets the whole segment meets just one of its two pieces.
   prove first.passage(place) + second.passage(place) == whole.passage(place)
 
   ends_are_in_line(first, place)
