@@ -9,6 +9,12 @@
 - **May a zone surround another?** We assume so, since a zone with a hole is still in one piece.
 - **What about a restaurant outside the city?** It could never have a zone, so its list is refused,
   and the refusal names it.
+- **Should a load notice a damaged save?** The spec leaves storage to the caller, so we assume that
+  it keeps the bytes intact. A load refuses what isn't a sound map, but about 1 in 45 flipped bits in
+  a small save gives a different map that is. A checksum would catch that, in a new format.
+- **May Rust's `<` be wrong for fractions?** The generated crate orders any record field by field, so
+  `<`, `max` and `sort` compile for areas and corners and give wrong answers. We keep them as plain
+  data, with `compare`. Handles would rule the mistake out, but have no `==`, `clone` or hash.
 
 ## Rules that must always hold
 1. Every point in the city is in exactly one zone, even on a border, and no other point is in any.
@@ -41,4 +47,4 @@
   the others, it's taken to have gone the other way around the city.
 - If two places on the outline are equally near, a border's end slides to the one that comes first,
   going counterclockwise from the first corner that was given.
-- A save has no restaurants in it. Bytes that aren't a sound map are refused, but there's no checksum.
+- A save has no restaurants in it.

@@ -48,7 +48,7 @@ An edit that would make borders cross or leave a zone in two pieces returns a `R
 **Nothing is rounded.** You give points as any two `i32`s, with x to the east and y to the north. A
 cut can meet a border between whole numbers, so corners and areas come back as exact `Fraction`s. Use
 `to_float()` to draw them, and pass a `Corner` back as it is to drag it. Order fractions with
-`compare`, since Rust's `<` looks at the numerators first.
+`compare`. Rust's `<`, `max` and `sort` look at the numerators first, and so put 185/4 above 50.
 
 **A point on a border** belongs to the zone just east of it, or just north if the border runs due
 east from there. A point on the city's outline is in the city, and belongs to the zone that has the
@@ -56,7 +56,9 @@ outline just counterclockwise of it. [NOTES.md](NOTES.md) has the smaller rules.
 
 **Speed.** Each edit checks the whole map and looks up every restaurant again. That takes about 2 ms
 with 40 zones, 300 corners on the outline and 1,000 restaurants, and about 70 ms with 500 zones,
-5,000 corners and 50,000 restaurants. `zone_at` then takes about 2 µs.
+5,000 corners and 50,000 restaurants. `zone_at` then takes about 2 µs. Long slanting sides that lie
+side by side are slow, since each is tried against all the others: an outline that's a comb of 1,000
+such teeth takes 2 or 3 seconds to check, and four times as long with twice as many.
 
 ## How far it's checked
 
@@ -65,17 +67,20 @@ with 40 zones, 300 corners on the outline and 1,000 restaurants, and about 70 ms
   and the city's outline. Each border is between two different zones.
 - An edit reports exactly the restaurants whose `zone_at` changed, with their old and new zones.
 - An edit that's refused changes nothing, and no edit changes the city's outline.
-- A split adds one zone and removes none. Its id is one that the map has never had, though that a
-  save remembers the used ids is only tested. A merge removes the absorbed zone, adds none, and
-  keeps all those that it doesn't name.
+- A split adds one zone and removes none. Its id is one that the map has never had, even before it
+  was saved and loaded. A merge removes the absorbed zone, adds none, and keeps all those that it
+  doesn't name.
 - A drag keeps every zone. It moves the borders' ends that were at the corner to the place that it
   returns, and no other end. That this is the right place is only tested.
 - On every map, each zone's `area` added together is exactly `city_area`.
-- Comparing two coordinates and finding which side of a line a point is on are exact, and the place
+- `neighbors` lists just the zones that share a border with the one that's given, and
+  `restaurants_in` lists just the restaurants whose `zone_at` is that zone.
+- `set_restaurants` refuses a list just when one of them is outside the city, or an id is repeated.
+- Comparing two fractions and finding which side of a line a point is on are exact, and the place
   where a cut crosses a border is exactly on both lines.
 
 Some of those hold because an edit or a load that would break them is refused. None of them says
-that a sound edit is allowed.
+that a sound split or drag is allowed.
 
 **Checked on every call, by checks that are proved to be enough.** The code that traces the zones
 from the borders isn't proved. If it went wrong, the call would panic or be refused, and would never
@@ -85,6 +90,7 @@ leave a map that breaks these rules:
   all such points at once. Points with fractions, which `zone_at` can't be given, aren't covered.
 - A split only moves points from the zone that was split to the new one. A merge keeps the kept zone,
   gives it all of the absorbed zone's points, and moves no others.
+- A merge is refused only if the two zones share no border.
 
 **Checked on every edit and load, by code that's only tested:** no zone is in two pieces. It's proved
 that each region that's traced has its own zone, but not that a traced region is all in one piece.
@@ -92,16 +98,17 @@ that each region that's traced has its own zone, but not that a traced region is
 **Only tested:**
 - that a cut follows its line, with the new zone on its right, and that a merge leaves no stray corner
 - where a dragged corner lands, and which stretches of the outline each zone has after a drag
-- that an edit is refused only when it should be, and for the right reason
+- that a split or a drag is refused only when it should be, and that a refusal gives the right reason
 - that the city has the outline that was given, and that a bad one is refused for the right reason
-- `outline`, `neighbors` and `restaurants_in`. So it's also only tested that a zone's area and its
-  points are those inside the corners that `outline` lists.
-- saving and loading
+- `outline`, and so that a zone's area and its points are those inside the corners that it lists
+- the order of what `zones`, `neighbors` and `restaurants_in` list
+- that a saved map loads, with the same outline and borders
 
 Beside the examples, the tests make random splits, merges, drags and slides, with lines of up to
-dozens of bends. A plain model, which shares no geometry with the library, says what shapes each
-should leave or why it should be refused, and which one zone each point of a grid is in. They also
-load arbitrary borders, and redraw a large city from Rust.
+dozens of bends, and in cities of random shapes. A plain model, which shares no geometry with the
+library, says what shapes each should leave or why it should be refused, and which one zone each
+point of a grid is in. They also load arbitrary borders. From Rust, they redraw a large city, and
+time each kind of edit along streets with 12,000 bends.
 
 ## Where things are
 
