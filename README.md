@@ -75,7 +75,7 @@ such teeth takes 2 or 3 seconds to check, and four times as long with twice as m
 - On every map, each zone's `area` added together is exactly `city_area`.
 - `neighbors` lists just the zones that share a border with the one that's given, and
   `restaurants_in` lists just the restaurants whose `zone_at` is that zone.
-- `set_restaurants` refuses a list just when one of them is outside the city, or an id is repeated.
+- `set_restaurants` refuses a list just when a restaurant is outside the city, or an id is repeated.
 - Comparing two fractions and finding which side of a line a point is on are exact, and the place
   where a cut crosses a border is exactly on both lines.
 
