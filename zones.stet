@@ -181,10 +181,12 @@ export fn ZoneMap.neighbors(self, zone: ZoneId) -> List<ZoneId> fails Refusal {
 }
 
 // Returns the zone's exact area.
-export fn ZoneMap.area(self, zone: ZoneId) -> Fraction fails Refusal { @layout.area(zone) }
+export fn ZoneMap.area(self, zone: ZoneId) -> Fraction fails Refusal {
+  Fraction.of_ratio(@layout.area(zone))
+}
 
 // Returns the city's exact area.
-export fn ZoneMap.city_area(self) -> Fraction { @layout.city.area() }
+export fn ZoneMap.city_area(self) -> Fraction { Fraction.of_ratio(@layout.city.area()) }
 
 // Returns the zone's restaurants, in the order that they were given.
 export fn ZoneMap.restaurants_in(self, zone: ZoneId) -> List<RestaurantId> fails Refusal {

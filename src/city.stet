@@ -1,7 +1,7 @@
 // The city's outline, which no edit changes.
 
 import big { Integer }
-import ./fraction { Fraction }
+import ./ratio { Ratio }
 import ./position { Point, Position, order_of, points_are_distinct }
 import ./refusal { BadInput }
 import ./rows { Rows }
@@ -48,7 +48,7 @@ pub fn City.new(outline: [Point]) -> City fails BadInput {
   City { corners, rows: Rows.of(sides), sides }
 }
 
-pub fn City.area(self) -> Fraction { swept_area(@sides) }
+pub fn City.area(self) -> Ratio { swept_area(@sides) }
 
 pub fn City.is_on_outline(self, place: Position) -> Bool { @side_with(place) is not none }
 
@@ -94,7 +94,7 @@ pub fn City.nearest_on_outline(self, point: Point) -> Position {
 }
 
 // The place (x / scale, y / scale) where a side comes nearest to a point.
-data Approach { x: i128, y: i128, scale: Integer, squared_distance: Fraction }
+data Approach { x: i128, y: i128, scale: Integer, squared_distance: Ratio }
 
 fn approach(from: Point, to: Point, point: Point) -> Approach {
   (east, north) = (i128(to.x) - from.x, i128(to.y) - from.y)
@@ -103,7 +103,7 @@ fn approach(from: Point, to: Point, point: Point) -> Approach {
   // The place is `along / scale` of the way from one end to the other.
   along = max(0, min(scale, (i128(point.x) - from.x) * east + (i128(point.y) - from.y) * north))
   (x, y) = (from.x * scale + east * along, from.y * scale + north * along)
-  squared_distance = Fraction {
+  squared_distance = Ratio {
     numerator: square(x - point.x * scale).add(square(y - point.y * scale)),
     denominator: square(scale),
   }

@@ -2,7 +2,7 @@
 
 part proofs/drawing_areas, proofs/drawing_rays
 
-import ./fraction { Fraction }
+import ./ratio { Ratio }
 import ./position { Position }
 import ./rows { Entry, Rows }
 import ./segment { Segment, any_clash, are_apart, passage_by_bounds, swept_area }
@@ -118,7 +118,7 @@ pub fn Drawing.outline_from(self, place: Position) -> read Edge? {
   none
 }
 
-pub fn Drawing.area(self, face: Face) -> Fraction {
+pub fn Drawing.area(self, face: Face) -> Ratio {
   require face != outside
 
   claim is_area_of(result, @edges, face)

@@ -1,3 +1,4 @@
+import ./fraction { Fraction }
 import ./segment { at }
 
 fn path(corners: [(i32, i32)]) -> List<Frozen<Segment>> {
@@ -11,7 +12,9 @@ fn square(low: i32, high: i32) -> List<Frozen<Segment>> {
 
 fn draw(segments: [Frozen<Segment>]) -> Drawing { Drawing.of(segments) else panic("a clash") }
 
-fn Drawing.area_at(self, x: i32, y: i32) -> Text { "{@area(@face_at(at(x, y)))}" }
+fn Drawing.area_at(self, x: i32, y: i32) -> Text {
+  "{Fraction.of_ratio(@area(@face_at(at(x, y))))}"
+}
 
 test "a diagonal divides a square, and belongs to the face east of it" {
   drawing = draw(square(0, 4) + path([(0, 0), (4, 4)]))

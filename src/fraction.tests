@@ -1,7 +1,7 @@
 type Denominator = i16 where it > 0
 
 pub fn fraction(numerator: Int, denominator: Int) -> Fraction {
-  Fraction.reduced(Integer.from_int(numerator), Integer.from_int(denominator))
+  Fraction(Integer.from_int(numerator), Integer.from_int(denominator))
 }
 
 expect "{fraction(-20, 6)}" == "-10/3"
@@ -15,7 +15,7 @@ test "a sum is exact, and in lowest terms" (a: i16, b: Denominator, c: i16, d: D
 }
 
 test "a number too large for a float is infinite" {
-  huge = Fraction.reduced(Integer.from_int(-10).pow(401), Integer.from_int(3))
+  huge = Fraction(Integer.from_int(-10).pow(401), Integer.from_int(3))
   expect huge.to_float() == -F64.infinity()
 }
 

@@ -7,7 +7,7 @@ import ./drawing {
   Drawing, Edge, Face, are_along, enclosing_the_pieces, fills, follow, following_the_pieces,
   outside, winding,
 }
-import ./fraction { Fraction }
+import ./ratio { Ratio }
 import ./position { Corner, Position }
 import ./refusal { Refusal, ZoneId }
 import ./segment { Segment }
@@ -191,7 +191,7 @@ pub fn Layout.neighbors(self, zone: ZoneId) -> List<ZoneId> {
   found.sorted_by(neighbor => Int(neighbor))
 }
 
-pub fn Layout.area(self, zone: ZoneId) -> Fraction { @drawing.area(@face_of(zone)) }
+pub fn Layout.area(self, zone: ZoneId) -> Ratio { @drawing.area(@face_of(zone)) }
 
 pub fn Layout.outline(self, zone: ZoneId) -> Outline {
   var rings = @drawing.rings_of(@face_of(zone)).map(ring => ring.map(place => place.corner()))

@@ -3,7 +3,8 @@
 part proofs/position_order
 
 import big { Integer }
-import ./fraction { Fraction, common_factor, exact_quotient }
+import ./fraction { Fraction }
+import ./ratio { Ratio, common_factor, exact_quotient }
 
 // A place that the caller gives, in whole numbers.
 pub data Point { x: i32, y: i32 }
@@ -13,7 +14,7 @@ pub data Corner { x: Fraction, y: Fraction }
 
 // Returns the corner at a point.
 export fn Corner.at(point: Point) -> Corner {
-  claim result.x.is_ratio(point.x, 1) and result.y.is_ratio(point.y, 1)
+  claim result.x.ratio().is_ratio(point.x, 1) and result.y.ratio().is_ratio(point.y, 1)
 
   Corner { x: Fraction.whole(point.x), y: Fraction.whole(point.y) }
 }
@@ -66,7 +67,10 @@ pub fn Position.of_ratios(x: Integer, y: Integer, scale: Integer) -> Position? {
 pub fn Position.of_corner(corner: Corner) -> Position? {
   claim if result is some(place) { place.is_at(corner) }
 
-  Corner { x, y } = corner
+  Position.of_coordinates(corner.x.ratio(), corner.y.ratio())
+}
+
+pub fn Position.of_coordinates(x: Ratio, y: Ratio) -> Position? {
   Position.of_ratios(
     x.numerator.mul(y.denominator),
     y.numerator.mul(x.denominator),
@@ -77,7 +81,7 @@ pub fn Position.of_corner(corner: Corner) -> Position? {
 pub fn Position.corner(self) -> Corner {
   claim @is_at(result)
 
-  Corner { x: Fraction.reduced(@x, @scale), y: Fraction.reduced(@y, @scale) }
+  Corner { x: Fraction(@x, @scale), y: Fraction(@y, @scale) }
 }
 
 pub fn Position.halfway_to(self, other: Position) -> Position {
@@ -161,7 +165,8 @@ pub spec fn sign_of(number: Int) -> Int {
 
 pub spec fn Position.is_at(self, corner: Corner) -> Bool {
   opaque
-  corner.x.is_ratio(@x.value(), @scale.value()) and corner.y.is_ratio(@y.value(), @scale.value())
+  corner.x.ratio().is_ratio(@x.value(), @scale.value())
+    and corner.y.ratio().is_ratio(@y.value(), @scale.value())
 }
 
 // How far east of `b` the place `a` is, times the positive number that clears their denominators.

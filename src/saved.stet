@@ -4,13 +4,15 @@
 import bytes { Bytes }
 import ./city { City }
 import ./layout { Border, Layout }
-import ./position { Corner, Point, Position }
+import ./position { Point, Position }
+import ./ratio { Ratio }
 import ./refusal { BadInput, ZoneId, last_zone_id }
 import ./segment { Segment }
 
 data SavedMap is Bytes { outline: List<Point>, zones: SavedZones, newest_zone: ZoneId }
 type SavedZones = undivided(ZoneId) | divided(List<SavedBorder>)
-data SavedBorder { from: Corner, to: Corner, left: ZoneId, right: ZoneId }
+data SavedBorder { from: SavedCorner, to: SavedCorner, left: ZoneId, right: ZoneId }
+data SavedCorner { x: Ratio, y: Ratio }
 
 pub fn encode(layout: Layout, newest_zone: ZoneId) -> List<u8> {
   // A load never refuses a save for its ids.
@@ -19,8 +21,8 @@ pub fn encode(layout: Layout, newest_zone: ZoneId) -> List<u8> {
   claim newest_zone_in(result) == newest_zone
 
   borders = layout.borders().map(border => SavedBorder {
-    from: border.segment.from.corner(),
-    to: border.segment.to.corner(),
+    from: SavedCorner.of(border.segment.from),
+    to: SavedCorner.of(border.segment.to),
     left: border.left,
     right: border.right,
   })
@@ -62,10 +64,14 @@ fn SavedMap.layout(self) -> Layout? {
 }
 
 fn SavedBorder.border(self) -> Border? {
-  from = try Position.of_corner(@from)
-  to = try Position.of_corner(@to)
+  from = try Position.of_coordinates(@from.x, @from.y)
+  to = try Position.of_coordinates(@to.x, @to.y)
   if from == to { return none }
   Border { segment: Frozen.of(Segment(from, to)), left: @left, right: @right }
+}
+
+fn SavedCorner.of(place: Position) -> SavedCorner {
+  SavedCorner { x: Ratio.reduced(place.x, place.scale), y: Ratio.reduced(place.y, place.scale) }
 }
 
 pub spec fn newest_zone_in(content: [u8]) -> ZoneId? {

@@ -1,10 +1,16 @@
 import random { Rng }
+import ./fraction { Fraction }
+import ./position { Corner }
 import ../tests/model { Model, shapes }
 import ../zones { ZoneMap }
 
-fn corner(x: i32, y: i32) -> Corner { Corner.at(Point { x, y }) }
+fn corner(x: i32, y: i32) -> SavedCorner { SavedCorner.of(Position.at(Point { x, y })) }
 
-fn border(from: Corner, to: Corner, left: Int, right: Int) -> SavedBorder {
+fn SavedCorner.loaded(self) -> Corner {
+  Corner { x: Fraction.of_ratio(@x), y: Fraction.of_ratio(@y) }
+}
+
+fn border(from: SavedCorner, to: SavedCorner, left: Int, right: Int) -> SavedBorder {
   SavedBorder { from, to, left: ZoneId(left), right: ZoneId(right) }
 }
 
@@ -63,8 +69,8 @@ test "whatever loads is a sound map, with the borders that were saved" (seed: u6
 
     for SavedBorder { from, to, left, right } in borders {
       expect left != right
-      expect shapes([layout.outline(left)])[0].has((from, to))
-      expect shapes([layout.outline(right)])[0].has((to, from))
+      expect shapes([layout.outline(left)])[0].has((from.loaded(), to.loaded()))
+      expect shapes([layout.outline(right)])[0].has((to.loaded(), from.loaded()))
     }
   }
 }

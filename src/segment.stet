@@ -3,7 +3,7 @@
 part proofs/segment_areas, proofs/segment_meetings, proofs/segment_passages
 
 import big { Integer }
-import ./fraction { Fraction }
+import ./ratio { Ratio }
 import ./position { Position, Rank, order_of, sign_of, y_gap }
 
 // The smallest upright rectangle of ranks that holds a segment.
@@ -168,13 +168,13 @@ pub fn Segment.divided_at(self, places: [Position]) -> List<Frozen<Segment>> {
 
 // Adds up the triangles that the segments make with the origin, each of which is negative if the
 // origin is on its right. For a counterclockwise ring, that's the area inside it.
-pub fn swept_area(segments: [Frozen<Segment>]) -> Fraction {
+pub fn swept_area(segments: [Frozen<Segment>]) -> Ratio {
   claim is_swept_area(result, segments)
 
-  var area = Fraction.whole(0)
+  var area = Ratio.whole(0)
   for at, segment in segments {
     denominator = segment.from.scale.mul(segment.to.scale).mul_int(2)
-    triangle = Fraction { numerator: segment.c, denominator }
+    triangle = Ratio { numerator: segment.c, denominator }
     sum = area.plus(triangle)
     proof adding_a_triangle(sum, area, segments[..at], triangle, segment)
     area = sum

@@ -47,7 +47,7 @@ pub fn Model.place(self, point: Point) -> Place {
 pub fn Model.place_of(self, corner: Corner) -> Place { scaled(corner, @scale) }
 
 pub fn Model.corner(self, place: Place) -> Corner {
-  Corner { x: Fraction.reduced(place.x, @scale), y: Fraction.reduced(place.y, @scale) }
+  Corner { x: Fraction(place.x, @scale), y: Fraction(place.y, @scale) }
 }
 
 // Returns the corner that's `part / whole` of the way along the side.
@@ -55,7 +55,7 @@ pub fn Model.corner_along(self, side: Side, part: Integer, whole: Integer) -> Co
   (from, to) = side
   x = from.x.mul(whole).add(to.x.sub(from.x).mul(part))
   y = from.y.mul(whole).add(to.y.sub(from.y).mul(part))
-  Corner { x: Fraction.reduced(x, whole.mul(@scale)), y: Fraction.reduced(y, whole.mul(@scale)) }
+  Corner { x: Fraction(x, whole.mul(@scale)), y: Fraction(y, whole.mul(@scale)) }
 }
 
 pub fn Model.shape(self, sides: [Side]) -> Shape {

@@ -2,7 +2,7 @@
 // are named by their positions in the list of outlines.
 
 import big { Integer }
-import ../src/fraction { Fraction }
+import ../src/ratio { Ratio }
 import ../src/layout { Outline }
 import ../src/position { Corner, Point }
 import ../src/refusal { Refusal }
@@ -151,12 +151,13 @@ pub fn nearest_on_outline(city: [Point], to: Point) -> Corner {
   choices[0]
 }
 
-fn squared_distance(corner: Corner, to: Point) -> Fraction {
-  squared(corner.x.minus(Fraction.whole(to.x))).plus(squared(corner.y.minus(Fraction.whole(to.y))))
+fn squared_distance(corner: Corner, to: Point) -> Ratio {
+  (x, y) = (corner.x.ratio(), corner.y.ratio())
+  squared(x.minus(Ratio.whole(to.x))).plus(squared(y.minus(Ratio.whole(to.y))))
 }
 
-fn squared(number: Fraction) -> Fraction {
-  Fraction { numerator: number.numerator.pow(2), denominator: number.denominator.pow(2) }
+fn squared(number: Ratio) -> Ratio {
+  Ratio { numerator: number.numerator.pow(2), denominator: number.denominator.pow(2) }
 }
 
 fn legs(model: Model, line: [Point]) -> List<Side> {

@@ -3,7 +3,7 @@
 part of drawing
 
 import big { Integer }
-import ../fraction { counts_subtract }
+import ../ratio { counts_subtract }
 import ../segment { are_on_grid, cells_per_unit, divide, is_swept_area, total_cells }
 
 pub spec fn are_along(edges: [Edge], segments: [Frozen<Segment>]) -> Bool {
@@ -28,7 +28,7 @@ pub spec fn face_cells(edges: [Edge], face: Int, grid: Int) -> Int {
   edges.sum(edge => share(edge, face, grid))
 }
 
-pub spec fn is_area_of(area: Fraction, edges: [Edge], face: Int) -> Bool {
+pub spec fn is_area_of(area: Ratio, edges: [Edge], face: Int) -> Bool {
   every grid: Integer {
     if edges_on_grid(edges, grid.value()) {
       area.is_ratio(face_cells(edges, face, grid.value()), cells_per_unit(grid.value()))
@@ -63,9 +63,9 @@ proof fn shares_by_side(edges: [Edge], face: Int, grid: Int) {
 }
 
 proof fn subtracting_swept_areas(
-  area: Fraction,
-  forward: Fraction,
-  backward: Fraction,
+  area: Ratio,
+  forward: Ratio,
+  backward: Ratio,
   edges: [Edge],
   face: Int,
 ) {

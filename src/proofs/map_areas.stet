@@ -4,7 +4,7 @@ part of zones
 
 import big { Integer }
 import ../drawing { Edge, edges_on_grid, face_cells, faces_cancel }
-import ../fraction { counts_add, equal_counts }
+import ../ratio { counts_add, equal_counts }
 import ../segment { cells_per_unit, total_cells }
 
 // This is proved to return true for every map, so nothing needs to call it.
@@ -18,17 +18,15 @@ pub fn areas_add_up(map: ZoneMap) -> Bool {
   zones = map.zones()
   var total = Fraction.whole(0)
   for at, zone in zones {
-    invariant total.is_ratio(
-      zones[..at].sum(each => zone_cells(map.layout, each, grid)),
-      cells_per_unit(grid),
-    )
+    invariant total.ratio()
+      .is_ratio(zones[..at].sum(each => zone_cells(map.layout, each, grid)), cells_per_unit(grid))
 
     area = map.area(zone)
     sum = total.plus(area)
     proof counts_add(
-      sum,
-      total,
-      area,
+      sum.ratio(),
+      total.ratio(),
+      area.ratio(),
       zones[..at].sum(each => zone_cells(map.layout, each, grid)),
       zone_cells(map.layout, zone, grid),
       cells_per_unit(grid),
@@ -40,7 +38,12 @@ pub fn areas_add_up(map: ZoneMap) -> Bool {
   proof permutation_sum(zones, map.layout.zones, each => zone_cells(map.layout, each, grid))
   proof zones_are_faces(map.layout, map.layout.zones.size, grid)
   proof faces_cancel(map.layout.drawing, grid)
-  proof equal_counts(total, city, total_cells(map.layout.city.sides, grid), cells_per_unit(grid))
+  proof equal_counts(
+    total.ratio(),
+    city.ratio(),
+    total_cells(map.layout.city.sides, grid),
+    cells_per_unit(grid),
+  )
   total.compare(city) == 0
 }
 

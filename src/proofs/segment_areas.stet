@@ -3,7 +3,7 @@
 
 part of segment
 
-import ../fraction { counts_add }
+import ../ratio { counts_add }
 
 pub spec fn cells_per_unit(grid: Int) -> Int { 2 * grid * grid }
 
@@ -20,7 +20,7 @@ pub spec fn total_cells(segments: [Frozen<Segment>], grid: Int) -> Int {
   segments.sum(segment => segment.cells(grid))
 }
 
-pub spec fn is_swept_area(area: Fraction, segments: [Frozen<Segment>]) -> Bool {
+pub spec fn is_swept_area(area: Ratio, segments: [Frozen<Segment>]) -> Bool {
   every grid: Integer {
     if are_on_grid(segments, grid.value()) {
       area.is_ratio(total_cells(segments, grid.value()), cells_per_unit(grid.value()))
@@ -115,22 +115,22 @@ pub proof fn dividing_in_turn(
   claim divide(pieces + more, segments + [next])
 }
 
-proof fn triangle_in_cells(triangle: Fraction, segment: Segment, grid: Int) {
+proof fn triangle_in_cells(triangle: Ratio, segment: Segment, grid: Int) {
   require is_triangle_of(triangle, segment), segment.is_on_grid(grid)
 
   claim triangle.is_ratio(segment.cells(grid), cells_per_unit(grid))
 }
 
-spec fn is_triangle_of(triangle: Fraction, segment: Segment) -> Bool {
+spec fn is_triangle_of(triangle: Ratio, segment: Segment) -> Bool {
   triangle.numerator == segment.c
     and triangle.denominator.value() == 2 * segment.from.scale.value() * segment.to.scale.value()
 }
 
 proof fn adding_a_triangle(
-  sum: Fraction,
-  area: Fraction,
+  sum: Ratio,
+  area: Ratio,
   segments: [Frozen<Segment>],
-  triangle: Fraction,
+  triangle: Ratio,
   next: Frozen<Segment>,
 ) {
   require sum.is_sum_of(area, triangle),

@@ -96,7 +96,7 @@ fn a_corner_from_an_old_save_can_be_made_again_and_dragged() {
     assert_eq!(all.len(), 6);
 
     let integer = |number| Integer { negative: false, magnitude: Nat { limbs: vec![number] } };
-    let fraction = |top, bottom| Fraction { numerator: integer(top), denominator: integer(bottom) };
+    let fraction = |top, bottom| Fraction::new(&integer(top), &integer(bottom)).unwrap();
     let corner = Corner { x: fraction(5, 1), y: fraction(17, 2) };
     assert!(all.contains(&corner));
 

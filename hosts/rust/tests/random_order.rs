@@ -35,11 +35,11 @@ impl Random {
         Nat { limbs: (0..size).map(limb).collect() }
     }
 
-    /// A fraction as a caller might give one, which needn't be in lowest terms.
+    /// A fraction that's made from two numbers, which may have a common factor.
     fn fraction(&mut self) -> Fraction {
         let numerator = Integer { negative: self.below(2) == 0, magnitude: self.magnitude() };
         let denominator = Integer { negative: false, magnitude: self.magnitude() };
-        Fraction { numerator, denominator }.plus(&Fraction::whole(0).unwrap()).unwrap()
+        Fraction::new(&numerator, &denominator).unwrap()
     }
 }
 
@@ -112,8 +112,8 @@ fn sums_are_in_order_however_large_or_close() {
         for _ in 0..30 {
             // The step is often tiny beside the start. Stepping back reaches the start another way.
             let (start, step) = (random.pick(&fractions), random.fraction());
-            let mut back = step.clone();
-            back.numerator.negative = !step.numerator.negative;
+            let negated = Integer { negative: !step.numerator.negative, ..step.numerator.clone() };
+            let back = Fraction::new(&negated, &step.denominator).unwrap();
             let sum = start.plus(&step).unwrap();
             fractions.extend([sum.plus(&back).unwrap(), sum, step]);
         }
