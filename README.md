@@ -47,8 +47,18 @@ An edit that would make borders cross or leave a zone in two pieces returns a `R
 
 **Nothing is rounded.** You give points as any two `i32`s, with x to the east and y to the north. A
 cut can meet a border between whole numbers, so corners and areas come back as exact `Fraction`s. Use
-`to_float()` to draw them, and pass a `Corner` back as it is to drag it. Order fractions with
-`compare`. Rust's `<`, `max` and `sort` look at the numerators first, and so put 185/4 above 50.
+`to_float()` to draw them, and pass a `Corner` back as it is to drag it. Rust's `<`, `min`, `max`,
+`sort`, `==` and hashing follow a fraction's exact value, and order corners by x and then by y.
+
+You can read a fraction's `numerator` and `denominator`, and make it again from them:
+
+```rust
+let y = Fraction::new(&corner.y.numerator, &corner.y.denominator)?;
+assert_eq!(y, corner.y);
+```
+
+`new` reduces the fraction, and rejects a denominator that isn't positive. It also works out the
+`sort_key` that Rust compares, so make a new fraction and don't set the fields of an old one.
 
 **A point on a border** belongs to the zone just east of it, or just north if the border runs due
 east from there. A point on the city's outline is in the city, and belongs to the zone that has the

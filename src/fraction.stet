@@ -1,10 +1,17 @@
 // The exact numbers that a caller gets, for the corners and areas that aren't whole.
 
 import big { Integer }
-import ./ratio { Ratio }
+import ./expansion { Expansion, expand }
+import ./ratio { Ratio, exact_quotient }
 
-// An exact number. Those that the library returns are in lowest terms, so `==` compares them.
-pub data Fraction { numerator: Integer, denominator: Integer } where denominator.sign() > 0
+// An exact number, in lowest terms. `==`, `<` and hashing all follow its value. Make one with
+// `new`, and don't set its fields, since they have to agree.
+pub data Fraction {
+  // What Rust orders fractions by, since it's the first field. The library never reads it.
+  sort_key: List<Int>,
+  numerator: Integer,
+  denominator: Integer,
+} where denominator.sign() > 0
 
 pub Fraction is Shown {
   fn text(self) -> Text {
@@ -18,15 +25,19 @@ export fn Fraction.new(numerator: Integer, denominator: Integer) -> Fraction {
 
   claim result.ratio().is_ratio(numerator.value(), denominator.value())
 
-  lowest = Ratio.reduced(numerator, denominator)
-  Fraction { numerator: lowest.numerator, denominator: lowest.denominator }
+  Expansion { key, factor } = expand(numerator, denominator)
+  Fraction {
+    sort_key: key,
+    numerator: exact_quotient(numerator, factor),
+    denominator: exact_quotient(denominator, factor),
+  }
 }
 
 // Returns a whole number as a fraction.
 export fn Fraction.whole(number: Int) -> Fraction {
   claim result.ratio().is_ratio(number, 1)
 
-  Fraction { numerator: Integer.from_int(number), denominator: Integer.from_int(1) }
+  Fraction(Integer.from_int(number), Integer.from_int(1))
 }
 
 pub fn Fraction.of_ratio(ratio: Ratio) -> Fraction { Fraction(ratio.numerator, ratio.denominator) }
@@ -41,8 +52,7 @@ export fn Fraction.plus(self, other: Fraction) -> Fraction {
   Fraction(numerator, @denominator.mul(other.denominator))
 }
 
-// Returns -1, 0 or 1, as this is less than, equal to or greater than the other. In Rust, use this
-// and not `<`, which compares the numerators first.
+// Returns -1, 0 or 1, as this is less than, equal to or greater than the other.
 export fn Fraction.compare(self, other: Fraction) -> Int {
   spec gap =
     @numerator.value() * other.denominator.value() - other.numerator.value() * @denominator.value()

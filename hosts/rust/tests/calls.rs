@@ -63,7 +63,7 @@ fn a_corner_from_an_outline_can_be_dragged() {
     let mut map = city();
     map.split(ZoneId(1), &points(&[(0, 50), (100, 50)])).unwrap();
     let corners = map.outline(ZoneId(1)).unwrap().outer;
-    let west = corners.iter().min_by(|a, b| a.x.compare(&b.x).unwrap().cmp(&0)).unwrap();
+    let west = corners.iter().min().unwrap();
 
     // It slides down the city's west side, around its corner and along the bottom.
     let drag = map.drag(west, &Point { x: 60, y: -5 }).unwrap();
@@ -79,6 +79,7 @@ fn a_fraction_over_zero_is_rejected_and_the_map_stays_open() {
     corner.x.denominator = corner.x.numerator.clone();
     assert!(matches!(map.drag(&corner, &Point { x: 1, y: 1 }), Err(stet::Error::Call(_))));
     assert_eq!(map.zones().unwrap(), [ZoneId(1)]);
+    assert!(Fraction::new(&corner.y.denominator, &corner.y.numerator).is_err());
 }
 
 #[test]
