@@ -131,9 +131,17 @@ pub fn Drawing.area(self, face: Face) -> Ratio {
 }
 
 // Returns the corners of each of the face's rings, with the ring around it before its holes.
-pub fn Drawing.rings_of(self, face: Face) -> List<List<Position>> {
-  rings = @rings.filter(ring => ring.steps[0].face(@edges) == face).sorted_by(ring => ring.is_hole)
-  rings.map(ring => ring.steps.map(step => copy step.start(@edges)))
+pub fn Drawing.rings_of(self, face: Face) -> List<List<read Position>> {
+  var rings = List<List<read Position>>()
+  for ring in @rings {
+    if ring.steps[0].face(@edges) != face { continue }
+    rings.insert(
+      if ring.is_hole { rings.size } else { 0 },
+      ring.steps.map(step => step.start(@edges)),
+    )
+  }
+
+  rings
 }
 
 // Follows a ray eastward from the place to `outside`. Each edge on the way changes the face's

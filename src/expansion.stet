@@ -19,23 +19,118 @@ type Euclid { key: List<Int>, sign: Sign, top: Integer, bottom: Integer }
 
 type Sign = Int where it == 1 or it == -1
 
+// A number that's small enough for its terms to be single items.
+type Word = Int where 0 <= it < base / 2
+
 pub fn expand(numerator: Integer, denominator: Integer) -> Expansion {
   require denominator.sign() > 0
 
   sign = if numerator.negative { -1 } else { 1 }
-  var euclid = Euclid { key: [], sign, top: numerator.abs(), bottom: denominator }
-  while not euclid.bottom.is_zero() { euclid.step() }
+  var key = List<Int>()
+  key.reserve(denominator.magnitude.bit_length())
+
+  // Nearly every corner is small enough to need no arithmetic on big numbers.
+  if divide_small(numerator, denominator) is some((quotient, rest, bottom)) {
+    key.push(sign * (2 * quotient + Int(rest > 0)))
+    factor = finish(edit key, -sign, bottom, rest)
+    return Expansion { key, factor: Integer.from_int(factor) }
+  }
+
+  var euclid = Euclid { key, sign, top: numerator.abs(), bottom: denominator }
+  while not euclid.bottom.is_zero() {
+    if as_word(euclid.top) is some(top) and as_word(euclid.bottom) is some(bottom) {
+      factor = finish(edit euclid.key, euclid.sign, top, bottom)
+      return Expansion { key: take euclid.key, factor: Integer.from_int(factor) }
+    }
+
+    if not euclid.leap() { euclid.step() }
+  }
+
   Expansion { key: take euclid.key, factor: take euclid.top }
+}
+
+// Returns what `expand` would for a whole number, more quickly.
+pub fn whole_key(number: Int) -> List<Int> {
+  if -base / 2 < number < base / 2 { return [2 * number] }
+  expand(Integer.from_int(number), Integer.from_int(1)).key
 }
 
 // Adds one term.
 fn Euclid.step(edit self) {
   division = @top.div_rem_floor(@bottom) else panic("there's a term left")
-  term = division.quotient.mul_int(2).add_int(division.remainder.sign()).mul_int(@sign)
-  add_term(edit @key, term)
+  odd = Int(not division.remainder.is_zero())
+  if as_word(division.quotient) is some(quotient) {
+    @key.push(@sign * (2 * quotient + odd))
+  } else {
+    add_term(edit @key, division.quotient.mul_int(2).add_int(odd).mul_int(@sign))
+  }
+
   @sign = -@sign
   @top = replace(edit @bottom, take division.remainder)
 }
+
+// Adds all the terms that are left, and returns the common factor.
+fn finish(edit key: List<Int>, first_sign: Sign, first_top: Word, first_bottom: Word) -> Word {
+  var sign = first_sign, top = first_top, bottom = first_bottom
+  while bottom > 0 {
+    rest = top % bottom
+    key.push(sign * (2 * (top / bottom) + Int(rest > 0)))
+    sign = -sign
+    top = replace(edit bottom, rest)
+  }
+
+  top
+}
+
+// A remainder that's `tops` times the top and `bottoms` times the bottom that a leap began with.
+// Without their low bits, those two give `value` for it, which is out by no more than `error`.
+data Estimate { value: Int, error: Int, tops: Int, bottoms: Int }
+
+// Adds the terms that the leading bits alone settle, and returns false if there are none. This is
+// Lehmer's method, which does the arithmetic on big numbers once for every 15 terms or so.
+fn Euclid.leap(edit self) -> Bool {
+  shift = max(0, max(@top.magnitude.bit_length(), @bottom.magnitude.bit_length()) - 60)
+  var top = Estimate { value: leading(@top, shift), error: 1, tops: 1, bottoms: 0 }
+  var bottom = Estimate { value: leading(@bottom, shift), error: 1, tops: 0, bottoms: 1 }
+  size = @key.size
+  while bottom.value > 0 {
+    quotient = top.value / bottom.value
+    rest = Estimate {
+      value: top.value - quotient * bottom.value,
+      error: top.error + quotient * bottom.error,
+      tops: top.tops - quotient * bottom.tops,
+      bottoms: top.bottoms - quotient * bottom.bottoms,
+    }
+
+    // The quotient is right if the true remainder has to be between 0 and the true bottom.
+    if rest.value <= rest.error or rest.value + rest.error >= bottom.value - bottom.error { break }
+    @key.push(@sign * (2 * quotient + 1))
+    @sign = -@sign
+    top = replace(edit bottom, rest)
+  }
+
+  if @key.size == size { return false }
+  next_top = @top.mul_int(top.tops).add(@bottom.mul_int(top.bottoms))
+  @bottom = @top.mul_int(bottom.tops).add(@bottom.mul_int(bottom.bottoms))
+  @top = next_top
+  true
+}
+
+// Divides without regard to sign. Returns the quotient, the remainder and the denominator, if all
+// three are words.
+fn divide_small(numerator: Integer, denominator: Integer) -> (Word, Word, Word)? {
+  wide = try numerator.to_i128()
+  bottom = try as_word(denominator)
+  if wide == i128.min_value() { return none }
+  quotient = try Word.of(wide.abs() / bottom)
+  (quotient, Word(wide.abs() - i128(quotient) * bottom), bottom)
+}
+
+fn leading(number: Integer, shift: Size) -> Word {
+  as_word(number.shr(shift)) else panic("the shift leaves a word")
+}
+
+fn as_word(number: Integer) -> Word? { Word.of(try number.to_int()) }
 
 // A large term is written as its digits, highest first. Before them comes `base` or `-base` for
 // each digit after the first, which puts it beyond any term that has fewer.

@@ -9,6 +9,15 @@ expect key_of(-20, 6) == [-7, 6]
 expect key_of(0, 7) == [0]
 expect key_of(base + 3, 1) == [base, 2, 6]
 
+test "a whole number has one key" (number: Int) { expect whole_key(number) == key_of(number, 1) }
+
+test "keys rise through the sizes where the shortcuts end" {
+  denominator = Integer.from_int(each(1, 3, base / 2 - 1, base / 2))
+  middle = Integer.from_int(each(-1, 1)).shl(each(60, 61, 62, 63, 122, 123, 127))
+  keys = List.filled_by(5, at => expand(middle.add_int(at - 2), denominator).key)
+  for at in 1..keys.size { expect keys[at - 1] < keys[at] }
+}
+
 // Returns a number that's usually small, and otherwise near a power of two or of any length.
 fn any_quotient(edit rng: Rng) -> Integer {
   one = Integer.from_int(1)

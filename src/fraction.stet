@@ -1,7 +1,7 @@
 // The exact numbers that a caller gets, for the corners and areas that aren't whole.
 
 import big { Integer }
-import ./expansion { Expansion, expand }
+import ./expansion { Expansion, expand, whole_key }
 import ./ratio { Ratio, exact_quotient }
 
 // An exact number, in lowest terms. `==`, `<` and hashing all follow its value. Make one with
@@ -37,7 +37,11 @@ export fn Fraction.new(numerator: Integer, denominator: Integer) -> Fraction {
 export fn Fraction.whole(number: Int) -> Fraction {
   claim result.ratio().is_ratio(number, 1)
 
-  Fraction(Integer.from_int(number), Integer.from_int(1))
+  Fraction {
+    sort_key: whole_key(number),
+    numerator: Integer.from_int(number),
+    denominator: Integer.from_int(1),
+  }
 }
 
 pub fn Fraction.of_ratio(ratio: Ratio) -> Fraction { Fraction(ratio.numerator, ratio.denominator) }

@@ -81,7 +81,7 @@ pub fn Position.of_coordinates(x: Ratio, y: Ratio) -> Position? {
 pub fn Position.corner(self) -> Corner {
   claim @is_at(result)
 
-  Corner { x: Fraction(@x, @scale), y: Fraction(@y, @scale) }
+  Corner { x: coordinate(@x, @scale, @x_rank), y: coordinate(@y, @scale, @y_rank) }
 }
 
 pub fn Position.halfway_to(self, other: Position) -> Position {
@@ -147,6 +147,11 @@ fn compare_ratios(a: Integer, a_scale: Integer, b: Integer, b_scale: Integer) ->
   }
 
   if a_scale == b_scale { a.compare(b) } else { a.mul(b_scale).compare(b.mul(a_scale)) }
+}
+
+// Most coordinates are whole numbers, which their ranks give with no division.
+fn coordinate(number: Integer, scale: Integer, its_rank: Rank) -> Fraction {
+  if its_rank % 2 == 0 { Fraction.whole(its_rank / 2) } else { Fraction(number, scale) }
 }
 
 fn rank(number: Integer, scale: Integer) -> Rank? {

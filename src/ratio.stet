@@ -27,18 +27,29 @@ pub fn Ratio.reduced(numerator: Integer, denominator: Integer) -> Ratio {
   }
 }
 
+// Returns the sum over the least common denominator, which is quicker to find than its lowest
+// terms.
 pub fn Ratio.plus(self, other: Ratio) -> Ratio {
   claim result.is_sum_of(self, other)
 
-  numerator = @numerator.mul(other.denominator).add(other.numerator.mul(@denominator))
-  Ratio.reduced(numerator, @denominator.mul(other.denominator))
+  if @denominator == other.denominator {
+    return Ratio { numerator: @numerator.add(other.numerator), denominator: @denominator }
+  }
+
+  factor = common_factor(@denominator, other.denominator)
+  part = exact_quotient(@denominator, factor)
+  other_part = exact_quotient(other.denominator, factor)
+  Ratio {
+    numerator: @numerator.mul(other_part).add(other.numerator.mul(part)),
+    denominator: @denominator.mul(other_part),
+  }
 }
 
 pub fn Ratio.minus(self, other: Ratio) -> Ratio {
   claim result.is_difference_of(self, other)
 
   numerator = @numerator.mul(other.denominator).sub(other.numerator.mul(@denominator))
-  Ratio.reduced(numerator, @denominator.mul(other.denominator))
+  Ratio { numerator, denominator: @denominator.mul(other.denominator) }
 }
 
 // Returns -1, 0 or 1, as this is less than, equal to or greater than the other.
@@ -58,6 +69,7 @@ pub fn common_factor(a: Integer, b: Integer) -> Integer {
 pub fn exact_quotient(number: Integer, factor: Integer) -> Integer {
   claim factor.value() != 0 and result.value() * factor.value() == number.value()
 
+  if factor.to_int() == 1 { return number }
   division = number.div_rem_floor(factor) else panic("a factor is never 0")
   if not division.remainder.is_zero() { panic("a factor leaves no remainder") }
   division.quotient
