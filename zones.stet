@@ -129,6 +129,7 @@ export fn ZoneMap.drag(edit self, corner: Corner, to: Point) -> Drag fails Refus
   claim if fails { identical(self, old self) }
   claim identical(@layout.city, old @layout.city)
   claim every each: ZoneId { @has(each) == (old self).has(each) }
+  claim if succeeds { result.corner.is_standard() }
 
   // The borders' ends at the corner are now at the place that's returned, and no others have moved.
   claim if succeeds {
@@ -167,7 +168,11 @@ export fn ZoneMap.zone_at(self, point: Point) -> ZoneId? {
 }
 
 // Returns the zone's corners.
-export fn ZoneMap.outline(self, zone: ZoneId) -> Outline fails Refusal { @layout.outline(zone) }
+export fn ZoneMap.outline(self, zone: ZoneId) -> Outline fails Refusal {
+  claim if succeeds { result.is_standard() }
+
+  @layout.outline(zone)
+}
 
 // Returns the zones that share a stretch of border with this one, oldest first. Meeting at a corner
 // isn't enough.
@@ -182,11 +187,17 @@ export fn ZoneMap.neighbors(self, zone: ZoneId) -> List<ZoneId> fails Refusal {
 
 // Returns the zone's exact area.
 export fn ZoneMap.area(self, zone: ZoneId) -> Fraction fails Refusal {
+  claim if succeeds { result.is_standard() }
+
   Fraction.of_ratio(@layout.area(zone))
 }
 
 // Returns the city's exact area.
-export fn ZoneMap.city_area(self) -> Fraction { Fraction.of_ratio(@layout.city.area()) }
+export fn ZoneMap.city_area(self) -> Fraction {
+  claim result.is_standard()
+
+  Fraction.of_ratio(@layout.city.area())
+}
 
 // Returns the zone's restaurants, in the order that they were given.
 export fn ZoneMap.restaurants_in(self, zone: ZoneId) -> List<RestaurantId> fails Refusal {

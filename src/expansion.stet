@@ -6,6 +6,8 @@
 // key goes on with that of -1 over that part, which grows as the number does. So 185/4, which is
 // 46 + 1/4, has the key [93, -8].
 
+part proofs/expansion_order
+
 import big { Integer }
 
 // A term that's this far from 0 takes more than one item of a key.
@@ -25,12 +27,18 @@ type Word = Int where 0 <= it < base / 2
 pub fn expand(numerator: Integer, denominator: Integer) -> Expansion {
   require denominator.sign() > 0
 
+  spec wanted_key = key_for(numerator.value(), denominator.value())
+  spec wanted_factor = greatest_factor(numerator.value().abs(), denominator.value())
+
+  claim result.key == wanted_key and result.factor.value() == wanted_factor
+
   sign = if numerator.negative { -1 } else { 1 }
   var key = List<Int>()
   key.reserve(denominator.magnitude.bit_length())
 
   // Nearly every corner is small enough to need no arithmetic on big numbers.
   if divide_small(numerator, denominator) is some((quotient, rest, bottom)) {
+    proof one_step(sign, numerator.value().abs(), bottom, quotient, rest)
     key.push(sign * (2 * quotient + Int(rest > 0)))
     factor = finish(edit key, -sign, bottom, rest)
     return Expansion { key, factor: Integer.from_int(factor) }
@@ -38,6 +46,9 @@ pub fn expand(numerator: Integer, denominator: Integer) -> Expansion {
 
   var euclid = Euclid { key, sign, top: numerator.abs(), bottom: denominator }
   while not euclid.bottom.is_zero() {
+    invariant euclid.top.value() >= 0 and euclid.bottom.value() >= 0
+    invariant euclid.full_key() == wanted_key and euclid.factor() == wanted_factor
+
     if as_word(euclid.top) is some(top) and as_word(euclid.bottom) is some(bottom) {
       factor = finish(edit euclid.key, euclid.sign, top, bottom)
       return Expansion { key: take euclid.key, factor: Integer.from_int(factor) }
@@ -51,13 +62,27 @@ pub fn expand(numerator: Integer, denominator: Integer) -> Expansion {
 
 // Returns what `expand` would for a whole number, more quickly.
 pub fn whole_key(number: Int) -> List<Int> {
+  claim result == key_for(number, 1)
+
   if -base / 2 < number < base / 2 { return [2 * number] }
   expand(Integer.from_int(number), Integer.from_int(1)).key
 }
 
 // Adds one term.
 fn Euclid.step(edit self) {
+  proved require @top.value() >= 0, @bottom.value() > 0
+
+  claim @top.value() >= 0 and @bottom.value() >= 0
+  claim @full_key() == (old self).full_key() and @factor() == (old self).factor()
+
   division = @top.div_rem_floor(@bottom) else panic("there's a term left")
+  proof one_step(
+    @sign,
+    @top.value(),
+    @bottom.value(),
+    division.quotient.value(),
+    division.remainder.value(),
+  )
   odd = Int(not division.remainder.is_zero())
   if as_word(division.quotient) is some(quotient) {
     @key.push(@sign * (2 * quotient + odd))
@@ -71,10 +96,20 @@ fn Euclid.step(edit self) {
 
 // Adds all the terms that are left, and returns the common factor.
 fn finish(edit key: List<Int>, first_sign: Sign, first_top: Word, first_bottom: Word) -> Word {
+  spec wanted_key = old key + terms(first_sign, first_top, first_bottom)
+
+  claim key == wanted_key and result == greatest_factor(first_top, first_bottom)
+
   var sign = first_sign, top = first_top, bottom = first_bottom
   while bottom > 0 {
+    invariant key + terms(sign, top, bottom) == wanted_key
+    invariant greatest_factor(top, bottom) == greatest_factor(first_top, first_bottom)
+
     rest = top % bottom
-    key.push(sign * (2 * (top / bottom) + Int(rest > 0)))
+    proof one_step(sign, top, bottom, top / bottom, rest)
+    term = sign * (2 * (top / bottom) + Int(rest > 0))
+    prove digits(term_for(sign, top / bottom, rest)) == [term]
+    key.push(term)
     sign = -sign
     top = replace(edit bottom, rest)
   }
@@ -89,11 +124,28 @@ data Estimate { value: Int, error: Int, tops: Int, bottoms: Int }
 // Adds the terms that the leading bits alone settle, and returns false if there are none. This is
 // Lehmer's method, which does the arithmetic on big numbers once for every 15 terms or so.
 fn Euclid.leap(edit self) -> Bool {
+  proved require @top.value() >= 0, @bottom.value() > 0
+
+  claim @top.value() >= 0 and @bottom.value() > 0
+  claim @full_key() == (old self).full_key() and @factor() == (old self).factor()
+
   shift = max(0, max(@top.magnitude.bit_length(), @bottom.magnitude.bit_length()) - 60)
   var top = Estimate { value: leading(@top, shift), error: 1, tops: 1, bottoms: 0 }
   var bottom = Estimate { value: leading(@bottom, shift), error: 1, tops: 0, bottoms: 1 }
   size = @key.size
+  spec unit = big.power(2, shift)
+  spec var exact_top = @top.value()
+  spec var exact_bottom = @bottom.value()
   while bottom.value > 0 {
+    invariant 0 <= top.value < base / 2 and 0 <= bottom.value < base / 2
+    invariant top.is_of(exact_top, @top.value(), @bottom.value(), unit)
+    invariant bottom.is_of(exact_bottom, @top.value(), @bottom.value(), unit)
+    invariant exact_top >= 0 and exact_bottom > 0
+    invariant @key + terms(@sign, exact_top, exact_bottom) == (old self).full_key()
+    invariant greatest_factor(exact_top, exact_bottom) == (old self).factor()
+    invariant @key.size > size
+      or (@key.size == size and exact_top == @top.value() and exact_bottom == @bottom.value())
+
     quotient = top.value / bottom.value
     rest = Estimate {
       value: top.value - quotient * bottom.value,
@@ -104,6 +156,21 @@ fn Euclid.leap(edit self) -> Bool {
 
     // The quotient is right if the true remainder has to be between 0 and the true bottom.
     if rest.value <= rest.error or rest.value + rest.error >= bottom.value - bottom.error { break }
+    spec exact_rest = exact_top - quotient * exact_bottom
+    proof next_estimate(
+      top,
+      bottom,
+      rest,
+      quotient,
+      exact_top,
+      exact_bottom,
+      @top.value(),
+      @bottom.value(),
+      unit,
+    )
+    proof one_step(@sign, exact_top, exact_bottom, quotient, exact_rest)
+    spec exact_top = exact_bottom
+    spec exact_bottom = exact_rest
     @key.push(@sign * (2 * quotient + 1))
     @sign = -@sign
     top = replace(edit bottom, rest)
@@ -119,6 +186,12 @@ fn Euclid.leap(edit self) -> Bool {
 // Divides without regard to sign. Returns the quotient, the remainder and the denominator, if all
 // three are words.
 fn divide_small(numerator: Integer, denominator: Integer) -> (Word, Word, Word)? {
+  claim if result is some((quotient, rest, bottom)) {
+    bottom == denominator.value()
+      and numerator.value().abs() == quotient * bottom + rest
+      and rest < bottom
+  }
+
   wide = try numerator.to_i128()
   bottom = try as_word(denominator)
   if wide == i128.min_value() { return none }
@@ -127,6 +200,8 @@ fn divide_small(numerator: Integer, denominator: Integer) -> (Word, Word, Word)?
 }
 
 fn leading(number: Integer, shift: Size) -> Word {
+  claim result * big.power(2, shift) <= number.value() < (result + 1) * big.power(2, shift)
+
   as_word(number.shr(shift)) else panic("the shift leaves a word")
 }
 
@@ -135,8 +210,14 @@ fn as_word(number: Integer) -> Word? { Word.of(try number.to_int()) }
 // A large term is written as its digits, highest first. Before them comes `base` or `-base` for
 // each digit after the first, which puts it beyond any term that has fewer.
 fn add_term(edit key: List<Int>, take term: Integer) {
+  spec wanted = old key + digits((old term).value())
+
+  claim key == wanted
+
   var high = term, low_digits = List<Int>()
   loop {
+    invariant key + digits(high.value()) + low_digits.reversed() == wanted
+
     if high.to_int() is some(digit) and -base < digit < base {
       key.push(digit)
       key.extend(low_digits.reversed())

@@ -1,7 +1,9 @@
 // The exact numbers that a caller gets, for the corners and areas that aren't whole.
 
+part proofs/fraction_order
+
 import big { Integer }
-import ./expansion { Expansion, expand, whole_key }
+import ./expansion { Expansion, expand, scaling, whole_key }
 import ./ratio { Ratio, exact_quotient }
 
 // An exact number, in lowest terms. `==`, `<` and hashing all follow its value. Make one with
@@ -23,19 +25,17 @@ pub Fraction is Shown {
 export fn Fraction.new(numerator: Integer, denominator: Integer) -> Fraction {
   require denominator.sign() > 0
 
-  claim result.ratio().is_ratio(numerator.value(), denominator.value())
+  claim result.ratio().is_ratio(numerator.value(), denominator.value()) and result.is_standard()
 
   Expansion { key, factor } = expand(numerator, denominator)
-  Fraction {
-    sort_key: key,
-    numerator: exact_quotient(numerator, factor),
-    denominator: exact_quotient(denominator, factor),
-  }
+  (top, bottom) = (exact_quotient(numerator, factor), exact_quotient(denominator, factor))
+  proof scaling(top.value(), bottom.value(), factor.value())
+  Fraction { sort_key: key, numerator: top, denominator: bottom }
 }
 
 // Returns a whole number as a fraction.
 export fn Fraction.whole(number: Int) -> Fraction {
-  claim result.ratio().is_ratio(number, 1)
+  claim result.ratio().is_ratio(number, 1) and result.is_standard()
 
   Fraction {
     sort_key: whole_key(number),
@@ -50,7 +50,7 @@ pub fn Fraction.ratio(self) -> Ratio { Ratio { numerator: @numerator, denominato
 
 // Returns the exact sum.
 export fn Fraction.plus(self, other: Fraction) -> Fraction {
-  claim result.ratio().is_sum_of(@ratio(), other.ratio())
+  claim result.ratio().is_sum_of(@ratio(), other.ratio()) and result.is_standard()
 
   numerator = @numerator.mul(other.denominator).add(other.numerator.mul(@denominator))
   Fraction(numerator, @denominator.mul(other.denominator))

@@ -194,6 +194,8 @@ pub fn Layout.neighbors(self, zone: ZoneId) -> List<ZoneId> {
 pub fn Layout.area(self, zone: ZoneId) -> Ratio { @drawing.area(@face_of(zone)) }
 
 pub fn Layout.outline(self, zone: ZoneId) -> Outline {
+  claim if succeeds { result.is_standard() }
+
   var rings = @drawing.rings_of(@face_of(zone)).map(ring => ring.map(place => place.corner()))
   outer = rings.remove(0)
   Outline { outer, holes: rings }
@@ -206,6 +208,12 @@ fn Layout.zone_of(self, face: Face) -> ZoneId? {
 pub fn Layout.face_of(self, zone: ZoneId) -> Face {
   at = @zones.find(zone) else fail Refusal.no_such_zone(zone)
   at + 1
+}
+
+pub spec fn Outline.is_standard(self) -> Bool {
+  every corner in @outer { corner.is_standard() } and every hole in @holes {
+    every corner in hole { corner.is_standard() }
+  }
 }
 
 pub spec fn Layout.all_borders(self) -> [Border] { borders_along(@drawing.edges, @zones) }

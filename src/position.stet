@@ -15,6 +15,7 @@ pub data Corner { x: Fraction, y: Fraction }
 // Returns the corner at a point.
 export fn Corner.at(point: Point) -> Corner {
   claim result.x.ratio().is_ratio(point.x, 1) and result.y.ratio().is_ratio(point.y, 1)
+  claim result.is_standard()
 
   Corner { x: Fraction.whole(point.x), y: Fraction.whole(point.y) }
 }
@@ -71,6 +72,11 @@ pub fn Position.of_corner(corner: Corner) -> Position? {
 }
 
 pub fn Position.of_coordinates(x: Ratio, y: Ratio) -> Position? {
+  claim if result is some(place) {
+    x.is_ratio(place.x.value(), place.scale.value())
+      and y.is_ratio(place.y.value(), place.scale.value())
+  }
+
   Position.of_ratios(
     x.numerator.mul(y.denominator),
     y.numerator.mul(x.denominator),
@@ -79,7 +85,7 @@ pub fn Position.of_coordinates(x: Ratio, y: Ratio) -> Position? {
 }
 
 pub fn Position.corner(self) -> Corner {
-  claim @is_at(result)
+  claim @is_at(result) and result.is_standard()
 
   Corner { x: coordinate(@x, @scale, @x_rank), y: coordinate(@y, @scale, @y_rank) }
 }
@@ -167,6 +173,8 @@ fn rank(number: Integer, scale: Integer) -> Rank? {
 pub spec fn sign_of(number: Int) -> Int {
   if number > 0 { 1 } else if number < 0 { -1 } else { 0 }
 }
+
+pub spec fn Corner.is_standard(self) -> Bool { @x.is_standard() and @y.is_standard() }
 
 pub spec fn Position.is_at(self, corner: Corner) -> Bool {
   opaque

@@ -128,7 +128,7 @@ pub proof fn equal_counts(a: Ratio, b: Ratio, count: Int, unit: Int) {
   claim a.is_ratio(b.numerator.value(), b.denominator.value())
 }
 
-proof fn same_ratio(ratio: Ratio, top: Int, bottom: Int, count: Int, unit: Int) {
+pub proof fn same_ratio(ratio: Ratio, top: Int, bottom: Int, count: Int, unit: Int) {
   require bottom > 0, ratio.is_ratio(top, bottom), top * unit == count * bottom
 
   claim ratio.is_ratio(count, unit)

@@ -4,7 +4,7 @@ part of zones
 
 import big { Integer }
 import ../drawing { Edge, edges_on_grid, face_cells, faces_cancel }
-import ../ratio { counts_add, equal_counts }
+import ../ratio { counts_add, equal_counts, same_ratio }
 import ../segment { cells_per_unit, total_cells }
 
 // This is proved to return true for every map, so nothing needs to call it.
@@ -38,6 +38,16 @@ pub fn areas_add_up(map: ZoneMap) -> Bool {
   proof permutation_sum(zones, map.layout.zones, each => zone_cells(map.layout, each, grid))
   proof zones_are_faces(map.layout, map.layout.zones.size, grid)
   proof faces_cancel(map.layout.drawing, grid)
+
+  // The city's area has the same value once it's reduced.
+  spec swept = map.layout.city.area()
+  proof same_ratio(
+    city.ratio(),
+    swept.numerator.value(),
+    swept.denominator.value(),
+    total_cells(map.layout.city.sides, grid),
+    cells_per_unit(grid),
+  )
   proof equal_counts(
     total.ratio(),
     city.ratio(),
