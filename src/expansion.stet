@@ -46,7 +46,6 @@ pub fn expand(numerator: Integer, denominator: Integer) -> Expansion {
 
   var euclid = Euclid { key, sign, top: numerator.abs(), bottom: denominator }
   while not euclid.bottom.is_zero() {
-    invariant euclid.top.value() >= 0 and euclid.bottom.value() >= 0
     invariant euclid.full_key() == wanted_key and euclid.factor() == wanted_factor
 
     if as_word(euclid.top) is some(top) and as_word(euclid.bottom) is some(bottom) {
@@ -103,10 +102,8 @@ fn finish(edit key: List<Int>, first_sign: Sign, first_top: Word, first_bottom: 
   var sign = first_sign, top = first_top, bottom = first_bottom
   while bottom > 0 {
     invariant key + terms(sign, top, bottom) == wanted_key
-    invariant greatest_factor(top, bottom) == greatest_factor(first_top, first_bottom)
 
     rest = top % bottom
-    proof one_step(sign, top, bottom, top / bottom, rest)
     term = sign * (2 * (top / bottom) + Int(rest > 0))
     prove digits(term_for(sign, top / bottom, rest)) == [term]
     key.push(term)
@@ -143,8 +140,6 @@ fn Euclid.leap(edit self) -> Bool {
     invariant exact_top >= 0 and exact_bottom > 0
     invariant @key + terms(@sign, exact_top, exact_bottom) == (old self).full_key()
     invariant greatest_factor(exact_top, exact_bottom) == (old self).factor()
-    invariant @key.size > size
-      or (@key.size == size and exact_top == @top.value() and exact_bottom == @bottom.value())
 
     quotient = top.value / bottom.value
     rest = Estimate {

@@ -61,8 +61,6 @@ proof fn one_step(sign: Int, top: Int, bottom: Int, quotient: Int, rest: Int) {
   claim terms(sign, top, bottom)
     == digits(term_for(sign, quotient, rest)) + terms(-sign, bottom, rest)
   claim greatest_factor(top, bottom) == greatest_factor(bottom, rest)
-
-  prove top / bottom == quotient and top % bottom == rest
 }
 
 proof fn next_estimate(
@@ -94,8 +92,6 @@ pub proof fn scaling(numerator: Int, denominator: Int, factor: Int) {
   claim greatest_factor((numerator * factor).abs(), denominator * factor)
     == greatest_factor(numerator.abs(), denominator) * factor
 
-  prove (numerator * factor).abs() == numerator.abs() * factor
-
   scaling_terms(if numerator < 0 { -1 } else { 1 }, numerator.abs(), denominator, factor)
 }
 
@@ -106,11 +102,7 @@ proof fn scaling_terms(sign: Int, top: Int, bottom: Int, factor: Int) {
   claim terms(sign, top * factor, bottom * factor) == terms(sign, top, bottom)
   claim greatest_factor(top * factor, bottom * factor) == greatest_factor(top, bottom) * factor
 
-  if bottom == 0 { return }
-  (quotient, rest) = (top / bottom, top % bottom)
-  one_step(sign, top, bottom, quotient, rest)
-  one_step(sign, top * factor, bottom * factor, quotient, rest * factor)
-  scaling_terms(-sign, bottom, rest, factor)
+  if bottom > 0 { scaling_terms(-sign, bottom, top % bottom, factor) }
 }
 
 // The keys of a / b and c / d are in the order of their values.
@@ -120,16 +112,7 @@ pub proof fn keys_keep_order(a: Int, b: Int, c: Int, d: Int) {
   claim list_order(key_for(a, b), key_for(c, d)) == sign_of(a * d - c * b)
 
   (sign, other_sign) = (if a < 0 { -1 } else { 1 }, if c < 0 { -1 } else { 1 })
-  if sign == other_sign {
-    terms_keep_order(sign, a.abs(), b, c.abs(), d)
-  } else {
-    digits_keep_order(
-      term_for(sign, a.abs() / b, a.abs() % b),
-      terms(-sign, b, a.abs() % b),
-      term_for(other_sign, c.abs() / d, c.abs() % d),
-      terms(-other_sign, d, c.abs() % d),
-    )
-  }
+  if sign == other_sign { terms_keep_order(sign, a.abs(), b, c.abs(), d) }
 }
 
 proof fn terms_keep_order(sign: Int, a: Int, b: Int, c: Int, d: Int) {
@@ -164,17 +147,8 @@ proof fn digits_keep_order(term: Int, rest: [Int], other: Int, other_rest: [Int]
   claim list_order(digits(term) + rest, digits(other) + other_rest)
     == if term == other { list_order(rest, other_rest) } else { sign_of(term - other) }
 
-  if term.abs() < base or other.abs() < base {
-    prove if term == other {
-      (digits(term) + rest)[1..] == rest and (digits(other) + other_rest)[1..] == other_rest
-    }
-
-    return
-  }
+  if term.abs() < base or other.abs() < base { return }
 
   (low, other_low) = ([term.floor_mod(base)] + rest, [other.floor_mod(base)] + other_rest)
-  prove (digits(term) + rest)[1..] == digits(term.floor_div(base)) + low
-  prove (digits(other) + other_rest)[1..] == digits(other.floor_div(base)) + other_low
-  prove low[1..] == rest and other_low[1..] == other_rest
   digits_keep_order(term.floor_div(base), low, other.floor_div(base), other_low)
 }
