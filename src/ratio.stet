@@ -27,8 +27,7 @@ pub fn Ratio.reduced(numerator: Integer, denominator: Integer) -> Ratio {
   }
 }
 
-// Returns the sum over the least common denominator, which is quicker to find than its lowest
-// terms.
+// Returns the sum, without the time that finding its lowest terms would take.
 pub fn Ratio.plus(self, other: Ratio) -> Ratio {
   claim result.is_sum_of(self, other)
 
@@ -36,12 +35,16 @@ pub fn Ratio.plus(self, other: Ratio) -> Ratio {
     return Ratio { numerator: @numerator.add(other.numerator), denominator: @denominator }
   }
 
-  factor = common_factor(@denominator, other.denominator)
-  part = exact_quotient(@denominator, factor)
-  other_part = exact_quotient(other.denominator, factor)
+  shared = common_factor(@denominator, other.denominator)
+  part = exact_quotient(@denominator, shared)
+  numerator =
+    @numerator.mul(exact_quotient(other.denominator, shared)).add(other.numerator.mul(part))
+
+  // A corner along a straight border cancels out here, which keeps a long sum's numbers small.
+  factor = common_factor(numerator, shared)
   Ratio {
-    numerator: @numerator.mul(other_part).add(other.numerator.mul(part)),
-    denominator: @denominator.mul(other_part),
+    numerator: exact_quotient(numerator, factor),
+    denominator: part.mul(exact_quotient(other.denominator, factor)),
   }
 }
 
