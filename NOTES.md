@@ -1,20 +1,19 @@
 # Notes
 
 ## Open questions about the spec
-- **Where does a corner go when a cut meets a border between whole numbers?** Rounding it would bend
-  a neighbor's border or the city's outline. So it goes exactly where the two meet, and the corners
-  and areas that come back are fractions. All that the caller draws is in whole numbers.
-- **May a drag change the city's outline?** We assume not. A border's end on the outline slides
-  along it, and the outline's own corners can't be dragged.
-- **May a zone surround another?** We assume so, since a zone with a hole is still in one piece.
-- **What about a restaurant outside the city?** It could never have a zone, so its list is refused,
-  and the refusal names it.
-- **Should a load notice a damaged save?** The spec leaves storage to the caller, so we assume that
-  it keeps the bytes intact. A load refuses what isn't a sound map, but about 1 in 45 flipped bits in
-  a small save gives a different map that is. A checksum would catch that, in a new format.
-- **May Rust's `<` be wrong for fractions?** The generated crate orders any record field by field, so
-  `<`, `max` and `sort` compile for areas and corners and give wrong answers. We keep them as plain
-  data, with `compare`. Handles would rule the mistake out, but have no `==`, `clone` or hash.
+- **Do `outline` and a fraction's own methods count among the lookups that may get no slower?** We
+  assume that exact comparisons are worth a little time there, since each fraction has to come with
+  a sort key. Edits, `zone_at` and areas don't pay for it, and README.md says what the others pay.
+
+### Settled by the owner
+- A corner goes exactly where a cut meets a border, so corners and areas come back as exact
+  fractions. All that the caller draws is in whole numbers.
+- No drag changes the city's outline. A border's end on the outline slides along it, and the
+  outline's own corners can't be dragged.
+- A zone may surround another.
+- A list with a restaurant outside the city is refused, and the refusal names it.
+- Saves need no checksum, since the caller's tool keeps the bytes intact.
+- The slow check of a comb of slanting teeth is acceptable, with its limit in README.md.
 
 ## Rules that must always hold
 1. Every point in the city is in exactly one zone, even on a border, and no other point is in any.
@@ -24,6 +23,10 @@
 5. An edit that's refused changes nothing.
 6. Two neighbors always agree on where their border is.
 7. A saved map comes back as it was.
+8. Comparing two areas, or two corners' coordinates, never gives a wrong answer, whether it's by
+   `compare` or by Rust's `<`, `min`, `max` or `sort`.
+9. Two fractions that the library returns are equal just when their values are, whichever calls
+   they came from.
 
 ## Other rules
 - An outline may run in either direction, and may repeat a corner in a row or at both ends. It needs
@@ -48,3 +51,5 @@
 - If two places on the outline are equally near, a border's end slides to the one that comes first,
   going counterclockwise from the first corner that was given.
 - A save has no restaurants in it.
+- The library reads only the numerator and denominator of a fraction that it's given, and doesn't
+  check its `sort_key`.

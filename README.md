@@ -70,6 +70,10 @@ with 40 zones, 300 corners on the outline and 1,000 restaurants, and about 70 ms
 side by side are slow, since each is tried against all the others: an outline that's a comb of 1,000
 such teeth takes 2 or 3 seconds to check, and four times as long with twice as many.
 
+Sort keys add about 0.2 µs to `outline` for each corner that has fractions, and up to as much to
+`to_float` and `compare`. They take over half of the time of `plus`: adding up the areas of 300 zones
+takes about 60 ms.
+
 ## How far it's checked
 
 **Proved,** for every call that returns:
@@ -88,6 +92,8 @@ such teeth takes 2 or 3 seconds to check, and four times as long with twice as m
 - `set_restaurants` refuses a list just when a restaurant is outside the city, or an id is repeated.
 - Comparing two fractions and finding which side of a line a point is on are exact, and the place
   where a cut crosses a border is exactly on both lines.
+- Every fraction that a call returns is in lowest terms, and two of them are `==` just when their
+  values are equal. Their sort keys, compared item by item, are in the order of their values.
 
 Some of those hold because an edit or a load that would break them is refused. None of them says
 that a sound split or drag is allowed.
@@ -106,6 +112,7 @@ leave a map that breaks these rules:
 that each region that's traced has its own zone, but not that a traced region is all in one piece.
 
 **Only tested:**
+- that Rust orders fractions by their sort keys, and corners by x and then by y
 - that a cut follows its line, with the new zone on its right, and that a merge leaves no stray corner
 - where a dragged corner lands, and which stretches of the outline each zone has after a drag
 - that a split or a drag is refused only when it should be, and that a refusal gives the right reason
@@ -117,8 +124,9 @@ that each region that's traced has its own zone, but not that a traced region is
 Beside the examples, the tests make random splits, merges, drags and slides, with lines of up to
 dozens of bends, and in cities of random shapes. A plain model, which shares no geometry with the
 library, says what shapes each should leave or why it should be refused, and which one zone each
-point of a grid is in. They also load arbitrary borders. From Rust, they redraw a large city, and
-time each kind of edit along streets with 12,000 bends.
+point of a grid is in. They also load arbitrary borders. From Rust, they redraw a large city, time
+each kind of edit along streets with 12,000 bends, and compare every pair of the fractions that
+random maps and sums return.
 
 ## Where things are
 
@@ -128,6 +136,7 @@ time each kind of edit along streets with 12,000 bends.
 | src/split.stet, merge.stet, drag.stet | The edits, each of which proposes new borders |
 | src/layout.stet | Zones, and the checks that proposed borders have to pass |
 | src/sweep.stet, stretches.stet | The proved checks of the zones that were traced |
+| src/fraction.stet, expansion.stet | The fractions that a caller gets, and their sort keys |
 | src/drawing.stet, city.stet, segment.stet and the rest | Exact geometry, saving and refusals |
-| src/proofs/ | Why borders are apart, each point has one zone, edits leave the others alone and the areas add up |
+| src/proofs/ | Why borders are apart, each point has one zone, edits leave the others alone, the areas add up and fractions are in order |
 | tests/, hosts/rust/ | Tests of whole maps, the model, and the Rust caller, whose tests test/hosts.sh runs |
