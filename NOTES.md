@@ -1,19 +1,19 @@
 # Notes
 
 ## Open questions about the spec
-- **Do `outline` and a fraction's own methods count among the lookups that may get no slower?** We
-  assume that exact comparisons are worth a little time there, since each fraction has to come with
-  a sort key. Edits, `zone_at` and areas don't pay for it, and README.md says what the others pay.
+None.
 
 ### Settled by the owner
 - A corner goes exactly where a cut meets a border, so corners and areas come back as exact
-  fractions. All that the caller draws is in whole numbers.
+  fractions. All that the caller draws is in whole numbers, except that a handover's shape may use
+  corners that the map has.
 - No drag changes the city's outline. A border's end on the outline slides along it, and the
   outline's own corners can't be dragged.
 - A zone may surround another.
 - A list with a restaurant outside the city is refused, and the refusal names it.
 - Saves need no checksum, since the caller's tool keeps the bytes intact.
 - The slow check of a comb of slanting teeth is acceptable, with its limit in README.md.
+- The time that exact comparisons cost, in `outline` and a fraction's own methods, is accepted.
 
 ## Rules that must always hold
 1. Every point in the city is in exactly one zone, even on a border, and no other point is in any.
@@ -27,13 +27,17 @@
    `compare` or by Rust's `<`, `min`, `max` or `sort`.
 9. Two fractions that the library returns are equal just when their values are, whichever calls
    they came from.
+10. After a handover, a point strictly inside the shape is in the receiver if its zone could give,
+    and else is where it was. A point strictly outside the shape never changes zones.
+11. The areas that a handover reports are exactly what each giver lost, and add up to what the
+    receiver gained.
 
 ## Other rules
 - An outline may run in either direction, and may repeat a corner in a row or at both ends. It needs
   three corners, and may not cross or touch itself. A city is one piece, with no holes.
 - Restaurants may share a location, but not an id. Moves are listed in the restaurants' order.
-- Zone ids count up from 1 and are never used again, even after a save. A refused split uses none.
-  The last is 2^62, and a map that's loaded with that one used refuses to be split.
+- Zone ids count up from 1 and are never used again, even after a save. A refused edit uses none.
+  The last is 2^62, and a map that has used it refuses a split, or a handover to a new zone.
 - Neighbors share a stretch of border. Zones that only meet at a corner can't be merged.
 - A split has to make exactly two pieces. A line that ends inside the zone is refused and not
   extended, and so is one that crosses itself there.
@@ -41,6 +45,16 @@
   through it, as the line that made the corner does.
 - A split or a merge never moves a restaurant into or out of any other zone.
 - A merge removes the corners that it leaves in the middle of a straight border.
+- A handover's shape follows the rules for an outline. Each corner is a point, or exactly a corner
+  that the map has. A whole number that doesn't fit in an `i32` is neither, and is refused as a
+  corner that the map doesn't have.
+- A handover adds no corner in the middle of a straight border, and removes one that's left there
+  when a border that ended at it goes. One that was already there stays, even inside the shape.
+- A handover is refused for the first of these that applies: the receiver doesn't exist, a listed
+  zone doesn't (the first in the list is named), the ids have run out, a corner isn't allowed, the
+  shape isn't sound, there's no ground to take, or a zone would be in pieces.
+- If a handover would leave several zones in pieces, it names the oldest, and a new zone counts as
+  the youngest. The pieces have the corners that they would have had on the map.
 - An island that touches its surrounding zone's edge at one corner isn't listed as a hole. That
   zone's outer ring goes around it, and has the corner twice.
 - A drag is judged by where the corner ends up, and not by its path. It can't drop a corner on
