@@ -101,6 +101,10 @@ pub fn Drawing.edge_at(self, place: Position) -> read Edge? {
   none
 }
 
+pub fn Drawing.has_corner(self, place: Position) -> Bool {
+  @edge_at(place) is some(edge) and edge.segment.ends_at(place)
+}
+
 // Returns an edge that runs on from the place with `outside` on its right, if there is one.
 pub fn Drawing.outline_from(self, place: Position) -> read Edge? {
   claim (result is not none) == any edge in @edges { edge.is_outline_from(place) }

@@ -90,6 +90,8 @@ pub fn Position.corner(self) -> Corner {
   Corner { x: coordinate(@x, @scale, @x_rank), y: coordinate(@y, @scale, @y_rank) }
 }
 
+pub fn Position.is_whole(self) -> Bool { @x_rank % 2 == 0 and @y_rank % 2 == 0 }
+
 pub fn Position.halfway_to(self, other: Position) -> Position {
   x = @x.mul(other.scale).add(other.x.mul(@scale))
   y = @y.mul(other.scale).add(other.y.mul(@scale))

@@ -61,3 +61,20 @@ pub Refusal is Shown {
     }
   }
 }
+
+// Why a handover was refused. It's the first of these that applies, and the map is then as it was.
+pub type HandoverRefusal =
+  // One of the shape's corners is neither a Point nor a corner that the map has.
+  | no_such_corner
+  | too_few_corners
+  | shape_crosses_itself
+
+pub HandoverRefusal is Shown {
+  fn text(self) -> Text {
+    match self {
+      :no_such_corner => "a corner of the shape is neither a point nor one of the map's corners"
+      :too_few_corners => "the shape has fewer than three corners"
+      :shape_crosses_itself => "the shape crosses or touches itself"
+    }
+  }
+}

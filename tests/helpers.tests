@@ -1,12 +1,20 @@
 // Short ways to write maps and read their answers.
 
+import big { Integer }
 import ../zones { Move, Restaurant, ZoneMap }
+import ../src/fraction { Fraction }
 import ../src/position { Corner, Point }
 import ../src/refusal { RestaurantId, ZoneId }
 
 pub fn point(x: i32, y: i32) -> Point { Point { x, y } }
 
 pub fn points(pairs: [(i32, i32)]) -> List<Point> { pairs.map(((x, y)) => point(x, y)) }
+
+pub fn corners(pairs: [(i32, i32)]) -> List<Corner> { points(pairs).map(each => Corner.at(each)) }
+
+pub fn ratio(numerator: Int, denominator: Int) -> Fraction {
+  Fraction(Integer.from_int(numerator), Integer.from_int(denominator))
+}
 
 // Numbers the restaurants from 0.
 pub fn restaurants(locations: [Point]) -> List<Restaurant> {
