@@ -60,6 +60,9 @@ pub fn Segment.side_of(self, place: Position) -> Int {
 // Returns 1 if the other heads to the left of this one, -1 if to the right, and 0 if it's parallel.
 pub fn Segment.turn_to(self, other: Segment) -> Int { @a.mul(other.b).compare(@b.mul(other.a)) }
 
+// Due north counts as east, and due south doesn't.
+pub fn Segment.heads_east(self) -> Bool { @from.compare(@to) < 0 }
+
 pub fn Segment.ends_at(self, place: Position) -> Bool {
   claim result == @is_end(place)
 
@@ -124,6 +127,18 @@ pub fn Segment.crossing(self, other: Segment) -> Position? {
   proof still_in_line(self, x.value(), y.value(), scale.value(), place)
   proof still_in_line(other, x.value(), y.value(), scale.value(), place)
   place
+}
+
+// Returns the places between this one's ends where the others cross it or end.
+pub fn Segment.meeting_places(self, others: [Frozen<Segment>]) -> List<Position> {
+  var places = List<Position>()
+  for other in others {
+    if @crossing(other) is some(place) { places.push(place) }
+    if @passes_through(other.from) { places.push(other.from) }
+    if @passes_through(other.to) { places.push(other.to) }
+  }
+
+  places
 }
 
 // Returns -1, 0 or 1, as this is west of the other at this height, meets it there or

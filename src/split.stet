@@ -82,24 +82,13 @@ fn parts_inside(layout: Layout, face: Face, line: [Point]) -> List<Frozen<Segmen
     leg = Segment(Position.at(line[at - 1]), Position.at(line[at]))
 
     // Between the places where it meets the sides, the leg is all inside or else not at all.
-    for part in leg.divided_at(meeting_places(leg, rows.overlapping(sides, leg.bounds))) {
+    for part in leg.divided_at(leg.meeting_places(rows.overlapping(sides, leg.bounds))) {
       middle = part.from.halfway_to(part.to)
       if drawing.face_at(middle) == face and drawing.edge_at(middle) is none { parts.push(part) }
     }
   }
 
   parts
-}
-
-fn meeting_places(leg: Segment, segments: [Frozen<Segment>]) -> List<Position> {
-  var places = List<Position>()
-  for segment in segments {
-    if leg.crossing(segment) is some(place) { places.push(place) }
-    if leg.passes_through(segment.from) { places.push(segment.from) }
-    if leg.passes_through(segment.to) { places.push(segment.to) }
-  }
-
-  places
 }
 
 // Returns the face on the right of the first cut, as long as the cuts make exactly two.
