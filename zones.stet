@@ -6,11 +6,13 @@ part src/proofs/map_areas
 import ./src/city { City }
 import ./src/drag { are_dragged, drag }
 import ./src/fraction { Fraction }
+import ./src/handover { Terms, hand_over }
 import ./src/layout { Layout, Outline }
 import ./src/merge { merge }
 import ./src/position { Corner, Point, Position }
-import ./src/refusal { BadInput, Refusal, RestaurantId, ZoneId, last_zone_id }
+import ./src/refusal { BadInput, HandoverRefusal, Refusal, RestaurantId, ZoneId, last_zone_id }
 import ./src/saved
+import ./src/shape { draw_shape }
 import ./src/split { split }
 
 pub data Restaurant { id: RestaurantId, location: Point }
@@ -24,12 +26,18 @@ pub data Split { new_zone: ZoneId, moves: List<Move> }
 // What a drag did, and where the corner now is.
 pub data Drag { corner: Corner, moves: List<Move> }
 
+// The zone that a handover gives ground to. A new one takes the next id.
+pub type Receiver = existing(ZoneId) | new_zone
+
+// What a handover did.
+pub data Handover { receiver: ZoneId, moves: List<Move> }
+
 data Assignment { restaurant: Restaurant, zone: ZoneId }
 
 // A city, its zones and its restaurants.
 pub type ZoneMap { layout: Layout, assignments: List<Assignment>, newest_zone: ZoneId }
   claim are_current(@assignments, @layout)
-  // A split's new zone comes after `newest_zone`, so these two mean that no id is used again.
+  // A new zone comes after `newest_zone`, so these two mean that no id is used again.
   claim every zone in @layout.zones { 1 <= Int(zone) <= Int(@newest_zone) }
   claim every method { Int(@newest_zone) >= Int(old @newest_zone) }
   claim Int(@newest_zone) <= last_zone_id
@@ -147,6 +155,25 @@ export fn ZoneMap.drag(edit self, corner: Corner, to: Point) -> Drag fails Refus
   Drag { corner: place.corner(), moves: @adopt(layout) }
 }
 
+// Gives the receiver all of the city that's inside the shape. With a list of zones to take from, it
+// only gets what those have there. The shape follows the rules for a city's outline, and each of
+// its corners is at a Point or is one that the map has. A zone that's left with nothing is removed.
+export fn ZoneMap.hand_over(
+  edit self,
+  receiver: Receiver,
+  shape: [Corner],
+  take_from: List<ZoneId>?,
+) -> Handover fails HandoverRefusal {
+  claim if succeeds { is_exact_report(result.moves, old self, self) }
+  claim if fails { identical(self, old self) }
+  claim identical(@layout.city, old @layout.city)
+
+  terms = @terms(receiver, take_from)
+  layout = hand_over(@layout, draw_shape(shape, @layout.drawing), terms)
+  if receiver is :new_zone { @newest_zone = terms.receiver }
+  Handover { receiver: terms.receiver, moves: @adopt(layout) }
+}
+
 // Returns the zones, oldest first.
 export fn ZoneMap.zones(self) -> List<ZoneId> {
   claim every each: ZoneId { result.count_of(each) == Int(@has(each)) }
@@ -212,6 +239,23 @@ export fn ZoneMap.restaurants_in(self, zone: ZoneId) -> List<RestaurantId> fails
 
   if not @layout.zones.has(zone) { fail :no_such_zone(zone) }
   @assignments.filter(each => each.zone == zone).map(each => each.restaurant.id)
+}
+
+fn ZoneMap.terms(self, receiver: Receiver, take_from: List<ZoneId>?) -> Terms
+    fails HandoverRefusal {
+  if receiver is :existing(zone) and not @layout.zones.has(zone) { fail :no_such_zone(zone) }
+
+  zones = Set.of(@layout.zones)
+  listed = take_from else @layout.zones
+  if listed.first_where(zone => not zones.has(zone)) is some(zone) { fail :no_such_zone(zone) }
+
+  id = match receiver {
+    :existing(zone) => zone
+    :new_zone if Int(@newest_zone) == last_zone_id => fail :no_ids_left
+    :new_zone => ZoneId(Int(@newest_zone) + 1)
+  }
+
+  Terms { receiver: id, givers: Set.of(listed) }
 }
 
 // Switches to another layout of the same city, and returns the restaurants that it reassigns.

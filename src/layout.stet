@@ -20,6 +20,14 @@ pub data Outline {
   holes: List<List<Corner>>,
 }
 
+pub fn Outline.of(drawing: Drawing, face: Face) -> Outline {
+  claim result.is_standard()
+
+  var rings = drawing.rings_of(face).map(ring => ring.map(place => place.corner()))
+  outer = rings.remove(0)
+  Outline { outer, holes: rings }
+}
+
 // A straight stretch of border between two zones.
 pub data Border { segment: Frozen<Segment>, left: ZoneId, right: ZoneId }
 
@@ -196,12 +204,10 @@ pub fn Layout.area(self, zone: ZoneId) -> Ratio { @drawing.area(@face_of(zone)) 
 pub fn Layout.outline(self, zone: ZoneId) -> Outline {
   claim if succeeds { result.is_standard() }
 
-  var rings = @drawing.rings_of(@face_of(zone)).map(ring => ring.map(place => place.corner()))
-  outer = rings.remove(0)
-  Outline { outer, holes: rings }
+  Outline.of(@drawing, @face_of(zone))
 }
 
-fn Layout.zone_of(self, face: Face) -> ZoneId? {
+pub fn Layout.zone_of(self, face: Face) -> ZoneId? {
   if face == outside { none } else { @zones[face - 1] }
 }
 

@@ -1,5 +1,7 @@
 // The reasons that the library refuses things, and the ids that those name.
 
+import ./handover { Piece }
+
 // Names a zone. A map numbers its zones from 1, and never uses a number twice.
 pub type ZoneId = distinct Int
 
@@ -64,17 +66,30 @@ pub Refusal is Shown {
 
 // Why a handover was refused. It's the first of these that applies, and the map is then as it was.
 pub type HandoverRefusal =
+  // The receiver doesn't exist, or a listed zone doesn't.
+  | no_such_zone(ZoneId)
+  | no_ids_left
   // One of the shape's corners is neither a Point nor a corner that the map has.
   | no_such_corner
   | too_few_corners
   | shape_crosses_itself
+  // No zone that may give has any ground inside the shape.
+  | no_ground_to_take
+  // This is the oldest zone that would be in pieces. Parts that only meet at a corner are separate.
+  | zone_in_pieces(ZoneId, List<Piece>)
+  | new_zone_in_pieces(List<Piece>)
 
 pub HandoverRefusal is Shown {
   fn text(self) -> Text {
     match self {
+      :no_such_zone(zone) => Refusal.no_such_zone(zone).text()
+      :no_ids_left => Refusal.no_ids_left.text()
       :no_such_corner => "a corner of the shape is neither a point nor one of the map's corners"
       :too_few_corners => "the shape has fewer than three corners"
       :shape_crosses_itself => "the shape crosses or touches itself"
+      :no_ground_to_take => "there's no ground to take"
+      :zone_in_pieces(zone, pieces) => "zone {Int(zone)} would be in {pieces.size} pieces"
+      :new_zone_in_pieces(pieces) => "the new zone would be in {pieces.size} pieces"
     }
   }
 }

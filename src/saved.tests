@@ -1,6 +1,7 @@
 import random { Rng }
 import ./fraction { Fraction }
 import ./position { Corner }
+import ../tests/helpers { corners }
 import ../tests/model { Model, shapes }
 import ../zones { ZoneMap }
 
@@ -81,4 +82,13 @@ test "a map that has used the last id can still be saved and loaded" {
   expect map.split(ZoneId(1), line).new_zone == ZoneId(1 << 62)
   expect map.split(ZoneId(2), line) fails :no_ids_left
   expect ZoneMap.load(map.save(), []) succeeds
+}
+
+test "once the ids have run out, ground can only be handed to a zone that exists" {
+  var map = ZoneMap.load(saved_square([upright(3, 1, 2)], (1 << 62) - 1), [])
+  (south, north) = (corners([(0, 0), (5, 0), (0, 3)]), corners([(0, 9), (5, 9), (0, 6)]))
+  expect map.hand_over(:new_zone, south, none).receiver == ZoneId(1 << 62)
+  expect map.hand_over(:new_zone, north, none) fails :no_ids_left
+  expect map.hand_over(:new_zone, [], none) fails :no_ids_left
+  expect map.hand_over(:existing(ZoneId(2)), north, none) succeeds
 }

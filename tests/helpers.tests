@@ -3,6 +3,7 @@
 import big { Integer }
 import ../zones { Move, Restaurant, ZoneMap }
 import ../src/fraction { Fraction }
+import ../src/layout { Outline }
 import ../src/position { Corner, Point }
 import ../src/refusal { RestaurantId, ZoneId }
 
@@ -44,9 +45,10 @@ pub fn move(restaurant: Int, from: Int, to: Int) -> Move {
   Move { restaurant: RestaurantId(restaurant), from: ZoneId(from), to: ZoneId(to) }
 }
 
+pub fn shape(map: ZoneMap, zone: Int) -> Text { outline_text(map.outline(ZoneId(zone))) }
+
 // Writes each ring from its westmost corner, as in "0,0 4,0 0,10/3", with " | " before a hole.
-pub fn shape(map: ZoneMap, zone: Int) -> Text {
-  outline = map.outline(ZoneId(zone))
+pub fn outline_text(outline: Outline) -> Text {
   ([ring_text(outline.outer)] + outline.holes.map(ring_text).sorted()).join(" | ")
 }
 

@@ -1,0 +1,151 @@
+import ../zones { Handover, Receiver, ZoneMap }
+import ../src/handover { Piece }
+import ../src/position { Corner }
+import ../src/refusal { RestaurantId, ZoneId }
+import ./helpers { corners, cut, move, outline_text, points, ratio, shape, square_city }
+
+// Zone 1 is the west half, 2 the southeast quarter and 3 the northeast. Restaurants are numbered
+// from 0, so one that never moves comes before the six that matter.
+fn three_zones() -> ZoneMap {
+  var map = square_city([(0, 0), (5, 5), (7, 7), (7, 5), (8, 5), (4, 7), (10, 10)])
+  _ = cut(edit map, 1, [(6, 0), (6, 12)])
+  _ = cut(edit map, 2, [(12, 6), (6, 6)])
+  map
+}
+
+fn box(west: i32, south: i32, east: i32, north: i32) -> List<Corner> {
+  corners([(west, south), (east, south), (east, north), (west, north)])
+}
+
+fn zone(id: Int) -> Receiver { :existing(ZoneId(id)) }
+
+fn ids(zones: [Int]) -> List<ZoneId> { zones.map(id => ZoneId(id)) }
+
+fn areas(map: ZoneMap) -> Text { map.zones().map(each => "{map.area(each)}").join(" ") }
+
+// Returns the zone that would be in pieces, or none for a new one, and each piece's area and
+// corners.
+fn in_pieces(map: ZoneMap, receiver: Receiver, ring: [Corner]) -> (ZoneId?, List<Text>) {
+  var draft = copy map
+  _ = draft.hand_over(receiver, ring, none) catch refusal {
+    match refusal {
+      :zone_in_pieces(broken, pieces) => return (broken, described(pieces))
+      :new_zone_in_pieces(pieces) => return (none, described(pieces))
+      else => panic("{refusal}")
+    }
+  }
+
+  panic("it was allowed")
+}
+
+fn described(pieces: [Piece]) -> List<Text> {
+  pieces.map(piece => "{piece.area}: {outline_text(piece.outline)}").sorted()
+}
+
+test "a zone takes ground from two others, whichever way the shape runs" {
+  var map = three_zones()
+  ring = if each(false, true) { box(4, 4, 8, 8).reversed() } else { box(4, 4, 8, 8) }
+  handover = map.hand_over(zone(1), ring, none)
+  expect handover.receiver == ZoneId(1) and areas(map) == "80 32 32"
+  expect handover.moves == [move(2, 3, 1), move(3, 2, 1)]
+  expect map.restaurants_in(ZoneId(2)) == [RestaurantId(4)]
+}
+
+test "a new zone takes ground only from the zones that are listed" {
+  var map = three_zones()
+  handover = map.hand_over(:new_zone, box(4, 4, 8, 8), ids(each([1, 3], [3, 1, 3])))
+  expect handover.receiver == ZoneId(4) and areas(map) == "64 36 32 12"
+  expect handover.moves == [move(1, 1, 4), move(2, 3, 4), move(5, 1, 4)]
+  expect map.neighbors(ZoneId(2)) == ids([1, 3, 4])
+}
+
+test "a zone that gives all that it has is removed, and its id isn't used again" {
+  var map = three_zones()
+  handover = map.hand_over(zone(2), box(3, 6, 20, 20), none)
+  expect handover.moves == [move(2, 3, 2), move(5, 1, 2), move(6, 3, 2)]
+  expect map.zones() == ids([1, 2]) and areas(map) == "54 90"
+  expect shape(map, 2) == "3,6 6,6 6,0 12,0 12,12 3,12"
+
+  var loaded = ZoneMap.load(map.save(), [])
+  expect loaded.split(ZoneId(1), points([(0, 3), (6, 3)])).new_zone == ZoneId(4)
+}
+
+test "a refused handover changes nothing, and uses no id" {
+  var map = three_zones()
+  bow_tie = corners([(4, 4), (8, 8), (8, 4), (4, 8)])
+  expect map.hand_over(zone(2), box(-1, 5, 7, 7), none) fails :zone_in_pieces(_, _)
+  expect map.hand_over(zone(2), box(4, 6, 6, 8), none) fails :zone_in_pieces(_, _)
+  expect map.hand_over(:new_zone, bow_tie, none) fails :shape_crosses_itself
+  expect map.hand_over(:new_zone, box(12, 0, 15, 5), none) fails :no_ground_to_take
+  expect map.hand_over(zone(1), box(1, 1, 3, 3), none) fails :no_ground_to_take
+  expect map.hand_over(zone(1), box(4, 4, 8, 8), ids([2, 9])) fails :no_such_zone(ZoneId(9))
+  expect map.save() == three_zones().save()
+  expect map.hand_over(:new_zone, box(1, 1, 3, 3), none).receiver == ZoneId(4)
+}
+
+test "a refusal gives the first reason that applies" {
+  var map = three_zones()
+  stray = [Corner { x: ratio(1, 2), y: ratio(1, 2) }]
+  expect map.hand_over(zone(8), stray, ids([9])) fails :no_such_zone(ZoneId(8))
+  expect map.hand_over(:new_zone, stray, ids([1, 4, 0])) fails :no_such_zone(ZoneId(4))
+  expect map.hand_over(zone(1), stray, ids([])) fails :no_such_corner
+  expect map.hand_over(zone(1), [], ids([])) fails :too_few_corners
+  expect map.hand_over(zone(2), box(-1, 5, 7, 7), ids([])) fails :no_ground_to_take
+  expect map.hand_over(zone(2), box(-1, 5, 7, 7), ids([2])) fails :no_ground_to_take
+}
+
+test "a refusal shows the pieces of a giver, or of the receiver" {
+  expect in_pieces(three_zones(), zone(2), box(-1, 5, 7, 7))
+    == (ZoneId(1), ["30: 0,0 6,0 6,5 0,5", "30: 0,7 6,7 6,12 0,12"])
+  expect in_pieces(three_zones(), zone(2), box(4, 6, 6, 8))
+    == (ZoneId(2), ["36: 6,0 12,0 12,6 6,6", "4: 4,6 6,6 6,8 4,8"])
+}
+
+test "of several zones in pieces, the oldest is named" {
+  expect in_pieces(three_zones(), :new_zone, box(8, -1, 9, 13)).0 == ZoneId(2)
+  expect in_pieces(three_zones(), zone(1), box(8, -1, 9, 13)).0 == ZoneId(1)
+  expect in_pieces(three_zones(), zone(3), box(-1, 2, 13, 3)).0 == ZoneId(1)
+}
+
+test "a handover can make a hole, fill it, and take the whole city" {
+  var map = three_zones()
+  expect map.hand_over(:new_zone, box(1, 1, 3, 3), none).receiver == ZoneId(4)
+  expect areas(map) == "68 36 36 4"
+  expect shape(map, 1) == "0,0 6,0 6,6 6,12 0,12 | 1,1 1,3 3,3 3,1"
+
+  _ = map.hand_over(zone(1), box(-5, -5, 20, 20), ids([4]))
+  expect map.zones() == ids([1, 2, 3]) and shape(map, 1) == "0,0 6,0 6,6 6,12 0,12"
+
+  handover = map.hand_over(:new_zone, box(-5, -5, 20, 20), none)
+  expect map.zones() == ids([5]) and shape(map, 5) == "0,0 12,0 12,12 0,12"
+  expect handover.moves[1..]
+    == [move(1, 1, 5), move(2, 3, 5), move(3, 2, 5), move(4, 2, 5), move(5, 1, 5), move(6, 3, 5)]
+
+  // A zone with no borders can be taken too.
+  expect map.hand_over(:new_zone, box(0, 0, 12, 12), none).moves.size == 7
+  expect map.zones() == ids([6])
+}
+
+test "a shape can be drawn from a corner with fractions" {
+  var map = ZoneMap(points([(0, 0), (10, 0), (10, 10), (0, 7)]), [])
+  _ = cut(edit map, 1, [(5, 0), (5, 10)])
+  base = corners([(5, 0), (10, 0)])
+  expect map.hand_over(
+    zone(1),
+    [Corner { x: ratio(5, 1), y: ratio(15, 2) }] + base,
+    none,
+  ) fails :no_such_corner
+
+  _ = map.hand_over(zone(1), [Corner { x: ratio(5, 1), y: ratio(17, 2) }] + base, none)
+  expect areas(map) == "60 25"
+}
+
+test "a new zone has to be in one piece" {
+  var map = ZoneMap(points([(0, 0), (9, 0), (9, 9), (6, 9), (6, 3), (3, 3), (3, 9), (0, 9)]), [])
+  expect in_pieces(map, :new_zone, box(-1, 6, 10, 10))
+    == (none, ["9: 0,6 3,6 3,9 0,9", "9: 6,6 9,6 9,9 6,9"])
+  expect in_pieces(map, :new_zone, box(-1, 6, 10, 7)).0 == ZoneId(1)
+
+  expect map.hand_over(:new_zone, box(-1, 2, 10, 10), none).receiver == ZoneId(2)
+  expect areas(map) == "18 45"
+}
