@@ -3,14 +3,19 @@
 import ./drawing { Drawing, Face, outside }
 import ./fraction { Fraction }
 import ./layout { Border, Layout, Outline, draw }
-import ./overlay { Ground, overlay }
+import ./overlay { Ground, Seam, overlay }
 import ./refusal { HandoverRefusal, ZoneId }
+import ./straighten { straighten }
 
 // One of the separate pieces that a zone would have been left in.
 pub data Piece { outline: Outline, area: Fraction }
 
 // Who gets the ground, and who may give it.
 pub data Terms { receiver: ZoneId, givers: Set<ZoneId> }
+
+fn Terms.takes(self, ground: Ground, layout: Layout) -> Bool {
+  @zone_after(ground, layout) != layout.zone_of(ground.face)
+}
 
 // Returns the zone that has the ground afterward, or none if it's outside the city.
 fn Terms.zone_after(self, ground: Ground, layout: Layout) -> ZoneId? {
@@ -20,20 +25,11 @@ fn Terms.zone_after(self, ground: Ground, layout: Layout) -> ZoneId? {
 
 pub fn hand_over(layout: Layout, shape: Drawing, terms: Terms) -> Layout fails HandoverRefusal {
   seams = overlay(layout.drawing, shape)
-
-  var borders = List<Border>(), is_any_taken = false
-  for seam in seams {
-    (left, right) = (terms.zone_after(seam.left, layout), terms.zone_after(seam.right, layout))
-    if left != layout.zone_of(seam.left.face) or right != layout.zone_of(seam.right.face) {
-      is_any_taken = true
-    }
-
-    if (left, right) is (some(on_left), some(on_right)) and on_left != on_right {
-      borders.push(Border { segment: seam.segment, left: on_left, right: on_right })
-    }
+  if not seams.any(seam => terms.takes(seam.left, layout) or terms.takes(seam.right, layout)) {
+    fail :no_ground_to_take
   }
 
-  if not is_any_taken { fail :no_ground_to_take }
+  borders = borders_after(layout, seams, terms)
   if borders.is_empty() { return Layout.undivided(layout.city, terms.receiver) }
 
   drawing = draw(layout.city, borders.map(border => border.segment)) catch _ {
@@ -53,6 +49,25 @@ pub fn hand_over(layout: Layout, shape: Drawing, terms: Terms) -> Layout fails H
   Layout.of_drawing(layout.city, drawing, borders) catch _ {
     panic("a handover that leaves each zone in one piece leaves a sound layout")
   }
+}
+
+// The borders are the seams that end up between two different zones.
+fn borders_after(layout: Layout, seams: [Seam], terms: Terms) -> List<Border> {
+  // One of the map's own corners is kept, unless a border that ends there goes.
+  var kept = Set.of(layout.borders().flat_map(border => [border.segment.from, border.segment.to]))
+  var borders = List<Border>()
+  for seam in seams {
+    left = terms.zone_after(seam.left, layout) else continue
+    right = terms.zone_after(seam.right, layout) else continue
+    if left != right {
+      borders.push(Border { segment: seam.segment, left, right })
+    } else if seam.is_on_the_map() {
+      _ = kept.swap_remove(seam.segment.from)
+      _ = kept.swap_remove(seam.segment.to)
+    }
+  }
+
+  straighten(borders, kept, layout.city)
 }
 
 // Returns the oldest zone that has more than one face, with its faces. The drawing is of the

@@ -49,6 +49,45 @@ test "a zone takes ground from two others, whichever way the shape runs" {
   expect handover.receiver == ZoneId(1) and areas(map) == "80 32 32"
   expect handover.moves == [move(2, 3, 1), move(3, 2, 1)]
   expect map.restaurants_in(ZoneId(2)) == [RestaurantId(4)]
+  expect shape(map, 1) == "0,0 6,0 6,4 8,4 8,6 8,8 6,8 6,12 0,12"
+}
+
+test "handing ground back leaves just the corners that there were" {
+  var map = three_zones()
+  _ = map.hand_over(zone(1), box(4, 4, 8, 8), none)
+  _ = map.hand_over(zone(2), box(6, 4, 8, 6), none)
+  _ = map.hand_over(zone(3), box(6, 6, 8, 8), none)
+  for id in 1..=3 { expect shape(map, id) == shape(three_zones(), id) }
+}
+
+test "no corner is added to a straight border, by the shape's own or where it crosses one" {
+  var map = three_zones()
+  _ = cut(edit map, 3, [(9, 12), (9, 6)])
+  before = copy map
+  ring = corners([(4, 4), (5, 4), (8, 4), (11, 7), (11, 9), (9, 9), (4, 9), (4, 8), (4, 7)])
+  _ = map.hand_over(:new_zone, ring, ids([1]))
+  expect shape(map, 5) == "4,4 6,4 6,6 6,9 4,9"
+  expect shape(map, 4) == "6,6 9,6 9,12 6,12 6,9"
+  expect map.outline(ZoneId(3)) == before.outline(ZoneId(3))
+}
+
+test "a corner that was already in the middle of a straight border stays" {
+  var map = square_city()
+  _ = cut(edit map, 1, [(6, 0), (6, 3), (6, 6), (6, 9), (6, 12)])
+  _ = map.hand_over(:new_zone, corners([(4, 2), (8, 2), (8, 9), (4, 9)]), ids([2]))
+  expect shape(map, 1) == "0,0 6,0 6,2 6,3 6,6 6,9 6,12 0,12"
+
+  // A border that ends at (6, 9) goes, and so does that corner, as in a merge.
+  _ = map.hand_over(zone(2), box(0, 0, 12, 12), ids([3]))
+  expect shape(map, 1) == "0,0 6,0 6,3 6,6 6,12 0,12"
+}
+
+test "a straight border has a corner where it touches the outline" {
+  var map = ZoneMap(points([(0, 0), (4, 0), (6, 4), (8, 0), (12, 0), (12, 9), (0, 9)]), [])
+  _ = cut(edit map, 1, [(0, 6), (12, 6)])
+  _ = cut(edit map, 2, [(6, 4), (6, 6)])
+  _ = map.hand_over(zone(1), box(-1, 4, 13, 10), none)
+  expect shape(map, 1) == "0,4 6,4 12,4 12,9 0,9"
 }
 
 test "a new zone takes ground only from the zones that are listed" {
