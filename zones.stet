@@ -6,7 +6,7 @@ part src/proofs/map_areas
 import ./src/city { City }
 import ./src/drag { are_dragged, drag }
 import ./src/fraction { Fraction }
-import ./src/handover { Terms, hand_over }
+import ./src/handover { Gift, Terms, hand_over }
 import ./src/layout { Layout, Outline }
 import ./src/merge { merge }
 import ./src/position { Corner, Point, Position }
@@ -29,8 +29,8 @@ pub data Drag { corner: Corner, moves: List<Move> }
 // The zone that a handover gives ground to. A new one takes the next id.
 pub type Receiver = existing(ZoneId) | new_zone
 
-// What a handover did.
-pub data Handover { receiver: ZoneId, moves: List<Move> }
+// What a handover did. There's a gift from each zone that gave ground, oldest first.
+pub data Handover { receiver: ZoneId, moves: List<Move>, gifts: List<Gift> }
 
 data Assignment { restaurant: Restaurant, zone: ZoneId }
 
@@ -169,9 +169,9 @@ export fn ZoneMap.hand_over(
   claim identical(@layout.city, old @layout.city)
 
   terms = @terms(receiver, take_from)
-  layout = hand_over(@layout, draw_shape(shape, @layout.drawing), terms)
+  (layout, gifts) = hand_over(@layout, draw_shape(shape, @layout.drawing), terms)
   if receiver is :new_zone { @newest_zone = terms.receiver }
-  Handover { receiver: terms.receiver, moves: @adopt(layout) }
+  Handover { receiver: terms.receiver, moves: @adopt(layout), gifts }
 }
 
 // Returns the zones, oldest first.

@@ -4,8 +4,12 @@ import ./drawing { Drawing, Face, outside }
 import ./fraction { Fraction }
 import ./layout { Border, Layout, Outline, draw }
 import ./overlay { Ground, Seam, overlay }
+import ./ratio { Ratio }
 import ./refusal { HandoverRefusal, ZoneId }
 import ./straighten { straighten }
+
+// The ground that one zone gave. It's removed if that was all that it had.
+pub data Gift { zone: ZoneId, area: Fraction, is_removed: Bool }
 
 // One of the separate pieces that a zone would have been left in.
 pub data Piece { outline: Outline, area: Fraction }
@@ -13,26 +17,52 @@ pub data Piece { outline: Outline, area: Fraction }
 // Who gets the ground, and who may give it.
 pub data Terms { receiver: ZoneId, givers: Set<ZoneId> }
 
-fn Terms.takes(self, ground: Ground, layout: Layout) -> Bool {
-  @zone_after(ground, layout) != layout.zone_of(ground.face)
-}
-
 // Returns the zone that has the ground afterward, or none if it's outside the city.
 fn Terms.zone_after(self, ground: Ground, layout: Layout) -> ZoneId? {
   zone = try layout.zone_of(ground.face)
   if ground.is_in_shape and @givers.has(zone) { @receiver } else { zone }
 }
 
-pub fn hand_over(layout: Layout, shape: Drawing, terms: Terms) -> Layout fails HandoverRefusal {
+// Returns the new layout, and what each zone gave, oldest first.
+pub fn hand_over(layout: Layout, shape: Drawing, terms: Terms) -> (Layout, List<Gift>)
+    fails HandoverRefusal {
   seams = overlay(layout.drawing, shape)
-  if not seams.any(seam => terms.takes(seam.left, layout) or terms.takes(seam.right, layout)) {
-    fail :no_ground_to_take
+  givers = zones_that_give(layout, seams, terms)
+  if givers.is_empty() { fail :no_ground_to_take }
+
+  after = layout_of(borders_after(layout, seams, terms), layout, terms.receiver)
+  gifts = givers.map(zone => Gift {
+    zone,
+    area: Fraction.of_ratio(area_in(layout, zone).minus(area_in(after, zone))),
+    is_removed: not after.zones.has(zone),
+  })
+
+  (after, gifts)
+}
+
+// Returns them oldest first. Any ground that's taken has a seam beside it.
+fn zones_that_give(layout: Layout, seams: [Seam], terms: Terms) -> List<ZoneId> {
+  var givers = Set<ZoneId>()
+  for seam in seams {
+    for ground in [seam.left, seam.right] {
+      zone = layout.zone_of(ground.face) else continue
+      if terms.zone_after(ground, layout) != zone { givers.add(zone) }
+    }
   }
 
-  borders = borders_after(layout, seams, terms)
-  if borders.is_empty() { return Layout.undivided(layout.city, terms.receiver) }
+  givers.keys().sorted_by(zone => Int(zone))
+}
 
-  drawing = draw(layout.city, borders.map(border => border.segment)) catch _ {
+// A zone that's new or has been removed has no area in one of the two layouts.
+fn area_in(layout: Layout, zone: ZoneId) -> Ratio {
+  if layout.zones.find(zone) is some(at) { layout.drawing.area(at + 1) } else { Ratio.whole(0) }
+}
+
+// Returns the layout that the borders make, unless they leave a zone in pieces.
+fn layout_of(borders: [Border], before: Layout, receiver: ZoneId) -> Layout fails HandoverRefusal {
+  if borders.is_empty() { return Layout.undivided(before.city, receiver) }
+
+  drawing = draw(before.city, borders.map(border => border.segment)) catch _ {
     panic("seams only meet at their ends")
   }
 
@@ -42,11 +72,11 @@ pub fn hand_over(layout: Layout, shape: Drawing, terms: Terms) -> Layout fails H
       area: Fraction.of_ratio(drawing.area(face)),
     })
 
-    if layout.zones.has(zone) { fail :zone_in_pieces(zone, pieces) }
+    if before.zones.has(zone) { fail :zone_in_pieces(zone, pieces) }
     fail :new_zone_in_pieces(pieces)
   }
 
-  Layout.of_drawing(layout.city, drawing, borders) catch _ {
+  Layout.of_drawing(before.city, drawing, borders) catch _ {
     panic("a handover that leaves each zone in one piece leaves a sound layout")
   }
 }

@@ -23,6 +23,12 @@ fn ids(zones: [Int]) -> List<ZoneId> { zones.map(id => ZoneId(id)) }
 
 fn areas(map: ZoneMap) -> Text { map.zones().map(each => "{map.area(each)}").join(" ") }
 
+fn gifts(handover: Handover) -> List<Text> {
+  handover.gifts.map(gift => {
+    "{Int(gift.zone)} gives {gift.area}" + if gift.is_removed { " and is removed" } else { "" }
+  })
+}
+
 // Returns the zone that would be in pieces, or none for a new one, and each piece's area and
 // corners.
 fn in_pieces(map: ZoneMap, receiver: Receiver, ring: [Corner]) -> (ZoneId?, List<Text>) {
@@ -47,6 +53,7 @@ test "a zone takes ground from two others, whichever way the shape runs" {
   ring = if each(false, true) { box(4, 4, 8, 8).reversed() } else { box(4, 4, 8, 8) }
   handover = map.hand_over(zone(1), ring, none)
   expect handover.receiver == ZoneId(1) and areas(map) == "80 32 32"
+  expect gifts(handover) == ["2 gives 4", "3 gives 4"]
   expect handover.moves == [move(2, 3, 1), move(3, 2, 1)]
   expect map.restaurants_in(ZoneId(2)) == [RestaurantId(4)]
   expect shape(map, 1) == "0,0 6,0 6,4 8,4 8,6 8,8 6,8 6,12 0,12"
@@ -94,8 +101,14 @@ test "a new zone takes ground only from the zones that are listed" {
   var map = three_zones()
   handover = map.hand_over(:new_zone, box(4, 4, 8, 8), ids(each([1, 3], [3, 1, 3])))
   expect handover.receiver == ZoneId(4) and areas(map) == "64 36 32 12"
+  expect gifts(handover) == ["1 gives 8", "3 gives 4"]
   expect handover.moves == [move(1, 1, 4), move(2, 3, 4), move(5, 1, 4)]
   expect map.neighbors(ZoneId(2)) == ids([1, 3, 4])
+}
+
+test "the receiver gives nothing, even if it's listed, and nor does a zone that's only touched" {
+  var map = three_zones()
+  expect gifts(map.hand_over(zone(1), box(4, 4, 8, 6), ids([3, 2, 1, 2]))) == ["2 gives 4"]
 }
 
 test "a zone that gives all that it has is removed, and its id isn't used again" {
@@ -103,6 +116,7 @@ test "a zone that gives all that it has is removed, and its id isn't used again"
   handover = map.hand_over(zone(2), box(3, 6, 20, 20), none)
   expect handover.moves == [move(2, 3, 2), move(5, 1, 2), move(6, 3, 2)]
   expect map.zones() == ids([1, 2]) and areas(map) == "54 90"
+  expect gifts(handover) == ["1 gives 18", "3 gives 36 and is removed"]
   expect shape(map, 2) == "3,6 6,6 6,0 12,0 12,12 3,12"
 
   var loaded = ZoneMap.load(map.save(), [])
@@ -152,11 +166,14 @@ test "a handover can make a hole, fill it, and take the whole city" {
   expect areas(map) == "68 36 36 4"
   expect shape(map, 1) == "0,0 6,0 6,6 6,12 0,12 | 1,1 1,3 3,3 3,1"
 
-  _ = map.hand_over(zone(1), box(-5, -5, 20, 20), ids([4]))
+  expect gifts(map.hand_over(zone(1), box(-5, -5, 20, 20), ids([4])))
+    == ["4 gives 4 and is removed"]
   expect map.zones() == ids([1, 2, 3]) and shape(map, 1) == "0,0 6,0 6,6 6,12 0,12"
 
   handover = map.hand_over(:new_zone, box(-5, -5, 20, 20), none)
   expect map.zones() == ids([5]) and shape(map, 5) == "0,0 12,0 12,12 0,12"
+  expect gifts(handover)
+    == ["1 gives 72 and is removed", "2 gives 36 and is removed", "3 gives 36 and is removed"]
   expect handover.moves[1..]
     == [move(1, 1, 5), move(2, 3, 5), move(3, 2, 5), move(4, 2, 5), move(5, 1, 5), move(6, 3, 5)]
 
@@ -175,8 +192,8 @@ test "a shape can be drawn from a corner with fractions" {
     none,
   ) fails :no_such_corner
 
-  _ = map.hand_over(zone(1), [Corner { x: ratio(5, 1), y: ratio(17, 2) }] + base, none)
-  expect areas(map) == "60 25"
+  handover = map.hand_over(zone(1), [Corner { x: ratio(5, 1), y: ratio(17, 2) }] + base, none)
+  expect gifts(handover) == ["2 gives 85/4"] and areas(map) == "60 25"
 }
 
 test "a new zone has to be in one piece" {
