@@ -58,6 +58,16 @@ pub fn Model.corner_along(self, side: Side, part: Integer, whole: Integer) -> Co
   Corner { x: Fraction(x, whole.mul(@scale)), y: Fraction(y, whole.mul(@scale)) }
 }
 
+// Returns the corners where the leg crosses any of the sides.
+pub fn Model.crossings(self, leg: Side, sides: [Side]) -> List<Corner> {
+  sides.filter(side => crosses(leg, side)).map(side => {
+    (before, after) = (cross(side, leg.0).abs(), cross(side, leg.1).abs())
+    @corner_along(leg, before, before.add(after))
+  })
+}
+
+pub fn Model.polygon(self, ring: [Corner]) -> Polygon { Polygon.of([copy ring], @scale) }
+
 pub fn Model.shape(self, sides: [Side]) -> Shape {
   Set.of(sides.map(((from, to)) => (@corner(from), @corner(to))))
 }
@@ -171,7 +181,7 @@ fn Polygon.of(corners: [List<Corner>], scale: Integer) -> Polygon {
 }
 
 // One loop has to run counterclockwise, with each of the others inside it and outside the rest.
-fn Polygon.is_one_piece(self) -> Bool {
+pub fn Polygon.is_one_piece(self) -> Bool {
   loops = @rings.flat_map(ring => loops_of(ring))
   [shell] = loops.filter(sides => twice_area(sides).sign() >= 0) else return false
   loops.filter(sides => sides != shell).all(hole => loops.all(other => {
@@ -224,7 +234,7 @@ pub fn crosses(side: Side, other: Side) -> Bool {
 
 fn straddles(side: Side, line: Side) -> Bool { side_of(line, side.0) * side_of(line, side.1) < 0 }
 
-fn twice_area(sides: [Side]) -> Integer {
+pub fn twice_area(sides: [Side]) -> Integer {
   var total = Integer.from_int(0)
   for (from, to) in sides { total = total.add(from.x.sub(to.x).mul(from.y.add(to.y))) }
   total

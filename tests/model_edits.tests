@@ -7,8 +7,7 @@ import ../src/layout { Outline }
 import ../src/position { Corner, Point }
 import ../src/refusal { Refusal }
 import ./model {
-  Model, Place, Shape, Side, cross, crosses, divided, dot, is_on, middle, reversed, runs_into,
-  shapes,
+  Model, Place, Shape, Side, divided, dot, is_on, middle, reversed, runs_into, shapes,
 }
 
 pub data WantedSplit {
@@ -63,16 +62,20 @@ pub fn wanted_merge(city: [Point], outlines: [Outline], kept: Int, absorbed: Int
   _ = sides.remove(absorbed)
 
   for (end, _) in both.filter(side => both.has(reversed(side))) {
-    either_way = sides.join([]).flat_map(side => [side, reversed(side)])
-    [a, b] =
-      Set.of(either_way.filter(side => side.0 == end).map(side => side.1)).keys() else continue
-    if model.city.rings[0].has(end) or not is_on((a, b), end) { continue }
-    sides = sides.map(each => each.filter(side => side.0 != end).map(side => {
-      if side.1 != end { side } else if side.0 == a { (a, b) } else { (b, a) }
-    }))
+    remove_if_straight(model, edit sides, end)
   }
 
   sides.map(each => model.shape(each))
+}
+
+// Takes a corner out of the zones' sides, if all that meets there is one straight line.
+pub fn remove_if_straight(model: Model, edit sides: List<List<Side>>, end: Place) {
+  either_way = sides.join([]).flat_map(side => [side, reversed(side)])
+  [a, b] = Set.of(either_way.filter(side => side.0 == end).map(side => side.1)).keys() else return
+  if model.city.rings[0].has(end) or not is_on((a, b), end) { return }
+  sides = sides.map(each => each.filter(side => side.0 != end).map(side => {
+    if side.1 != end { side } else if side.0 == a { (a, b) } else { (b, a) }
+  }))
 }
 
 pub data WantedDrag { shapes: List<Shape>, corner: Corner }
@@ -167,12 +170,7 @@ fn legs(model: Model, line: [Point]) -> List<Side> {
 }
 
 fn crossings_of(model: Model, zone: Int, line: [Point]) -> List<Corner> {
-  legs(model, line).flat_map(leg => {
-    model.zones[zone].sides.filter(side => crosses(leg, side)).map(side => {
-      (before, after) = (cross(side, leg.0).abs(), cross(side, leg.1).abs())
-      model.corner_along(leg, before, before.add(after))
-    })
-  })
+  legs(model, line).flat_map(leg => model.crossings(leg, model.zones[zone].sides))
 }
 
 // Counts the cuts whose ends are already joined, by the sides and the cuts before them.

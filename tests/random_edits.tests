@@ -2,15 +2,17 @@
 // compares the results with the model.
 
 import random { Rng }
-import ../zones { Move, ZoneMap, areas_add_up }
+import ../zones { Handover, Move, Receiver, ZoneMap, areas_add_up }
 import ../src/city { City }
 import ../src/fraction { Fraction }
+import ../src/handover { Piece }
 import ../src/layout { Outline }
 import ../src/position { Corner, Point }
 import ../src/refusal { RestaurantId, ZoneId }
-import ./helpers { point, points, restaurants }
-import ./model { Model, shapes, side_of }
+import ./helpers { point, points, ratio, restaurants }
+import ./model { Model, Shape, shapes, side_of }
 import ./model_edits { wanted_drag, wanted_merge, wanted_split }
+import ./model_handover { WantedZone, wanted_handover }
 
 // The first two are convex.
 const cities: List<List<(i32, i32)>> = [
@@ -30,7 +32,7 @@ type Trial {
   locations: List<Point>,
   step: Int,
   rng: Rng,
-  split_count: Int = 0,
+  newest_zone: Int = 1,
 }
 
 fn Trial.new(seed: u64, city_count: Size, small_step: Int = 1) -> Trial {
@@ -126,6 +128,37 @@ fn Trial.scribble(edit self) -> List<Point> {
   if @rng.below(3) == 0 { line + [line[0]] } else { line }
 }
 
+// Returns a shape around all that's on one side of a street.
+fn Trial.beside_street(edit self) -> List<Corner> {
+  line = @street()
+  (first, last) = (line[0], line[line.size - 1])
+  far = grid_point(9, 9, @step)
+  closing = if first.x < 0 and first.x == -last.x {
+    [point(last.x, far.y), point(first.x, far.y)]
+  } else {
+    [point(far.x, last.y), point(far.x, first.y)]
+  }
+
+  (line + closing).map(each => Corner.at(each))
+}
+
+// Returns a box, a ring of points and the map's corners, or a zone's outline with a corner moved.
+// Now and then it has a corner with fractions that probably isn't the map's.
+fn Trial.any_shape(edit self) -> List<Corner> {
+  (a, b) = (@any_point(), @any_point())
+  var ring: List<Corner> = match @rng.below(6) {
+    0 | 1 => [a, point(b.x, a.y), b, point(a.x, b.y)].map(each => Corner.at(each))
+    2 => @scribble().map(each => Corner.at(each))
+    3 => @map.outline(@any_zone()).outer
+    else => List.filled_by(3 + @rng.below(3), _ => @any_corner())
+  }
+
+  at = @rng.below(ring.size)
+  if @rng.below(3) == 0 { ring[at] = Corner.at(a) }
+  if @rng.below(40) == 0 { ring[at].x = ring[at].x.plus(ratio(1, 2)) }
+  ring
+}
+
 fn outlines(map: ZoneMap) -> List<Outline> { map.zones().map(zone => map.outline(zone)) }
 
 fn position_of(zone: ZoneId, map: ZoneMap) -> Int {
@@ -153,8 +186,8 @@ fn Trial.split(edit self, zone: ZoneId, line: [Point]) -> List<Move> {
   found[at].add_all(new_shape)
   expect found == wanted.shapes
 
-  @split_count += 1
-  expect split.new_zone == ZoneId(1 + @split_count)
+  @newest_zone += 1
+  expect split.new_zone == ZoneId(@newest_zone)
   expect @map.zones() == before.zones() + [split.new_zone]
   expect @map.area(zone).plus(@map.area(split.new_zone)) == before.area(zone)
   expect split.moves.all(move => move.from == zone and move.to == split.new_zone)
@@ -198,6 +231,97 @@ fn Trial.drag(edit self, corner: Corner, to: Point) -> List<Move> {
   expect drag.corner == wanted.corner
   expect @map.zones() == zones and shapes(outlines(@map)) == wanted.shapes
   drag.moves
+}
+
+// A handover has to leave the shapes that the model does, or be refused for the same reason.
+fn Trial.hand_over(edit self, ring: [Corner]) -> List<Move> {
+  before = copy @map
+  zones = before.zones() + [ZoneId(@newest_zone + 1)]
+  at = if @rng.below(3) == 0 { zones.size - 1 } else { @rng.below(zones.size - 1) }
+  receiver: Receiver = if at < zones.size - 1 { :existing(zones[at]) } else { :new_zone }
+  listed = if @rng.below(2) == 0 { none } else { List.filled_by(@rng.below(5), _ => @any_zone()) }
+  givers = listed else before.zones()
+
+  may_give = zones.map(zone => givers.has(zone))
+  old_outlines = outlines(before)
+  wanted = wanted_handover(@city, old_outlines, at, ring, may_give) catch refusal {
+    _ = @map.hand_over(receiver, ring, listed) catch other {
+      expect other == refusal
+      fail other
+    }
+
+    panic("a handover was allowed, though {refusal}")
+  }
+
+  broken = wanted.find_where(zone => zone.piece_count > 1)
+  handover = @map.hand_over(receiver, ring, listed) catch refusal {
+    oldest = broken else panic("a sound handover was refused: {refusal}")
+    match refusal {
+      :zone_in_pieces(zone, pieces) if zone == zones[oldest] and before.zones().has(zone) => {
+        @check_pieces(pieces, wanted[oldest])
+      }
+      :new_zone_in_pieces(pieces) if oldest == zones.size - 1 =>
+        @check_pieces(pieces, wanted[oldest])
+      else => panic("a zone in pieces was refused as: {refusal}")
+    }
+
+    fail refusal
+  }
+
+  expect broken is none and handover.receiver == zones[at]
+  if receiver is :new_zone { @newest_zone += 1 }
+
+  all = List.filled_by(zones.size, each => each)
+  left = all.filter(each => wanted[each].piece_count == 1)
+  expect @map.zones() == left.map(each => zones[each])
+  expect shapes(outlines(@map)) == left.map(each => wanted[each].shape)
+  expect handover.gifts.map(gift => (gift.zone, gift.is_removed))
+    == all.filter(each => wanted[each].gives).map(each => (zones[each], not left.has(each)))
+
+  @check_points(before, ring, givers, handover.receiver)
+  @check_gifts(before, handover)
+  handover.moves
+}
+
+fn Trial.check_pieces(self, pieces: [Piece], wanted: WantedZone) {
+  found = pieces.map(piece => piece.outline)
+  model = Model.of(@city, found)
+  expect pieces.size == wanted.piece_count
+  expect Set.of(shapes(found).flat_map(shape => shape.keys())) == wanted.shape
+  for at, piece in pieces {
+    expect model.zones[at].is_one_piece() and model.has_area(model.zones[at], piece.area)
+  }
+}
+
+// Only the points inside the shape change zones, and only if theirs may give.
+fn Trial.check_points(self, before: ZoneMap, ring: [Corner], givers: [ZoneId], receiver: ZoneId) {
+  model = Model.of(@city, [], ring)
+  shape = model.polygon(ring)
+  for location in @locations {
+    was = before.zone_at(location) else panic("it's in the city")
+    if_inside = if givers.has(was) { receiver } else { was }
+    match shape.locate(model.place(location)) {
+      :inside => expect @map.zone_at(location) == if_inside
+      :outside => expect @map.zone_at(location) == was
+      :on_border => expect @map.zone_at(location) == was or @map.zone_at(location) == if_inside
+    }
+  }
+}
+
+// Each zone's area has changed by just what it's said to have given or received.
+fn Trial.check_gifts(self, before: ZoneMap, handover: Handover) {
+  var received = area_or_zero(before, handover.receiver)
+  for gift in handover.gifts { received = received.plus(gift.area) }
+  expect @map.area(handover.receiver) == received
+
+  for zone in before.zones().filter(zone => zone != handover.receiver) {
+    given = handover.gifts.first_where(gift => gift.zone == zone)?.area else Fraction.whole(0)
+    expect area_or_zero(@map, zone).plus(given) == before.area(zone)
+  }
+}
+
+fn area_or_zero(map: ZoneMap, zone: ZoneId) -> Fraction {
+  map.area(zone) catch :no_such_zone(_) { Fraction.whole(0) }
 }
 
 // Carries on with a map that has been saved and loaded.
@@ -247,7 +371,16 @@ fn Trial.check_moves(self, before: ZoneMap, moves: [Move]) {
   expect moves == expected
 }
 
-type Edit = split | split_along_scribble | split_along_street | merge | drag | slide | reload
+type Edit =
+  | split
+  | split_along_scribble
+  | split_along_street
+  | merge
+  | drag
+  | slide
+  | hand_over
+  | hand_over_to_street
+  | reload
 
 fn Trial.make(edit self, kind: Edit) -> List<Move> {
   match kind {
@@ -258,6 +391,8 @@ fn Trial.make(edit self, kind: Edit) -> List<Move> {
     :reload => @reload()
     :drag => @drag(@any_corner(), @any_point())
     :slide => @drag(@any_end(), @any_point())
+    :hand_over => @hand_over(@any_shape())
+    :hand_over_to_street => @hand_over(@beside_street())
   }
 }
 
@@ -316,6 +451,27 @@ test "borders that follow streets keep every rule" (seed: u64) {
   set_time_limit(120s)
   var trial = Trial(seed, cities.size, small_step: 5)
   trial.run(8, [:split_along_street, :split_along_street, :split_along_street, :merge, :drag])
+}
+
+test "a handover takes just the ground that it should, or is refused for the right reason" (
+  seed: u64,
+) {
+  set_time_limit(120s)
+  var trial = Trial(seed, cities.size)
+  trial.run(4, [:split])
+  trial.run(25, [:hand_over])
+}
+
+test "handovers and the other edits work on each other's maps, in a city of any shape" (seed: u64) {
+  set_time_limit(120s)
+  var trial = Trial.in_any_city(seed)
+  trial.run(30, [:hand_over, :hand_over, :hand_over, :split, :merge, :drag, :slide, :reload])
+}
+
+test "shapes that follow streets keep every rule" (seed: u64) {
+  set_time_limit(120s)
+  var trial = Trial(seed, cities.size, small_step: 5)
+  trial.run(6, [:split_along_street, :hand_over_to_street, :hand_over])
 }
 
 test "a straight line splits a convex zone whenever it has corners on both sides" (seed: u64) {
