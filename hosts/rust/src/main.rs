@@ -1,6 +1,6 @@
 //! A day at the launch team: it cuts a city into zones, adjusts them, and says who has to be told.
 use std::error::Error;
-use stet_zones::{Corner, Move, Point, Restaurant, RestaurantId, ZoneId, ZoneMap};
+use stet_zones::{Corner, Move, Point, Receiver, Restaurant, RestaurantId, ZoneId, ZoneMap};
 
 const RESTAURANTS: [(&str, i32, i32); 4] =
     [("Noodle Bar", 20, 15), ("Taqueria", 70, 20), ("Dosa House", 45, 50), ("Pizzeria", 65, 60)];
@@ -55,6 +55,14 @@ fn main() -> Result<(), Box<dyn Error>> {
     }
 
     report("Merge the northeast into the south", &map.merge(south.new_zone, northeast.new_zone)?);
+
+    let block = [point(10, 10), point(50, 10), point(50, 65), point(10, 65)];
+    let shape = block.iter().map(Corner::at).collect::<Result<Vec<_>, _>>()?;
+    let handover = map.hand_over(&Receiver::NewZone, &shape, None)?;
+    report("Hand some blocks to a new zone", &handover.moves);
+    for gift in &handover.gifts {
+        println!("  Zone {} gives an area of {:.1}", gift.zone.0, gift.area.to_float()?);
+    }
 
     let stored = map.save()?;
     describe(&ZoneMap::load(&stored, &restaurants)?)

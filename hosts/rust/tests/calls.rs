@@ -5,6 +5,10 @@ fn points(pairs: &[(i32, i32)]) -> Vec<Point> {
     pairs.iter().map(|&(x, y)| Point { x, y }).collect()
 }
 
+fn corners(pairs: &[(i32, i32)]) -> Vec<Corner> {
+    points(pairs).iter().map(|point| Corner::at(point).unwrap()).collect()
+}
+
 fn restaurant(id: i64, x: i32, y: i32) -> Restaurant {
     Restaurant { id: RestaurantId(id), location: Point { x, y } }
 }
@@ -70,6 +74,33 @@ fn a_corner_from_an_outline_can_be_dragged() {
     assert_eq!(drag.corner, Corner::at(&Point { x: 60, y: 0 }).unwrap());
     assert_eq!(drag.moves, [Move { restaurant: RestaurantId(7), from: ZoneId(2), to: ZoneId(1) }]);
     assert!(matches!(map.drag(west, &Point { x: 0, y: 0 }), Err(Failed(Refusal::NoSuchCorner))));
+}
+
+#[test]
+fn a_shape_can_be_drawn_from_an_outlines_corners() {
+    let mut map = city();
+    let south = map.split(ZoneId(1), &points(&[(0, 50), (100, 50)])).unwrap().new_zone;
+    let (shape, area) = (map.outline(south).unwrap().outer, map.area(south).unwrap());
+
+    let handover = map.hand_over(&Receiver::NewZone, &shape, Some(&[south])).unwrap();
+    let moves = vec![Move { restaurant: RestaurantId(7), from: south, to: ZoneId(3) }];
+    let gifts = vec![Gift { zone: south, area, is_removed: true }];
+    assert_eq!(handover, Handover { receiver: ZoneId(3), moves, gifts });
+
+    let refused = map.hand_over(&Receiver::Existing(ZoneId(1)), &shape, Some(&[])).unwrap_err();
+    assert!(matches!(refused, Failed(HandoverRefusal::NoGroundToTake)));
+}
+
+#[test]
+fn a_refused_handover_shows_the_tip_that_it_would_cut_off() {
+    let strip = corners(&[(0, 40), (100, 40), (100, 50), (0, 50)]);
+    let refused = city().hand_over(&Receiver::NewZone, &strip, None).unwrap_err();
+    assert_eq!(refused.to_string(), "zone 1 would be in 2 pieces");
+
+    let Failed(HandoverRefusal::ZoneInPieces(ZoneId(1), pieces)) = refused else { panic!() };
+    let tip = pieces.iter().min_by_key(|piece| &piece.area).unwrap();
+    assert_eq!(tip.area.to_string(), "110450/97");
+    assert!(tip.outline.outer.contains(&corners(&[(31, 97)])[0]));
 }
 
 #[test]
