@@ -63,14 +63,19 @@ impl Launch {
         (self.restaurants[at].location, self.reported[at])
     }
 
-    fn split(&mut self) -> Result<Vec<Move>, stet::Error<Refusal>> {
-        let (middle, zone) = self.somewhere();
+    fn line_through(&mut self, middle: Point) -> [Point; 2] {
         let angle = self.random.below(3600) as f64 / 3600.0 * TAU;
         let end = |reach: f64| Point {
             x: middle.x + (reach * RADIUS as f64 * angle.cos()) as i32,
             y: middle.y + (reach * RADIUS as f64 * angle.sin()) as i32,
         };
-        Ok(self.map.split(zone, &[end(-2.0), end(2.0)])?.moves)
+        [end(-2.0), end(2.0)]
+    }
+
+    fn split(&mut self) -> Result<Vec<Move>, stet::Error<Refusal>> {
+        let (middle, zone) = self.somewhere();
+        let line = self.line_through(middle);
+        Ok(self.map.split(zone, &line)?.moves)
     }
 
     fn drag(&mut self) -> Result<Vec<Move>, stet::Error<Refusal>> {
@@ -142,4 +147,62 @@ fn a_large_city_keeps_its_area_and_its_restaurants() {
     let total = areas.into_iter().reduce(|sum, area| sum.plus(&area).unwrap()).unwrap();
     println!("their sum: {:?}", start.elapsed());
     assert_eq!(total, map.city_area().unwrap());
+}
+
+/// A ragged ring of 50 corners.
+fn drawn_around(center: Point, radius: i32, random: &mut Random) -> Vec<Corner> {
+    let corner = |at| {
+        let angle = TAU * at as f64 / 50.0;
+        let reach = (radius + random.below(radius as usize / 20) as i32) as f64;
+        let (x, y) = (reach * angle.cos(), reach * angle.sin());
+        Corner::at(&Point { x: center.x + x as i32, y: center.y + y as i32 }).unwrap()
+    };
+    (0..50).map(corner).collect()
+}
+
+/// The machine may be busy, so this is the best of a few tries, each on a map of its own.
+fn best_time(launch: &Launch, edit: impl Fn(&mut ZoneMap)) -> f64 {
+    let saved = launch.map.save().unwrap();
+    let time = |_| {
+        let mut map = ZoneMap::load(&saved, &launch.restaurants).unwrap();
+        let start = Instant::now();
+        edit(&mut map);
+        start.elapsed().as_secs_f64()
+    };
+    (0..7).map(time).fold(f64::INFINITY, f64::min)
+}
+
+#[test]
+fn a_handover_from_20_of_500_zones_takes_no_longer_than_three_splits() {
+    // It's quicker to draw the zones with no restaurants on the map.
+    let mut launch = Launch::new();
+    launch.map.set_restaurants(&[]).unwrap();
+    while launch.map.zones().unwrap().len() < 500 {
+        let (middle, _) = launch.somewhere();
+        let zone = launch.map.zone_at(&middle).unwrap().unwrap();
+        let line = launch.line_through(middle);
+        assert!(matches!(launch.map.split(zone, &line), Ok(_) | Err(Failed(_))));
+    }
+
+    // Most rough shapes cut off some zone's tip.
+    let saved = launch.map.save().unwrap();
+    let is_wanted = |shape: &Vec<Corner>| {
+        match ZoneMap::load(&saved, &[]).unwrap().hand_over(&Receiver::NewZone, shape, None) {
+            Ok(handover) => handover.gifts.len() >= 20,
+            Err(Failed(_)) => false,
+            Err(error) => panic!("{error}"),
+        }
+    };
+    let shapes = std::iter::repeat_with(|| {
+        let (center, _) = launch.somewhere();
+        drawn_around(center, RADIUS / 8, &mut launch.random)
+    });
+    let shape = shapes.take(200).find(is_wanted).unwrap();
+
+    let (zone, line) = (launch.map.zone_at(&CENTER).unwrap().unwrap(), launch.line_through(CENTER));
+    let split = best_time(&launch, |map| drop(map.split(zone, &line).unwrap()));
+    let handover =
+        best_time(&launch, |map| drop(map.hand_over(&Receiver::NewZone, &shape, None).unwrap()));
+    println!("handover: {:.0} ms, or {:.1} splits", handover * 1000.0, handover / split);
+    assert!(handover <= 3.0 * split);
 }

@@ -29,6 +29,12 @@ fn street(angle: f64, offset: f64) -> Vec<Point> {
     (0..=DETAIL).map(bend).collect()
 }
 
+/// A shape around all of the city that's on the left of a street.
+fn left_of(street: &[Point], angle: f64) -> Vec<Corner> {
+    let far = [1.1, -1.1].map(|along| turned(along * RADIUS, 1.1 * RADIUS, angle));
+    street.iter().chain(&far).map(|point| Corner::at(point).unwrap()).collect()
+}
+
 fn timed_load(saved: &[u8]) -> (ZoneMap, f64) {
     let start = Instant::now();
     (ZoneMap::load(saved, &[]).unwrap(), start.elapsed().as_secs_f64())
@@ -98,5 +104,23 @@ fn every_kind_of_edit_is_quick_whichever_way_the_streets_run() {
         for absorbed in [quarter, right, far_right] {
             check_speed("merge", &mut map, |map| map.merge(left, absorbed)).unwrap();
         }
+    }
+}
+
+#[test]
+fn a_handover_along_a_long_street_is_quick() {
+    for angle in [0.0, TAU / 8.0, TAU / 4.0] {
+        let mut map = round_city();
+        let (main_street, side_street) = (street(angle, 0.0), street(angle, RADIUS / 4.0));
+        map.split(ZoneId(1), &main_street).unwrap();
+        let mut hand_over = |name, receiver, line: &[Point], take_from: Option<&[ZoneId]>| {
+            let shape = left_of(line, angle);
+            check_speed(name, &mut map, |map| map.hand_over(&receiver, &shape, take_from)).unwrap();
+        };
+
+        hand_over("handover to a new zone", Receiver::NewZone, &side_street, None);
+        let weaving: Vec<_> = main_street.iter().step_by(3).copied().collect();
+        hand_over("handover that weaves", Receiver::NewZone, &weaving, Some(&[ZoneId(3)]));
+        hand_over("handover along a border", Receiver::Existing(ZoneId(1)), &main_street, None);
     }
 }
