@@ -2,6 +2,7 @@
 
 import ./drawing { Drawing, Face, outside }
 import ./fraction { Fraction }
+import ./grounds { is_handed_over }
 import ./layout { Border, Layout, Outline, draw }
 import ./overlay { Ground, Seam, overlay }
 import ./ratio { Ratio }
@@ -18,7 +19,7 @@ pub data Piece { outline: Outline, area: Fraction }
 pub data Terms { receiver: ZoneId, givers: Set<ZoneId> }
 
 // Returns the zone that has the ground afterward, or none if it's outside the city.
-fn Terms.zone_after(self, ground: Ground, layout: Layout) -> ZoneId? {
+pub fn Terms.zone_after(self, ground: Ground, layout: Layout) -> ZoneId? {
   zone = try layout.zone_of(ground.face)
   if ground.is_in_shape and @givers.has(zone) { @receiver } else { zone }
 }
@@ -31,6 +32,10 @@ pub fn hand_over(layout: Layout, shape: Drawing, terms: Terms) -> (Layout, List<
   if givers.is_empty() { fail :no_ground_to_take }
 
   after = layout_of(borders_after(layout, seams, terms), layout, terms.receiver)
+  if not is_handed_over(after, layout, shape, terms, seams) {
+    panic("the seams between different zones are the borders that a handover leaves")
+  }
+
   gifts = givers.map(zone => Gift {
     zone,
     area: Fraction.of_ratio(area_in(layout, zone).minus(area_in(after, zone))),

@@ -10,7 +10,7 @@ pub fn ring(pairs: [(i32, i32)]) -> Drawing {
   Drawing.of(sides) else panic("its sides don't clash")
 }
 
-pub fn square() -> Drawing { ring([(0, 0), (6, 0), (6, 6), (0, 6)]) }
+fn square() -> Drawing { ring([(0, 0), (6, 0), (6, 6), (0, 6)]) }
 
 // Writes each seam's ends, and the faces on its left and right, with a * for ground in the shape.
 fn described(seams: [Seam]) -> List<Text> {

@@ -3,7 +3,7 @@ import ./layout { Border }
 import ./segment { at }
 
 // A square with upright borders at these places, and these zones from west to east.
-fn strips(places: [i32], zones: [Int]) -> Layout {
+pub fn strips(places: [i32], zones: [Int]) -> Layout {
   city = Frozen.of(City(points([(0, 0), (9, 0), (9, 9), (0, 9)])))
   borders = List.filled_by(places.size, next => Border {
     segment: Frozen.of(Segment(at(places[next], 0), at(places[next], 9))),

@@ -1,0 +1,132 @@
+// Checks that a handover has moved just the ground that it should. Finding the seams and joining
+// them into borders is too intricate to prove, so this proved check has the last word. It shows
+// that each place is in one ground, and that the old map, the shape and the new map are all made of
+// those grounds.
+
+import ./drawing { Drawing, Edge, Face, outside }
+import ./handover { Terms }
+import ./layout { Layout }
+import ./overlay { Ground, Seam }
+import ./position { Position }
+import ./refusal { ZoneId }
+import ./rows { Rows }
+import ./segment { Segment }
+import ./sweep { faces_fit }
+
+// Returns true if `after` is `before` with the ground inside the shape handed over.
+pub fn is_handed_over(
+  after: Layout,
+  before: Layout,
+  shape: Drawing,
+  terms: Terms,
+  seams: [Seam],
+) -> Bool {
+  require not seams.is_empty()
+
+  edges = seams.map(seam => Edge {
+    segment: seam.segment,
+    left: number_of(seam.left),
+    right: number_of(seam.right),
+  })
+
+  grounds = List.filled_by(2 * before.drawing.face_count, number => ground_numbered(number))
+  old_faces = grounds.map(ground => ground.face)
+  new_faces = grounds.map(ground => face_in(after, terms.zone_after(ground, before)))
+
+  // The sides wind once around the inside, or -1 times if they run clockwise.
+  sides = shape.edges.map(edge => Edge { ..edge, left: 1, right: 0 })
+  turn = if shape.edges.any(edge => edge.left == outside) { -1 } else { 1 }
+  turns = grounds.map(ground => if ground.is_in_shape { turn } else { 0 })
+
+  faces_fit(edges)
+    and merge_into(edges, old_faces, before.drawing.edges)
+    and merge_into(edges, turns, sides)
+    and merge_into(edges, new_faces, after.drawing.edges)
+}
+
+fn number_of(ground: Ground) -> Face { 2 * ground.face + Int(ground.is_in_shape) }
+
+fn ground_numbered(number: Face) -> Ground {
+  Ground { face: number / 2, is_in_shape: number % 2 == 1 }
+}
+
+// A zone that has been removed gets a number that no face has.
+fn face_in(layout: Layout, zone: ZoneId?) -> Face {
+  some(id) = zone else return outside
+  if layout.zones.find(id) is some(at) { at + 1 } else { -1 }
+}
+
+// Returns true if giving the fine edges' faces these numbers leaves just the coarse edges.
+fn merge_into(fine: [Edge], numbers: [Face], coarse: [Edge]) -> Bool {
+  require not fine.is_empty()
+
+  renumbered = fine.map(edge => Edge {
+    segment: edge.segment,
+    left: numbers[edge.left],
+    right: numbers[edge.right],
+  })
+
+  are_alike(changes_at(renumbered), changes_at(divided_like(coarse, fine)))
+}
+
+// Divides the edges where the fine ones meet them.
+fn divided_like(edges: [Edge], fine: [Edge]) -> List<Edge> {
+  require not fine.is_empty()
+
+  segments = fine.map(edge => edge.segment)
+  rows = Rows.of(segments)
+
+  var divided = List<Edge>()
+  for edge in edges {
+    stops = edge.segment.meeting_places(rows.overlapping(segments, edge.segment.bounds))
+    pieces: List<Frozen<Segment>> = if stops.is_empty() {
+      [edge.segment]
+    } else {
+      edge.segment.divided_at(stops)
+    }
+
+    divided.append(pieces.map(segment => Edge { ..edge, segment }))
+  }
+
+  divided
+}
+
+// The number on the segment's left is this much more than the one on its right.
+data Change { segment: Frozen<Segment>, amount: Int }
+
+// Leaves out the edges that have one number on both sides, and puts the rest in a standard order.
+fn changes_at(edges: [Edge]) -> List<Change> {
+  var changes = edges
+    .filter(edge => edge.left != edge.right)
+    .map(edge => Change { segment: edge.segment, amount: edge.left - edge.right })
+
+  changes.sort_with((a, b) => {
+    order = a.west_end().compare(b.west_end())
+    if order != 0 { order < 0 } else { a.east_end().compare(b.east_end()) < 0 }
+  })
+
+  changes
+}
+
+fn Change.west_end(self) -> read Position {
+  if @segment.heads_east() { @segment.from } else { @segment.to }
+}
+
+fn Change.east_end(self) -> read Position {
+  if @segment.heads_east() { @segment.to } else { @segment.from }
+}
+
+fn are_alike(ours: [Change], theirs: [Change]) -> Bool {
+  if ours.size != theirs.size { return false }
+  for at, change in ours {
+    if change != theirs[at] and not change.is_reverse_of(theirs[at]) { return false }
+  }
+
+  true
+}
+
+fn Change.is_reverse_of(self, other: Change) -> Bool {
+  @segment.from == other.segment.to
+    and @segment.to == other.segment.from
+    and @amount == -other.amount
+}
