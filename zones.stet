@@ -12,7 +12,8 @@ import ./src/merge { merge }
 import ./src/position { Corner, Point, Position }
 import ./src/refusal { BadInput, HandoverRefusal, Refusal, RestaurantId, ZoneId, last_zone_id }
 import ./src/saved
-import ./src/shape { draw_shape }
+import ./src/segment { Segment, total_passage }
+import ./src/shape { draw_shape, ring_through, runs_through }
 import ./src/split { split }
 
 pub data Restaurant { id: RestaurantId, location: Point }
@@ -168,8 +169,31 @@ export fn ZoneMap.hand_over(
   claim if fails { identical(self, old self) }
   claim identical(@layout.city, old @layout.city)
 
+  // A new zone takes the next id, and no other handover uses one.
+  claim if succeeds {
+    match receiver {
+      :existing(zone) => result.receiver == zone and @newest_zone == old @newest_zone
+      :new_zone =>
+        Int(result.receiver) == Int(old @newest_zone) + 1 and @newest_zone == result.receiver
+    }
+  }
+
+  // A point that the shape winds around goes to the receiver if its zone may give, and no other
+  // point moves. That's only tested for the points on the city's outline.
+  claim if succeeds {
+    any ring: List<Frozen<Segment>> {
+      runs_through(ring, shape) and every point: Point {
+        (before, after) = ((old self).zone_at(point), @zone_at(point))
+        is_taken = total_passage(ring, Position.at(point)) != 0 and may_give(before, take_from)
+        @layout.city.has_on_outline(Position.at(point))
+          or if is_taken { after == result.receiver } else { after == before }
+      }
+    }
+  }
+
   terms = @terms(receiver, take_from)
-  (layout, gifts) = hand_over(@layout, draw_shape(shape, @layout.drawing), terms)
+  ring = ring_through(shape, @layout.drawing)
+  (layout, gifts) = hand_over(@layout, draw_shape(ring), terms)
   if receiver is :new_zone { @newest_zone = terms.receiver }
   Handover { receiver: terms.receiver, moves: @adopt(layout), gifts }
 }
@@ -303,6 +327,10 @@ fn assign(restaurants: [Restaurant], layout: Layout) -> List<Assignment> fails B
 }
 
 spec fn ZoneMap.has(self, zone: ZoneId) -> Bool { @layout.zones.has(zone) }
+
+spec fn may_give(owner: ZoneId?, take_from: List<ZoneId>?) -> Bool {
+  owner is some(zone) and if take_from is some(listed) { listed.has(zone) }
+}
 
 // Each restaurant is assigned to the zone at its location.
 spec fn are_current(assignments: [Assignment], layout: Layout) -> Bool {

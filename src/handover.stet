@@ -1,10 +1,11 @@
 // Hands the ground inside a shape to one zone.
 
-import ./drawing { Drawing, Face, outside }
+import ./drawing { Drawing, Face, segments_of }
 import ./fraction { Fraction }
-import ./grounds { is_handed_over }
-import ./layout { Border, Layout, Outline, draw }
+import ./grounds { hands_over_at, is_handed_over }
+import ./layout { Border, Layout, Outline, draw, is_beside }
 import ./overlay { Ground, Seam, overlay }
+import ./position { Position }
 import ./ratio { Ratio }
 import ./refusal { HandoverRefusal, ZoneId }
 import ./straighten { straighten }
@@ -27,6 +28,19 @@ pub fn Terms.zone_after(self, ground: Ground, layout: Layout) -> ZoneId? {
 // Returns the new layout, and what each zone gave, oldest first.
 pub fn hand_over(layout: Layout, shape: Drawing, terms: Terms) -> (Layout, List<Gift>)
     fails HandoverRefusal {
+  claim if succeeds { identical(result.0.city, layout.city) }
+  claim if succeeds {
+    every zone in result.0.zones { zone == terms.receiver or layout.zones.has(zone) }
+  }
+
+  claim if succeeds {
+    every place: Position {
+      if place.y_rank % 2 == 0 {
+        hands_over_at(result.0, layout, segments_of(shape.edges), terms, place)
+      }
+    }
+  }
+
   seams = overlay(layout.drawing, shape)
   givers = zones_that_give(layout, seams, terms)
   if givers.is_empty() { fail :no_ground_to_take }
@@ -65,6 +79,11 @@ fn area_in(layout: Layout, zone: ZoneId) -> Ratio {
 
 // Returns the layout that the borders make, unless they leave a zone in pieces.
 fn layout_of(borders: [Border], before: Layout, receiver: ZoneId) -> Layout fails HandoverRefusal {
+  claim if succeeds {
+    identical(result.city, before.city)
+      and every zone in result.zones { zone == receiver or is_beside(zone, borders) }
+  }
+
   if borders.is_empty() { return Layout.undivided(before.city, receiver) }
 
   drawing = draw(before.city, borders.map(border => border.segment)) catch _ {
@@ -88,6 +107,10 @@ fn layout_of(borders: [Border], before: Layout, receiver: ZoneId) -> Layout fail
 
 // The borders are the seams that end up between two different zones.
 fn borders_after(layout: Layout, seams: [Seam], terms: Terms) -> List<Border> {
+  claim every zone: ZoneId {
+    if is_beside(zone, result) { zone == terms.receiver or layout.zones.has(zone) }
+  }
+
   // One of the map's own corners is kept, unless a border that ends there goes.
   var kept = Set.of(layout.borders().flat_map(border => [border.segment.from, border.segment.to]))
   var borders = List<Border>()

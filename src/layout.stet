@@ -165,6 +165,7 @@ pub fn Layout.borders(self) -> List<Border> {
 // Returns the zone that has the place, or none if it's outside the city.
 pub fn Layout.zone_at(self, place: Position) -> ZoneId? {
   claim if place.y_rank % 2 == 0 { @is_zone_at(result, place) }
+  claim if not @city.has_on_outline(place) { result == @zone_east_of(place) }
 
   // East of a place on the outline there may be no zone, so it goes with the outline just ahead.
   face = @drawing.outline_from(place)?.left else @drawing.face_at(place)
@@ -257,6 +258,11 @@ pub spec fn Layout.zone_has(self, at: Int, place: Position) -> Bool {
   } else {
     winding(@drawing.edges, at + 1, place) != 0
   }
+}
+
+// The zone that a ray from the place finds. That's the place's own, unless it's on the outline.
+pub spec fn Layout.zone_east_of(self, place: Position) -> ZoneId? {
+  @zones.get(ray_total(@drawing.edges, place) - 1)
 }
 
 // A place in the city is in the zone that was found, and in no other. Any other place is in none.

@@ -1,21 +1,32 @@
 // The shape that a caller draws around some ground, for a handover.
 
-import ./drawing { Drawing }
+import ./drawing { Drawing, segments_of }
 import ./position { Corner, Position }
 import ./refusal { HandoverRefusal }
-import ./segment { Segment }
+import ./segment { Segment, total_passage }
 
-// Returns a drawing of the shape alone, whose one face is the inside. The corners follow the rules
-// for a city's outline, except that they may also be the map's own.
-pub fn draw_shape(corners: [Corner], map: Drawing) -> Drawing fails HandoverRefusal {
+// Returns a side from each corner to the next. A corner has to be at a Point, or be the map's own.
+pub fn ring_through(corners: [Corner], map: Drawing) -> List<Frozen<Segment>>
+    fails HandoverRefusal {
+  claim if succeeds { runs_through(result, corners) }
+
   places = corners.map(corner => place_of(corner, map) else fail HandoverRefusal.no_such_corner)
+  List.filled_by(places.size, at => {
+    Frozen.of(Segment(places[at], places[(at + 1) % places.size]))
+  })
+}
 
-  var sides = List<Frozen<Segment>>()
-  for at, from in places {
-    to = places[(at + 1) % places.size]
-    if not from.is_same_as(to) { sides.push(Frozen.of(Segment(copy from, copy to))) }
+// Returns a drawing of the ring alone, whose one face is the inside. It has to follow the rules for
+// a city's outline.
+pub fn draw_shape(ring: [Frozen<Segment>]) -> Drawing fails HandoverRefusal {
+  claim if succeeds {
+    every place: Position {
+      total_passage(segments_of(result.edges), place) == total_passage(ring, place)
+    }
   }
 
+  sides = ring.filter(side => side.from != side.to)
+  prove every place: Position { total_passage(sides, place) == total_passage(ring, place) }
   if sides.size < 3 { fail :too_few_corners }
   if Set.of(sides.map(side => side.from)).size < sides.size { fail :shape_crosses_itself }
   Drawing.of(sides) else fail :shape_crosses_itself
@@ -24,4 +35,10 @@ pub fn draw_shape(corners: [Corner], map: Drawing) -> Drawing fails HandoverRefu
 fn place_of(corner: Corner, map: Drawing) -> Position? {
   place = try Position.of_corner(corner)
   if place.is_whole() or map.has_corner(place) { place } else { none }
+}
+
+pub spec fn runs_through(ring: [Frozen<Segment>], corners: [Corner]) -> Bool {
+  ring.size == corners.size and every at, side in ring {
+    side.from.is_at(corners[at]) and side.to.is_at(corners[(at + 1) % corners.size])
+  }
 }

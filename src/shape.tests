@@ -11,17 +11,19 @@ fn triangle() -> Drawing {
   Drawing.of(sides) else panic("its sides don't clash")
 }
 
+fn drawn(ring: [Corner]) -> Drawing { draw_shape(ring_through(ring, triangle())) }
+
 test "a shape may run either way, and repeat a corner in a row or at both ends" {
   ring = corners([(0, 0), (0, 3), (0, 3), (5, 0), (0, 0)])
-  shape = draw_shape(if each(false, true) { ring.reversed() } else { ring }, triangle())
+  shape = drawn(if each(false, true) { ring.reversed() } else { ring })
   expect shape.edges.size == 3
   expect shape.face_at(at(1, 1)) != outside and shape.face_at(at(4, 2)) == outside
 }
 
 test "a shape needs three corners" {
-  expect draw_shape([], triangle()) fails :too_few_corners
-  expect draw_shape(corners([(1, 1), (1, 1), (1, 1)]), triangle()) fails :too_few_corners
-  expect draw_shape(corners([(0, 0), (4, 4), (0, 0)]), triangle()) fails :too_few_corners
+  expect drawn([]) fails :too_few_corners
+  expect drawn(corners([(1, 1), (1, 1), (1, 1)])) fails :too_few_corners
+  expect drawn(corners([(0, 0), (4, 4), (0, 0)])) fails :too_few_corners
 }
 
 test "a shape may not cross or touch itself" {
@@ -31,26 +33,26 @@ test "a shape may not cross or touch itself" {
   corner_on_side = corners([(0, 0), (4, 0), (4, 4), (2, 0), (0, 4)])
   corner_on_corner = corners([(0, 0), (2, 2), (4, 0), (4, 4), (2, 2), (0, 4)])
   for ring in [bow_tie, flat, spike, corner_on_side, corner_on_corner] {
-    expect draw_shape(ring, triangle()) fails :shape_crosses_itself
+    expect drawn(ring) fails :shape_crosses_itself
   }
 }
 
 test "a corner with fractions has to be one of the map's, and not just on a border" {
   others = corners([(4, 0), (0, 4)])
-  expect draw_shape(others + [Corner { x: ratio(1, 2), y: ratio(1, 2) }], triangle()) succeeds
+  expect drawn(others + [Corner { x: ratio(1, 2), y: ratio(1, 2) }]) succeeds
 
   for (x, y) in [(3, 3), (1, 2), (2, 1)] {
     corner = Corner { x: ratio(x, 2), y: ratio(y, 2) }
-    expect draw_shape(others + [corner], triangle()) fails :no_such_corner
-    expect draw_shape([corner], triangle()) fails :no_such_corner
+    expect drawn(others + [corner]) fails :no_such_corner
+    expect drawn([corner]) fails :no_such_corner
   }
 }
 
 test "a whole number needn't be in lowest terms, but has to be in a point's range" {
   others = corners([(4, 0), (0, 4)])
   six = Fraction { sort_key: [], numerator: Integer.from_int(12), denominator: Integer.from_int(2) }
-  expect draw_shape(others + [Corner { x: six, y: six }], triangle()) succeeds
+  expect drawn(others + [Corner { x: six, y: six }]) succeeds
 
   far = Corner { x: Fraction.whole(1 << 31), y: six }
-  expect draw_shape(others + [far], triangle()) fails :no_such_corner
+  expect drawn(others + [far]) fails :no_such_corner
 }

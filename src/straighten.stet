@@ -2,13 +2,18 @@
 // when its shape weaves over a border that stays, so this removes them all in one pass.
 
 import ./city { City }
-import ./layout { Border }
+import ./layout { Border, is_beside }
 import ./position { Position }
+import ./refusal { ZoneId }
 import ./segment { Segment }
 
 // Joins the borders that meet in a straight line, except at the corners that are to be kept. The
 // borders stay in order, so the zones that aren't affected list their corners as they did.
 pub fn straighten(borders: [Border], kept: Set<Position>, city: City) -> List<Border> {
+  claim every zone: ZoneId {
+    if is_beside(zone, result) { is_beside(zone, borders) }
+  }
+
   stops = straight_corners(borders, kept, city)
   var joined = List<Border>(), passed = Set<Position>()
   for border in borders {

@@ -5,7 +5,7 @@ part of drawing
 import ../rows { entries_of, reaching }
 import ../segment { retrace, total_passage, ways_on, within_bounds }
 
-spec fn segments_of(edges: [Edge]) -> [Frozen<Segment>] { edges.map(edge => edge.segment) }
+pub spec fn segments_of(edges: [Edge]) -> [Frozen<Segment>] { edges.map(edge => edge.segment) }
 
 spec fn entry_change(entry: Entry, edges: [Edge], place: Position) -> Int {
   edge = edges.get(entry.at) else return 0
