@@ -6,7 +6,8 @@ part src/proofs/map_areas
 import ./src/city { City }
 import ./src/drag { are_dragged, drag }
 import ./src/fraction { Fraction }
-import ./src/handover { Gift, Terms, hand_over }
+import ./src/gifts { Gift }
+import ./src/handover { Terms, account_for, hand_over }
 import ./src/layout { Layout, Outline }
 import ./src/merge { merge }
 import ./src/position { Corner, Point, Position }
@@ -176,6 +177,12 @@ export fn ZoneMap.hand_over(
       :new_zone =>
         Int(result.receiver) == Int(old @newest_zone) + 1 and @newest_zone == result.receiver
     }
+  }
+
+  // Each gift is what its zone lost, and they add up to what the receiver gained. The zones that
+  // are gone are those that the gifts say were removed.
+  claim if succeeds {
+    account_for(result.gifts, result.receiver, old @layout, @layout)
   }
 
   // A point that the shape winds around goes to the receiver if its zone may give, and no other

@@ -2,16 +2,13 @@
 
 import ./drawing { Drawing, Face, segments_of }
 import ./fraction { Fraction }
+import ./gifts { Gift, balance, gifts_from }
 import ./grounds { hands_over_at, is_handed_over }
 import ./layout { Border, Layout, Outline, draw, is_beside }
 import ./overlay { Ground, Seam, overlay }
 import ./position { Position }
-import ./ratio { Ratio }
 import ./refusal { HandoverRefusal, ZoneId }
 import ./straighten { straighten }
-
-// The ground that one zone gave. It's removed if that was all that it had.
-pub data Gift { zone: ZoneId, area: Fraction, is_removed: Bool }
 
 // One of the separate pieces that a zone would have been left in.
 pub data Piece { outline: Outline, area: Fraction }
@@ -29,10 +26,7 @@ pub fn Terms.zone_after(self, ground: Ground, layout: Layout) -> ZoneId? {
 pub fn hand_over(layout: Layout, shape: Drawing, terms: Terms) -> (Layout, List<Gift>)
     fails HandoverRefusal {
   claim if succeeds { identical(result.0.city, layout.city) }
-  claim if succeeds {
-    every zone in result.0.zones { zone == terms.receiver or layout.zones.has(zone) }
-  }
-
+  claim if succeeds { account_for(result.1, terms.receiver, layout, result.0) }
   claim if succeeds {
     every place: Position {
       if place.y_rank % 2 == 0 {
@@ -50,17 +44,15 @@ pub fn hand_over(layout: Layout, shape: Drawing, terms: Terms) -> (Layout, List<
     panic("the seams between different zones are the borders that a handover leaves")
   }
 
-  gifts = givers.map(zone => Gift {
-    zone,
-    area: Fraction.of_ratio(area_in(layout, zone).minus(area_in(after, zone))),
-    is_removed: not after.zones.has(zone),
-  })
-
+  gifts = gifts_from(givers, terms.receiver, layout, after)
   (after, gifts)
 }
 
 // Returns them oldest first. Any ground that's taken has a seam beside it.
 fn zones_that_give(layout: Layout, seams: [Seam], terms: Terms) -> List<ZoneId> {
+  claim every zone in result { layout.zones.has(zone) and zone != terms.receiver }
+  claim every at in 1..result.size { Int(result[at - 1]) < Int(result[at]) }
+
   var givers = Set<ZoneId>()
   for seam in seams {
     for ground in [seam.left, seam.right] {
@@ -70,11 +62,6 @@ fn zones_that_give(layout: Layout, seams: [Seam], terms: Terms) -> List<ZoneId> 
   }
 
   givers.keys().sorted_by(zone => Int(zone))
-}
-
-// A zone that's new or has been removed has no area in one of the two layouts.
-fn area_in(layout: Layout, zone: ZoneId) -> Ratio {
-  if layout.zones.find(zone) is some(at) { layout.drawing.area(at + 1) } else { Ratio.whole(0) }
 }
 
 // Returns the layout that the borders make, unless they leave a zone in pieces.
@@ -139,4 +126,17 @@ fn oldest_in_pieces(drawing: Drawing, borders: [Border]) -> (ZoneId, List<Face>)
 
   oldest = try faces.entry_list().filter(each => each.value.size > 1).min_by(each => Int(each.key))
   (oldest.key, oldest.value.keys())
+}
+
+// The gifts are from other zones, oldest first, and say just how the zones have changed.
+pub spec fn account_for(gifts: [Gift], receiver: ZoneId, before: Layout, after: Layout) -> Bool {
+  balance(gifts, receiver, before, after)
+    and (every at in 1..gifts.size { Int(gifts[at - 1].zone) < Int(gifts[at].zone) })
+    and (every gift in gifts {
+      gift.area.is_standard() and before.zones.has(gift.zone) and gift.zone != receiver
+    })
+    and every zone: ZoneId {
+      is_removed = any gift in gifts { gift.zone == zone and gift.is_removed }
+      after.zones.has(zone) == (zone == receiver or (before.zones.has(zone) and not is_removed))
+    }
 }

@@ -4,8 +4,8 @@ part proofs/layout_borders, proofs/layout_edits, proofs/layout_points
 
 import ./city { City }
 import ./drawing {
-  Drawing, Edge, Face, are_along, enclosing_the_pieces, fills, follow, following_the_pieces,
-  outside, winding,
+  Drawing, Edge, Face, are_along, enclosing_the_pieces, face_cells, fills, follow,
+  following_the_pieces, outside, winding,
 }
 import ./ratio { Ratio }
 import ./position { Corner, Position }
@@ -258,6 +258,12 @@ pub spec fn Layout.zone_has(self, at: Int, place: Position) -> Bool {
   } else {
     winding(@drawing.edges, at + 1, place) != 0
   }
+}
+
+// The zone's area, in the cells of a grid that has every corner on it.
+pub spec fn zone_cells(layout: Layout, zone: ZoneId, grid: Int) -> Int {
+  at = layout.zones.find(zone) else return 0
+  face_cells(layout.drawing.edges, at + 1, grid)
 }
 
 // The zone that a ray from the place finds. That's the place's own, unless it's on the outline.

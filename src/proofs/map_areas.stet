@@ -4,6 +4,7 @@ part of zones
 
 import big { Integer }
 import ../drawing { Edge, edges_on_grid, face_cells, faces_cancel }
+import ../layout { zone_cells }
 import ../ratio { counts_add, equal_counts, same_ratio }
 import ../segment { cells_per_unit, total_cells }
 
@@ -55,11 +56,6 @@ pub fn areas_add_up(map: ZoneMap) -> Bool {
     cells_per_unit(grid),
   )
   total.compare(city) == 0
-}
-
-spec fn zone_cells(layout: Layout, zone: ZoneId, grid: Int) -> Int {
-  at = layout.zones.find(zone) else return 0
-  face_cells(layout.drawing.edges, at + 1, grid)
 }
 
 proof fn zones_are_faces(layout: Layout, count: Int, grid: Int) {
