@@ -7,7 +7,7 @@ import ./src/city { City }
 import ./src/drag { are_dragged, drag }
 import ./src/fraction { Fraction }
 import ./src/gifts { Gift }
-import ./src/handover { Terms, account_for, hand_over }
+import ./src/handover { Terms, account_for, are_standard, hand_over }
 import ./src/layout { Layout, Outline }
 import ./src/merge { merge }
 import ./src/position { Corner, Point, Position }
@@ -169,6 +169,8 @@ export fn ZoneMap.hand_over(
   claim if succeeds { is_exact_report(result.moves, old self, self) }
   claim if fails { identical(self, old self) }
   claim identical(@layout.city, old @layout.city)
+  claim if fails :zone_in_pieces(_, pieces) { are_standard(pieces) }
+  claim if fails :new_zone_in_pieces(pieces) { are_standard(pieces) }
 
   // A new zone takes the next id, and no other handover uses one.
   claim if succeeds {

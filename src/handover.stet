@@ -25,6 +25,8 @@ pub fn Terms.zone_after(self, ground: Ground, layout: Layout) -> ZoneId? {
 // Returns the new layout, and what each zone gave, oldest first.
 pub fn hand_over(layout: Layout, shape: Drawing, terms: Terms) -> (Layout, List<Gift>)
     fails HandoverRefusal {
+  claim if fails :zone_in_pieces(_, pieces) { are_standard(pieces) }
+  claim if fails :new_zone_in_pieces(pieces) { are_standard(pieces) }
   claim if succeeds { identical(result.0.city, layout.city) }
   claim if succeeds { account_for(result.1, terms.receiver, layout, result.0) }
   claim if succeeds {
@@ -66,6 +68,8 @@ fn zones_that_give(layout: Layout, seams: [Seam], terms: Terms) -> List<ZoneId> 
 
 // Returns the layout that the borders make, unless they leave a zone in pieces.
 fn layout_of(borders: [Border], before: Layout, receiver: ZoneId) -> Layout fails HandoverRefusal {
+  claim if fails :zone_in_pieces(_, pieces) { are_standard(pieces) }
+  claim if fails :new_zone_in_pieces(pieces) { are_standard(pieces) }
   claim if succeeds {
     identical(result.city, before.city)
       and every zone in result.zones { zone == receiver or is_beside(zone, borders) }
@@ -126,6 +130,10 @@ fn oldest_in_pieces(drawing: Drawing, borders: [Border]) -> (ZoneId, List<Face>)
 
   oldest = try faces.entry_list().filter(each => each.value.size > 1).min_by(each => Int(each.key))
   (oldest.key, oldest.value.keys())
+}
+
+pub spec fn are_standard(pieces: [Piece]) -> Bool {
+  every piece in pieces { piece.outline.is_standard() and piece.area.is_standard() }
 }
 
 // The gifts are from other zones, oldest first, and say just how the zones have changed.
