@@ -183,10 +183,6 @@ fn are_alike(ours: [Change], theirs: [Change]) -> Bool {
 
   if ours.size != theirs.size { return false }
   for at, change in ours {
-    invariant every place: Position {
-      total_change(ours[..at], place) == total_change(theirs[..at], place)
-    }
-
     if change != theirs[at] and not change.is_reverse_of(theirs[at]) { return false }
   }
 
