@@ -1,8 +1,8 @@
 # Delivery zones
 
 An editable map of a city's delivery zones, as a library for Rust. Each border is stored once, so
-splitting a zone, merging two or dragging a corner updates both sides. Each edit returns exactly the
-restaurants that changed zones, or else is refused and changes nothing.
+splitting a zone, merging two, dragging a corner or handing over some ground updates both sides. Each
+edit returns exactly the restaurants that changed zones, or else is refused and changes nothing.
 
 ## Using it
 
@@ -14,7 +14,7 @@ Build the crate, and run the demo in [hosts/rust](hosts/rust/src/main.rs):
 In your own program, depend on `stet_zones = { path = "dist/rust" }`.
 
 ```rust
-use stet_zones::{Corner, Point, Restaurant, RestaurantId, ZoneId, ZoneMap};
+use stet_zones::{Corner, Point, Receiver, Restaurant, RestaurantId, ZoneId, ZoneMap};
 
 fn main() -> Result<(), Box<dyn std::error::Error>> {
     let point = |x, y| Point { x, y };
@@ -28,6 +28,12 @@ fn main() -> Result<(), Box<dyn std::error::Error>> {
 
     let drag = map.drag(&Corner::at(&point(5, 0))?, &point(8, 0))?;
     println!("{:?}", drag.moves); // It moves back.
+
+    let block = [point(5, 1), point(9, 1), point(9, 3), point(5, 3)];
+    let shape = block.iter().map(Corner::at).collect::<Result<Vec<_>, _>>()?;
+    let handover = map.hand_over(&Receiver::Existing(split.new_zone), &shape, None)?;
+    println!("{:?}", handover.moves); // It moves to zone 2 again.
+    println!("{}", handover.gifts[0].area); // Zone 1 gave 78/17.
     Ok(())
 }
 ```
@@ -38,12 +44,27 @@ fn main() -> Result<(), Box<dyn std::error::Error>> {
 | `split(zone, line)` | Cuts a zone along a line, which may bend. Only the parts inside the zone count, so start and end on its border or beyond. The piece on the right is the new zone. A closed line cuts out an island. |
 | `merge(kept, absorbed)` | Joins two neighbors. |
 | `drag(corner, to)` | Moves a corner for every zone that meets there. One on the city's outline slides to the nearest place on the outline. |
+| `hand_over(receiver, shape, take_from)` | Gives a zone, or a new one, the ground inside a shape. With a list in `take_from`, only those zones give. |
 | `zone_at(point)` | Returns the zone at a point, or `None` outside the city. |
 | `zones()`, `outline(zone)`, `neighbors(zone)`, `area(zone)`, `city_area()`, `restaurants_in(zone)` | Describe the map. |
 | `set_restaurants(restaurants)` | Replaces the list of restaurants. |
 | `save()`, `ZoneMap::load(bytes, restaurants)` | Turn the zones into bytes for you to store, and back. |
 
 An edit that would make borders cross or leave a zone in two pieces returns a `Refusal` that says why.
+
+**A handover's shape** is a ring of `Corner`s, under the same rules as a city's outline. Each is made
+by `Corner::at(point)`, or is one that the map has now, from `outline`. The shape may run along
+borders, pass through corners and reach beyond the city. You get back the receiver's id, the moves,
+and a `Gift` from each zone that gave ground, oldest first, with its exact area. A zone that gave all
+that it had is removed, and its gift says so.
+
+A `HandoverRefusal` gives the first of these reasons that applies:
+1. `NoSuchZone` names the receiver or a listed zone, or `NoIdsLeft` refuses a new one.
+2. `NoSuchCorner`: a corner is neither a point nor one of the map's.
+3. `TooFewCorners` or `ShapeCrossesItself`.
+4. `NoGroundToTake`, which is also what an empty list gets.
+5. `ZoneInPieces` names the oldest zone that would be in pieces, or else `NewZoneInPieces`. Both give
+   each piece's outline and area, so you can see which tip the shape cuts off.
 
 **Nothing is rounded.** You give points as any two `i32`s, with x to the east and y to the north. A
 cut can meet a border between whole numbers, so corners and areas come back as exact `Fraction`s. Use
@@ -70,6 +91,12 @@ with 40 zones, 300 corners on the outline and 1,000 restaurants, and about 70 ms
 side by side are slow, since each is tried against all the others: an outline that's a comb of 1,000
 such teeth takes 2 or 3 seconds to check, and four times as long with twice as many.
 
+On that larger map, a handover of 50 corners from 20 zones takes about one and a half times as long
+as a split. A comb is slow as a shape too: one that makes 10,000 pieces takes about 7 seconds to
+refuse. Where a side between two corners with fractions crosses a border, the new corner has longer
+fractions than either, so drawing from such corners again and again makes edits slower. Thirty
+handovers, each from the longest so far, made numbers of 2,000 digits, and the last took 40 ms.
+
 Sort keys add about 0.2 µs to `outline` for each corner that has fractions, and up to as much to
 `to_float` and `compare`. They take over half of the time of `plus`: adding up the areas of 300 zones
 takes about 60 ms.
@@ -86,6 +113,9 @@ takes about 60 ms.
   doesn't name.
 - A drag keeps every zone. It moves the borders' ends that were at the corner to the place that it
   returns, and no other end. That this is the right place is only tested.
+- A handover to a new zone gives it the next id, and no other handover uses one. Each gift's area is
+  exactly what its zone lost, and the gifts are oldest first, with no zone twice and none from the
+  receiver.
 - On every map, each zone's `area` added together is exactly `city_area`.
 - `neighbors` lists just the zones that share a border with the one that's given, and
   `restaurants_in` lists just the restaurants whose `zone_at` is that zone.
@@ -96,17 +126,22 @@ takes about 60 ms.
   values are equal. Their sort keys, compared item by item, are in the order of their values.
 
 Some of those hold because an edit or a load that would break them is refused. None of them says
-that a sound split or drag is allowed.
+that a sound split, drag or handover is allowed.
 
 **Checked on every call, by checks that are proved to be enough.** The code that traces the zones
-from the borders isn't proved. If it went wrong, the call would panic or be refused, and would never
-leave a map that breaks these rules:
+from the borders isn't proved, and nor is the code that finds a handover's borders. If either went
+wrong, the call would panic or be refused, and would never leave a map that breaks these rules:
 - Every whole-number point in the city is in exactly one zone, by the rule for borders above, and
   `zone_at` returns that zone. No other point is in any. Each edit, load and new map is checked, for
   all such points at once. Points with fractions, which `zone_at` can't be given, aren't covered.
 - A split only moves points from the zone that was split to the new one. A merge keeps the kept zone,
   gives it all of the absorbed zone's points, and moves no others.
 - A merge is refused only if the two zones share no border.
+- After a handover, a whole-number point inside the shape is in the receiver if its zone could give,
+  and every other is where it was. Points on the shape's sides follow the rule for borders. Points on
+  the city's outline are only tested.
+- A handover's gifts add up to what the receiver gained. The zones afterward are the receiver, and
+  all the old ones but those whose gifts say that they were removed.
 
 **Checked on every edit and load, by code that's only tested:** no zone is in two pieces. It's proved
 that each region that's traced has its own zone, but not that a traced region is all in one piece.
@@ -115,27 +150,31 @@ that each region that's traced has its own zone, but not that a traced region is
 - that Rust orders fractions by their sort keys, and corners by x and then by y
 - that a cut follows its line, with the new zone on its right, and that a merge leaves no stray corner
 - where a dragged corner lands, and which stretches of the outline each zone has after a drag
-- that a split or a drag is refused only when it should be, and that a refusal gives the right reason
+- which zone a point on the city's outline is in after a handover, and which corners it leaves
+- that a handover has a gift from just the zones that lost ground
+- that a split, a drag or a handover is refused only when it should be, and that a refusal gives the
+  right reason and the right pieces
 - that the city has the outline that was given, and that a bad one is refused for the right reason
 - `outline`, and so that a zone's area and its points are those inside the corners that it lists
 - the order of what `zones`, `neighbors` and `restaurants_in` list
 - that a saved map loads, with the same outline and borders
 
-Beside the examples, the tests make random splits, merges, drags and slides, with lines of up to
-dozens of bends, and in cities of random shapes. A plain model, which shares no geometry with the
-library, says what shapes each should leave or why it should be refused, and which one zone each
-point of a grid is in. They also load arbitrary borders. From Rust, they redraw a large city, time
-each kind of edit along streets with 12,000 bends, and compare every pair of the fractions that
-random maps and sums return.
+Beside the examples, the tests make random splits, merges, drags, slides and handovers, with lines of
+up to dozens of bends, and in cities of random shapes. A plain model, which shares no geometry with
+the library, says what shapes each should leave or why it should be refused, and which one zone each
+point of a grid is in. They also load arbitrary borders. From Rust, they redraw a large city, time a
+handover there against a split, time each kind of edit along streets with 12,000 bends, and compare
+every pair of the fractions that random maps and sums return.
 
 ## Where things are
 
 | Path | What it has |
 |-|-|
 | zones.stet | The calls, and the restaurants |
-| src/split.stet, merge.stet, drag.stet | The edits, each of which proposes new borders |
+| src/split.stet, merge.stet, drag.stet, handover.stet | The edits, each of which proposes new borders |
+| src/shape.stet, overlay.stet, straighten.stet, gifts.stet | A handover's shape, where it meets the map, the corners that it removes and the areas that it reports |
 | src/layout.stet | Zones, and the checks that proposed borders have to pass |
-| src/sweep.stet, stretches.stet | The proved checks of the zones that were traced |
+| src/sweep.stet, stretches.stet, grounds.stet | The proved checks of the zones that were traced, and of the ground that was handed over |
 | src/fraction.stet, expansion.stet | The fractions that a caller gets, and their sort keys |
 | src/drawing.stet, city.stet, segment.stet and the rest | Exact geometry, saving and refusals |
 | src/proofs/ | Why borders are apart, each point has one zone, edits leave the others alone, the areas add up and fractions are in order |
