@@ -1,8 +1,9 @@
 # Delivery zones
 
 An editable map of a city's delivery zones, as a library for Rust. Each border is stored once, so
-splitting a zone, merging two, dragging a corner or handing over some ground updates both sides. Each
-edit returns exactly the restaurants that changed zones, or else is refused and changes nothing.
+splitting a zone, merging two, dragging a corner or handing over some ground updates both sides.
+Each edit returns exactly the restaurants that changed zones, or else is refused and changes
+nothing.
 
 ## Using it
 
@@ -52,19 +53,19 @@ fn main() -> Result<(), Box<dyn std::error::Error>> {
 
 An edit that would make borders cross or leave a zone in two pieces returns a `Refusal` that says why.
 
-**A handover's shape** is a ring of `Corner`s, under the same rules as a city's outline. Each is made
-by `Corner::at(point)`, or is one that the map has now, from `outline`. The shape may run along
+**A handover's shape** is a ring of `Corner`s, under the same rules as a city's outline. Each is
+made by `Corner::at(point)`, or is one that the map has now, from `outline`. The shape may run along
 borders, pass through corners and reach beyond the city. You get back the receiver's id, the moves,
-and a `Gift` from each zone that gave ground, oldest first, with its exact area. A zone that gave all
-that it had is removed, and its gift says so.
+and a `Gift` from each zone that gave ground, oldest first, with its exact area. A zone that gave
+all that it had is removed, and its gift says so.
 
 A `HandoverRefusal` gives the first of these reasons that applies:
 1. `NoSuchZone` names the receiver or a listed zone, or `NoIdsLeft` refuses a new one.
 2. `NoSuchCorner`: a corner is neither a point nor one of the map's.
 3. `TooFewCorners` or `ShapeCrossesItself`.
 4. `NoGroundToTake`, which is also what an empty list gets.
-5. `ZoneInPieces` names the oldest zone that would be in pieces, or else `NewZoneInPieces`. Both give
-   each piece's outline and area, so you can see which tip the shape cuts off.
+5. `ZoneInPieces` names the oldest zone that would be in pieces, or else `NewZoneInPieces`. Both
+   give each piece's outline and area, so you can see which tip the shape cuts off.
 
 **Nothing is rounded.** You give points as any two `i32`s, with x to the east and y to the north. A
 cut can meet a border between whole numbers, so corners and areas come back as exact `Fraction`s. Use
@@ -138,8 +139,8 @@ wrong, the call would panic or be refused, and would never leave a map that brea
   gives it all of the absorbed zone's points, and moves no others.
 - A merge is refused only if the two zones share no border.
 - After a handover, a whole-number point inside the shape is in the receiver if its zone could give,
-  and every other is where it was. Points on the shape's sides follow the rule for borders. Points on
-  the city's outline are only tested.
+  and every other is where it was. Points on the shape's sides follow the rule for borders. Points
+  on the city's outline are only tested.
 - A handover's gifts add up to what the receiver gained. The zones afterward are the receiver, and
   all the old ones but those whose gifts say that they were removed.
 
@@ -159,12 +160,12 @@ that each region that's traced has its own zone, but not that a traced region is
 - the order of what `zones`, `neighbors` and `restaurants_in` list
 - that a saved map loads, with the same outline and borders
 
-Beside the examples, the tests make random splits, merges, drags, slides and handovers, with lines of
-up to dozens of bends, and in cities of random shapes. A plain model, which shares no geometry with
-the library, says what shapes each should leave or why it should be refused, and which one zone each
-point of a grid is in. They also load arbitrary borders. From Rust, they redraw a large city, time a
-handover there against a split, time each kind of edit along streets with 12,000 bends, and compare
-every pair of the fractions that random maps and sums return.
+Beside the examples, the tests make random splits, merges, drags, slides and handovers, with lines
+of up to dozens of bends, and in cities of random shapes. A plain model, which shares no geometry
+with the library, says what shapes each should leave or why it should be refused, and which one zone
+each point of a grid is in. They also load arbitrary borders. From Rust, they redraw a large city,
+time a handover there against a split, time each kind of edit along streets with 12,000 bends, and
+compare every pair of the fractions that random maps and sums return.
 
 ## Where things are
 
