@@ -1,7 +1,11 @@
 # Notes
 
 ## Open questions about the spec
-None.
+- **What should an undo report if `set_restaurants` was called after the edit?** The ticket asks for
+  the edit's own moves turned around. Those could name a restaurant that has closed or moved, and
+  miss one that has opened, which would give dispatch the wrong zones. So rule 2 wins: an undo keeps
+  the current list, and reports those on it that change zones, in that list's order. If the list is
+  the same, that's just what the ticket asks for.
 
 ### Settled by the owner
 - A corner goes exactly where a cut meets a border, so corners and areas come back as exact
@@ -17,10 +21,10 @@ None.
 
 ## Rules that must always hold
 1. Every point in the city is in exactly one zone, even on a border, and no other point is in any.
-2. An edit reports every restaurant that changed zones, and no other.
+2. An edit or an undo reports every restaurant that changed zones, and no other.
 3. The zones' areas add up exactly to the city's, and the city's outline never changes.
 4. Borders never cross, and no zone is ever in two pieces.
-5. An edit that's refused changes nothing.
+5. An edit or an undo that's refused changes nothing.
 6. Two neighbors always agree on where their border is.
 7. A saved map comes back as it was.
 8. Comparing two areas, or two corners' coordinates, never gives a wrong answer, whether it's by
@@ -31,13 +35,19 @@ None.
     and else is where it was. A point strictly outside the shape never changes zones.
 11. The areas that a handover reports are exactly what each giver lost, and add up to what the
     receiver gained.
+12. After an undo, every point is in the zone that it was in just before the edit that was taken
+    back.
 
 ## Other rules
 - An outline may run in either direction, and may repeat a corner in a row or at both ends. It needs
   three corners, and may not cross or touch itself. A city is one piece, with no holes.
 - Restaurants may share a location, but not an id. Moves are listed in the restaurants' order.
-- Zone ids count up from 1 and are never used again, even after a save. A refused edit uses none.
-  The last is 2^62, and a map that has used it refuses a split, or a handover to a new zone.
+- Zone ids count up from 1 and are never used again, even after a save or an undo. A refused edit
+  uses none. The last is 2^62, and a map that has used it refuses a split, or a handover to a new
+  zone.
+- A map remembers its latest 20 edits, which are the splits, merges, drags and handovers that were
+  accepted, even those that moved nothing. An undo takes back the latest that's left, and the zones
+  are then exactly as they were, so one that the edit removed is back under its own id.
 - Neighbors share a stretch of border. Zones that only meet at a corner can't be merged.
 - A split has to make exactly two pieces. A line that ends inside the zone is refused and not
   extended, and so is one that crosses itself there.
@@ -64,6 +74,6 @@ None.
   the others, it's taken to have gone the other way around the city.
 - If two places on the outline are equally near, a border's end slides to the one that comes first,
   going counterclockwise from the first corner that was given.
-- A save has no restaurants in it.
+- A save has no restaurants in it, and no edits to undo.
 - The library reads only the numerator and denominator of a fraction that it's given, and doesn't
   check its `sort_key`.
