@@ -2,11 +2,7 @@ import ../zones { Move, ZoneMap }
 import ../src/fraction { Fraction }
 import ../src/position { Corner }
 import ../src/refusal { ZoneId }
-import ./helpers { cut, move, point, points, quartered_city, shape, square_city }
-
-fn pull(edit map: ZoneMap, from: (i32, i32), to: (i32, i32)) -> List<Move> {
-  map.drag(Corner.at(point(from.0, from.1)), point(to.0, to.1)).moves
-}
+import ./helpers { cut, move, point, points, pull, quartered_city, shape, square_city }
 
 test "a drag reshapes every zone at the corner, and reports each restaurant that it moves" {
   var map = quartered_city([(1, 1), (7, 7), (7, 5), (5, 7), (11, 11), (9, 9)])

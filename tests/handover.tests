@@ -2,15 +2,8 @@ import ../zones { Handover, Receiver, ZoneMap }
 import ../src/handover { Piece }
 import ../src/position { Corner }
 import ../src/refusal { RestaurantId, ZoneId }
-import ./helpers { corners, cut, move, outline_text, points, ratio, shape, square_city }
-
-// Zone 1 is the west half, 2 the southeast quarter and 3 the northeast. Restaurants are numbered
-// from 0, so one that never moves comes before the six that matter.
-fn three_zones() -> ZoneMap {
-  var map = square_city([(0, 0), (5, 5), (7, 7), (7, 5), (8, 5), (4, 7), (10, 10)])
-  _ = cut(edit map, 1, [(6, 0), (6, 12)])
-  _ = cut(edit map, 2, [(12, 6), (6, 6)])
-  map
+import ./helpers {
+  areas, corners, cut, ids, move, outline_text, points, ratio, shape, square_city, three_zones,
 }
 
 fn box(west: i32, south: i32, east: i32, north: i32) -> List<Corner> {
@@ -18,10 +11,6 @@ fn box(west: i32, south: i32, east: i32, north: i32) -> List<Corner> {
 }
 
 fn zone(id: Int) -> Receiver { :existing(ZoneId(id)) }
-
-fn ids(zones: [Int]) -> List<ZoneId> { zones.map(id => ZoneId(id)) }
-
-fn areas(map: ZoneMap) -> Text { map.zones().map(each => "{map.area(each)}").join(" ") }
 
 fn gifts(handover: Handover) -> List<Text> {
   handover.gifts.map(gift => {

@@ -32,6 +32,20 @@ pub fn cut(edit map: ZoneMap, zone: Int, line: [(i32, i32)]) -> List<Move> {
   map.split(ZoneId(zone), points(line)).moves
 }
 
+// Drags a corner, and returns the moves.
+pub fn pull(edit map: ZoneMap, from: (i32, i32), to: (i32, i32)) -> List<Move> {
+  map.drag(Corner.at(point(from.0, from.1)), point(to.0, to.1)).moves
+}
+
+// Zone 1 is the west half, 2 the southeast quarter and 3 the northeast. Restaurants are numbered
+// from 0, so one that never moves comes before the six that matter.
+pub fn three_zones() -> ZoneMap {
+  var map = square_city([(0, 0), (5, 5), (7, 7), (7, 5), (8, 5), (4, 7), (10, 10)])
+  _ = cut(edit map, 1, [(6, 0), (6, 12)])
+  _ = cut(edit map, 2, [(12, 6), (6, 6)])
+  map
+}
+
 // Zone 1 is in the northwest, 2 in the southwest, 3 in the northeast and 4 in the southeast.
 pub fn quartered_city(locations: [(i32, i32)] = []) -> ZoneMap {
   var map = square_city(locations)
@@ -41,9 +55,13 @@ pub fn quartered_city(locations: [(i32, i32)] = []) -> ZoneMap {
   map
 }
 
+pub fn ids(zones: [Int]) -> List<ZoneId> { zones.map(id => ZoneId(id)) }
+
 pub fn move(restaurant: Int, from: Int, to: Int) -> Move {
   Move { restaurant: RestaurantId(restaurant), from: ZoneId(from), to: ZoneId(to) }
 }
+
+pub fn areas(map: ZoneMap) -> Text { map.zones().map(each => "{map.area(each)}").join(" ") }
 
 pub fn shape(map: ZoneMap, zone: Int) -> Text { outline_text(map.outline(ZoneId(zone))) }
 
