@@ -11,7 +11,9 @@ import ./src/handover { Terms, account_for, are_standard, hand_over }
 import ./src/layout { Layout, Outline }
 import ./src/merge { merge }
 import ./src/position { Corner, Point, Position }
-import ./src/refusal { BadInput, HandoverRefusal, Refusal, RestaurantId, ZoneId, last_zone_id }
+import ./src/refusal {
+  BadInput, HandoverRefusal, Refusal, RestaurantId, UndoRefusal, ZoneId, last_zone_id,
+}
 import ./src/saved
 import ./src/segment { Segment, total_passage }
 import ./src/shape { draw_shape, ring_through, runs_through }
@@ -19,7 +21,7 @@ import ./src/split { split }
 
 pub data Restaurant { id: RestaurantId, location: Point }
 
-// A restaurant that an edit took out of one zone and put in another.
+// A restaurant that an edit or an undo took out of one zone and put in another.
 pub data Move { restaurant: RestaurantId, from: ZoneId, to: ZoneId }
 
 // What a split did.
@@ -36,8 +38,16 @@ pub data Handover { receiver: ZoneId, moves: List<Move>, gifts: List<Gift> }
 
 data Assignment { restaurant: Restaurant, zone: ZoneId }
 
+const max_remembered_edits = 20
+
 // A city, its zones and its restaurants.
-pub type ZoneMap { layout: Layout, assignments: List<Assignment>, newest_zone: ZoneId }
+pub type ZoneMap {
+  layout: Frozen<Layout>,
+  // The layout from just before each edit that can be undone, oldest first.
+  history: List<Frozen<Layout>> = [],
+  assignments: List<Assignment>,
+  newest_zone: ZoneId,
+}
   claim are_current(@assignments, @layout)
   // A new zone comes after `newest_zone`, so these two mean that no id is used again.
   claim every zone in @layout.zones { 1 <= Int(zone) <= Int(@newest_zone) }
@@ -49,7 +59,11 @@ export fn ZoneMap.new(outline: [Point], restaurants: [Restaurant]) -> ZoneMap fa
   claim if succeeds { are_for(result.assignments, restaurants) }
 
   layout = Layout.undivided(Frozen.of(City(outline)), ZoneId(1))
-  ZoneMap { assignments: assign(restaurants, layout), layout, newest_zone: ZoneId(1) }
+  ZoneMap {
+    assignments: assign(restaurants, layout),
+    layout: Frozen.of(layout),
+    newest_zone: ZoneId(1),
+  }
 }
 
 // Makes a map from what `save` returned.
@@ -58,10 +72,11 @@ export fn ZoneMap.load(content: [u8], restaurants: [Restaurant]) -> ZoneMap fail
   claim if succeeds { saved.newest_zone_in(content) == result.newest_zone }
 
   (layout, newest_zone) = saved.decode(content)
-  ZoneMap { assignments: assign(restaurants, layout), layout, newest_zone }
+  ZoneMap { assignments: assign(restaurants, layout), layout: Frozen.of(layout), newest_zone }
 }
 
-// Returns the city's outline and its zones as bytes to store. The restaurants aren't included.
+// Returns the city's outline and its zones as bytes to store. The restaurants aren't included, and
+// nor are the edits that could be undone.
 export fn ZoneMap.save(self) -> List<u8> {
   // With `load`'s claim, this means that a map remembers which ids it has used.
   claim saved.newest_zone_in(result) == @newest_zone
@@ -106,7 +121,7 @@ export fn ZoneMap.split(edit self, zone: ZoneId, line: [Point]) -> Split fails R
   new_zone = ZoneId(Int(@newest_zone) + 1)
   layout = split(@layout, zone, line, new_zone)
   @newest_zone = new_zone
-  moves = @adopt(layout)
+  moves = @finish_edit(layout)
   Split { new_zone, moves }
 }
 
@@ -129,7 +144,7 @@ export fn ZoneMap.merge(edit self, kept: ZoneId, absorbed: ZoneId) -> List<Move>
     }
   }
 
-  @adopt(merge(@layout, kept, absorbed))
+  @finish_edit(merge(@layout, kept, absorbed))
 }
 
 // Moves a corner, and with it the end of every border that meets there. A corner on the city's
@@ -154,7 +169,7 @@ export fn ZoneMap.drag(edit self, corner: Corner, to: Point) -> Drag fails Refus
 
   from = Position.of_corner(corner) else fail :no_such_corner
   (layout, place) = drag(@layout, from, to)
-  Drag { corner: place.corner(), moves: @adopt(layout) }
+  Drag { corner: place.corner(), moves: @finish_edit(layout) }
 }
 
 // Gives the receiver all of the city that's inside the shape. With a list of zones to take from, it
@@ -204,7 +219,18 @@ export fn ZoneMap.hand_over(
   ring = ring_through(shape, @layout.drawing)
   (layout, gifts) = hand_over(@layout, draw_shape(ring), terms)
   if receiver is :new_zone { @newest_zone = terms.receiver }
-  Handover { receiver: terms.receiver, moves: @adopt(layout), gifts }
+  Handover { receiver: terms.receiver, moves: @finish_edit(layout), gifts }
+}
+
+// Takes back the latest edit that hasn't been undone, out of the last 20, and returns the
+// restaurants that change zones. Those are the edit's moves turned around, unless the list of
+// restaurants has changed since. The id of a zone that the edit made isn't used again.
+export fn ZoneMap.undo(edit self) -> List<Move> fails UndoRefusal {
+  claim if succeeds { is_exact_report(result, old self, self) }
+  claim if fails { identical(self, old self) }
+
+  layout = @history.pop() else fail :nothing_to_undo
+  @adopt(layout)
 }
 
 // Returns the zones, oldest first.
@@ -291,8 +317,15 @@ fn ZoneMap.terms(self, receiver: Receiver, take_from: List<ZoneId>?) -> Terms
   Terms { receiver: id, givers: Set.of(listed) }
 }
 
+// Adopts the layout that an edit made, and remembers the one before it.
+fn ZoneMap.finish_edit(edit self, take layout: Layout) -> List<Move> {
+  if @history.size == max_remembered_edits { _ = @history.remove(0) }
+  @history.push(@layout)
+  @adopt(Frozen.of(layout))
+}
+
 // Switches to another layout of the same city, and returns the restaurants that it reassigns.
-fn ZoneMap.adopt(edit self, take layout: Layout) -> List<Move> {
+fn ZoneMap.adopt(edit self, take layout: Frozen<Layout>) -> List<Move> {
   proved require every zone in layout.zones { 1 <= Int(zone) <= Int(@newest_zone) }
 
   claim identical(@layout, layout) and @newest_zone == old @newest_zone

@@ -93,3 +93,10 @@ pub HandoverRefusal is Shown {
     }
   }
 }
+
+// Why an undo was refused. The map is then as it was.
+pub type UndoRefusal = | nothing_to_undo
+
+pub UndoRefusal is Shown {
+  fn text(self) -> Text { "there's nothing to undo" }
+}
