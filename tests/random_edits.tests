@@ -33,7 +33,19 @@ type Trial {
   step: Int,
   rng: Rng,
   newest_zone: Int = 1,
+  // The edits that an undo should be able to take back, oldest first.
+  edits: List<PastEdit> = [],
 }
+
+// What a caller could see just before an edit, and the moves that it returned.
+data PastEdit {
+  zones: List<ZoneView>,
+  locations: List<Point>,
+  owners: List<ZoneId?>,
+  moves: List<Move>,
+}
+
+data ZoneView { id: ZoneId, outline: Outline, area: Fraction, neighbors: List<ZoneId> }
 
 fn Trial.new(seed: u64, city_count: Size, small_step: Int = 1) -> Trial {
   var rng = random.new(seed)
@@ -160,6 +172,15 @@ fn Trial.any_shape(edit self) -> List<Corner> {
 }
 
 fn outlines(map: ZoneMap) -> List<Outline> { map.zones().map(zone => map.outline(zone)) }
+
+fn views(map: ZoneMap) -> List<ZoneView> {
+  map.zones().map(id => ZoneView {
+    id,
+    outline: map.outline(id),
+    area: map.area(id),
+    neighbors: map.neighbors(id),
+  })
+}
 
 fn position_of(zone: ZoneId, map: ZoneMap) -> Int {
   map.zones().find(zone) else panic("it's on the map")
@@ -329,6 +350,37 @@ fn Trial.reload(edit self) -> List<Move> {
   loaded = ZoneMap.load(@map.save(), restaurants(@locations))
   expect loaded.zones() == @map.zones() and outlines(loaded) == outlines(@map)
   @map = loaded
+  @edits.clear()
+  []
+}
+
+fn Trial.remember(edit self, before: ZoneMap, moves: [Move]) {
+  owners = grid(@step).map(each => before.zone_at(each))
+  @edits.push(PastEdit { zones: views(before), locations: @locations, owners, moves })
+  if @edits.size > 20 { _ = @edits.remove(0) }
+}
+
+// An undo has to bring back all that could be seen before the edit, or be refused if there's none.
+fn Trial.undo(edit self) -> List<Move> {
+  moves = @map.undo() catch refusal {
+    expect @edits.is_empty()
+    fail refusal
+  }
+
+  past = @edits.pop() else panic("an undo was allowed, with no edit left")
+  expect views(@map) == past.zones
+  expect grid(@step).map(each => @map.zone_at(each)) == past.owners
+  if @locations == past.locations {
+    expect moves == past.moves.map(move => Move { ..move, from: move.to, to: move.from })
+  }
+
+  moves
+}
+
+// Has the restaurants trade places.
+fn Trial.shuffle_restaurants(edit self) -> List<Move> {
+  @rng.shuffle(edit @locations)
+  @map.set_restaurants(restaurants(@locations))
   []
 }
 
@@ -381,6 +433,8 @@ type Edit =
   | hand_over
   | hand_over_to_street
   | reload
+  | undo
+  | shuffle_restaurants
 
 fn Trial.make(edit self, kind: Edit) -> List<Move> {
   match kind {
@@ -389,6 +443,8 @@ fn Trial.make(edit self, kind: Edit) -> List<Move> {
     :split_along_street => @split(@any_zone(), @street())
     :merge => @merge()
     :reload => @reload()
+    :undo => @undo()
+    :shuffle_restaurants => @shuffle_restaurants()
     :drag => @drag(@any_corner(), @any_point())
     :slide => @drag(@any_end(), @any_point())
     :hand_over => @hand_over(@any_shape())
@@ -396,19 +452,23 @@ fn Trial.make(edit self, kind: Edit) -> List<Move> {
   }
 }
 
+// Tries an edit, and checks the whole map.
+fn Trial.attempt(edit self, kind: Edit) {
+  before = copy @map
+  moves = @make(kind) catch _ {
+    expect outlines(@map) == outlines(before)
+    @check_moves(before, [])
+    return
+  }
+
+  if kind is not (:reload | :undo | :shuffle_restaurants) { @remember(before, moves) }
+  @check_moves(before, moves)
+  @check_shapes()
+}
+
 // Makes edits of these kinds, and checks the whole map after each.
 fn Trial.run(edit self, count: Size, kinds: [Edit]) {
-  for _ in 0..count {
-    before = copy @map
-    moves = @make(kinds[@rng.below(kinds.size)]) catch _ {
-      expect outlines(@map) == outlines(before)
-      @check_moves(before, [])
-      continue
-    }
-
-    @check_moves(before, moves)
-    @check_shapes()
-  }
+  for _ in 0..count { @attempt(kinds[@rng.below(kinds.size)]) }
 
   // The proof covers the calls that return, and this shows that they do.
   expect areas_add_up(@map)
@@ -472,6 +532,22 @@ test "shapes that follow streets keep every rule" (seed: u64) {
   set_time_limit(120s)
   var trial = Trial(seed, cities.size, small_step: 5)
   trial.run(6, [:split_along_street, :hand_over_to_street, :hand_over])
+}
+
+test "undos take back edits of every kind, whatever calls come between" (seed: u64) {
+  set_time_limit(120s)
+  var trial = Trial.in_any_city(seed)
+  edits: List<Edit> = [:split, :split, :merge, :drag, :slide, :hand_over]
+  trial.run(40, edits + edits + [:undo, :undo, :undo, :undo, :shuffle_restaurants, :reload])
+}
+
+test "undos go back through 20 edits of every kind, and no further" (seed: u64) {
+  set_time_limit(120s)
+  var trial = Trial(seed, cities.size)
+  edits: List<Edit> = [:split, :merge, :drag, :slide, :hand_over]
+  while trial.edits.size < 20 { trial.attempt(edits[trial.rng.below(edits.size)]) }
+  for kind in edits { trial.attempt(kind) }
+  trial.run(21, [:undo])
 }
 
 test "a straight line splits a convex zone whenever it has corners on both sides" (seed: u64) {
