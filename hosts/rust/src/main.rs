@@ -54,6 +54,9 @@ fn main() -> Result<(), Box<dyn Error>> {
         println!("Drag it out of the city\n  Refused: {refusal}");
     }
 
+    report("Merge the south into the north, by mistake", &map.merge(north, south.new_zone)?);
+    report("Undo that", &map.undo()?);
+
     report("Merge the northeast into the south", &map.merge(south.new_zone, northeast.new_zone)?);
 
     let block = [point(10, 10), point(50, 10), point(50, 65), point(10, 65)];

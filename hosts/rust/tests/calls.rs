@@ -104,6 +104,19 @@ fn a_refused_handover_shows_the_tip_that_it_would_cut_off() {
 }
 
 #[test]
+fn an_undo_turns_the_moves_around_and_then_has_nothing_left() {
+    let mut map = city();
+    let south = map.split(ZoneId(1), &points(&[(0, 50), (100, 50)])).unwrap().new_zone;
+    let moved = Move { restaurant: RestaurantId(7), from: south, to: ZoneId(1) };
+    assert_eq!(map.undo().unwrap(), [moved]);
+
+    let refused = map.undo().unwrap_err();
+    assert_eq!(refused.to_string(), "there's nothing to undo");
+    assert!(matches!(refused, Failed(UndoRefusal::NothingToUndo)));
+    assert_eq!(map.outline(ZoneId(1)).unwrap(), city().outline(ZoneId(1)).unwrap());
+}
+
+#[test]
 fn a_fraction_over_zero_is_rejected_and_the_map_stays_open() {
     let mut map = city();
     let mut corner = Corner::at(&Point { x: 0, y: 0 }).unwrap();

@@ -7,6 +7,14 @@ Drag the corner where the three zones meet
   Dosa House moves from zone 1 to zone 2
 Drag it out of the city
   Refused: borders would cross or touch
+Merge the south into the north, by mistake
+  Noodle Bar moves from zone 2 to zone 1
+  Taqueria moves from zone 2 to zone 1
+  Dosa House moves from zone 2 to zone 1
+Undo that
+  Noodle Bar moves from zone 1 to zone 2
+  Taqueria moves from zone 1 to zone 2
+  Dosa House moves from zone 1 to zone 2
 Merge the northeast into the south
   Pizzeria moves from zone 3 to zone 2
 Hand some blocks to a new zone
