@@ -93,6 +93,10 @@ impl Launch {
         self.map.merge(zone, neighbors[self.random.below(neighbors.len())])
     }
 
+    fn undo(&mut self) -> Result<Vec<Move>, stet::Error<Refusal>> {
+        Ok(self.map.undo().unwrap())
+    }
+
     /// Makes this many edits, and expects fewer than that to be refused on the way.
     fn repeat(
         &mut self,
@@ -126,6 +130,11 @@ fn a_large_city_keeps_its_area_and_its_restaurants() {
     launch.repeat("drag", 100, Launch::drag);
     launch.repeat("merge", 50, Launch::merge);
     launch.repeat("split", 50, Launch::split);
+
+    let reported = launch.reported.clone();
+    launch.repeat("merge", 20, Launch::merge);
+    launch.repeat("undo", 20, Launch::undo);
+    assert_eq!(launch.reported, reported);
 
     let start = Instant::now();
     let saved = launch.map.save().unwrap();
@@ -172,9 +181,8 @@ fn best_time(launch: &Launch, edit: impl Fn(&mut ZoneMap)) -> f64 {
     (0..7).map(time).fold(f64::INFINITY, f64::min)
 }
 
-#[test]
-fn a_handover_from_20_of_500_zones_takes_no_longer_than_three_splits() {
-    // It's quicker to draw the zones with no restaurants on the map.
+/// It's quicker to draw the zones with no restaurants on the map, so it's left with none.
+fn city_of_500_zones() -> Launch {
     let mut launch = Launch::new();
     launch.map.set_restaurants(&[]).unwrap();
     while launch.map.zones().unwrap().len() < 500 {
@@ -183,6 +191,12 @@ fn a_handover_from_20_of_500_zones_takes_no_longer_than_three_splits() {
         let line = launch.line_through(middle);
         assert!(matches!(launch.map.split(zone, &line), Ok(_) | Err(Failed(_))));
     }
+    launch
+}
+
+#[test]
+fn a_handover_from_20_of_500_zones_takes_no_longer_than_three_splits() {
+    let mut launch = city_of_500_zones();
 
     // Most rough shapes cut off some zone's tip.
     let saved = launch.map.save().unwrap();
@@ -205,4 +219,25 @@ fn a_handover_from_20_of_500_zones_takes_no_longer_than_three_splits() {
         best_time(&launch, |map| drop(map.hand_over(&Receiver::NewZone, &shape, None).unwrap()));
     println!("handover: {:.0} ms, or {:.1} splits", handover * 1000.0, handover / split);
     assert!(handover <= 3.0 * split);
+}
+
+#[test]
+fn an_undo_among_500_zones_takes_no_longer_than_a_split() {
+    let mut launch = city_of_500_zones();
+    launch.map.set_restaurants(&launch.restaurants).unwrap();
+    let (zone, line) = (launch.map.zone_at(&CENTER).unwrap().unwrap(), launch.line_through(CENTER));
+
+    // The machine may be busy, so these are the best of a few tries.
+    let (mut split, mut undo) = (f64::INFINITY, f64::INFINITY);
+    for _ in 0..15 {
+        let start = Instant::now();
+        launch.map.split(zone, &line).unwrap();
+        split = split.min(start.elapsed().as_secs_f64());
+
+        let start = Instant::now();
+        launch.map.undo().unwrap();
+        undo = undo.min(start.elapsed().as_secs_f64());
+    }
+    println!("undo: {:.0} ms, or {:.1} splits", undo * 1000.0, undo / split);
+    assert!(undo <= split);
 }
