@@ -1,7 +1,7 @@
 // An editable map of delivery zones that share their borders. X grows to the east, and y to the
 // north.
 
-part src/proofs/map_areas
+part src/proofs/map_areas, src/proofs/map_undo
 
 import ./src/city { City }
 import ./src/drag { are_dragged, drag }
@@ -50,13 +50,20 @@ pub type ZoneMap {
 }
   claim are_current(@assignments, @layout)
   // A new zone comes after `newest_zone`, so these two mean that no id is used again.
-  claim every zone in @layout.zones { 1 <= Int(zone) <= Int(@newest_zone) }
+  claim has_ids_up_to(@layout, @newest_zone)
   claim every method { Int(@newest_zone) >= Int(old @newest_zone) }
   claim Int(@newest_zone) <= last_zone_id
+  claim @history.size <= 20
+  // An undo can't change the city's outline, or bring back an id that a new zone could get.
+  claim every earlier in @history {
+    identical(earlier.city, @layout.city) and has_ids_up_to(earlier, @newest_zone)
+  }
 
 // Makes a map in which zone 1 covers the whole city. The outline may run in either direction.
 export fn ZoneMap.new(outline: [Point], restaurants: [Restaurant]) -> ZoneMap fails BadInput {
-  claim if succeeds { are_for(result.assignments, restaurants) }
+  claim if succeeds {
+    are_for(result.assignments, restaurants) and result.history.is_empty()
+  }
 
   layout = Layout.undivided(Frozen.of(City(outline)), ZoneId(1))
   ZoneMap {
@@ -68,7 +75,10 @@ export fn ZoneMap.new(outline: [Point], restaurants: [Restaurant]) -> ZoneMap fa
 
 // Makes a map from what `save` returned.
 export fn ZoneMap.load(content: [u8], restaurants: [Restaurant]) -> ZoneMap fails BadInput {
-  claim if succeeds { are_for(result.assignments, restaurants) }
+  claim if succeeds {
+    are_for(result.assignments, restaurants) and result.history.is_empty()
+  }
+
   claim if succeeds { saved.newest_zone_in(content) == result.newest_zone }
 
   (layout, newest_zone) = saved.decode(content)
@@ -87,7 +97,7 @@ export fn ZoneMap.save(self) -> List<u8> {
 // Replaces the list of restaurants, as when one opens, closes or moves.
 export fn ZoneMap.set_restaurants(edit self, restaurants: [Restaurant]) fails BadInput {
   claim if succeeds { are_for(@assignments, restaurants) } else { identical(self, old self) }
-  claim identical(@layout, old @layout)
+  claim identical(@layout, old @layout) and identical(@history, old @history)
   claim succeeds == are_acceptable(restaurants, @layout)
 
   @assignments = assign(restaurants, @layout)
@@ -97,7 +107,10 @@ export fn ZoneMap.set_restaurants(edit self, restaurants: [Restaurant]) fails Ba
 // line inside the zone count, so it can start and end anywhere on the zone's border or beyond. The
 // piece on the right, where the line first enters, becomes a new zone.
 export fn ZoneMap.split(edit self, zone: ZoneId, line: [Point]) -> Split fails Refusal {
-  claim if succeeds { is_exact_report(result.moves, old self, self) }
+  claim if succeeds {
+    is_exact_report(result.moves, old self, self) and remembers(self, old self)
+  }
+
   claim if fails { identical(self, old self) }
   claim identical(@layout.city, old @layout.city)
 
@@ -128,7 +141,10 @@ export fn ZoneMap.split(edit self, zone: ZoneId, line: [Point]) -> Split fails R
 // Adds `absorbed` to its neighbor `kept`, and removes the border between them.
 export fn ZoneMap.merge(edit self, kept: ZoneId, absorbed: ZoneId) -> List<Move> fails Refusal {
   claim succeeds == (old @layout).are_neighbors(kept, absorbed)
-  claim if succeeds { is_exact_report(result, old self, self) }
+  claim if succeeds {
+    is_exact_report(result, old self, self) and remembers(self, old self)
+  }
+
   claim if fails { identical(self, old self) }
   claim identical(@layout.city, old @layout.city)
 
@@ -150,7 +166,10 @@ export fn ZoneMap.merge(edit self, kept: ZoneId, absorbed: ZoneId) -> List<Move>
 // Moves a corner, and with it the end of every border that meets there. A corner on the city's
 // outline stays on it, and goes to the place there that's nearest to the point.
 export fn ZoneMap.drag(edit self, corner: Corner, to: Point) -> Drag fails Refusal {
-  claim if succeeds { is_exact_report(result.moves, old self, self) }
+  claim if succeeds {
+    is_exact_report(result.moves, old self, self) and remembers(self, old self)
+  }
+
   claim if fails { identical(self, old self) }
   claim identical(@layout.city, old @layout.city)
   claim every each: ZoneId { @has(each) == (old self).has(each) }
@@ -181,7 +200,10 @@ export fn ZoneMap.hand_over(
   shape: [Corner],
   take_from: List<ZoneId>?,
 ) -> Handover fails HandoverRefusal {
-  claim if succeeds { is_exact_report(result.moves, old self, self) }
+  claim if succeeds {
+    is_exact_report(result.moves, old self, self) and remembers(self, old self)
+  }
+
   claim if fails { identical(self, old self) }
   claim identical(@layout.city, old @layout.city)
   claim if fails :zone_in_pieces(_, pieces) { are_standard(pieces) }
@@ -228,6 +250,11 @@ export fn ZoneMap.hand_over(
 export fn ZoneMap.undo(edit self) -> List<Move> fails UndoRefusal {
   claim if succeeds { is_exact_report(result, old self, self) }
   claim if fails { identical(self, old self) }
+  claim identical(@layout.city, old @layout.city) and @newest_zone == old @newest_zone
+  claim fails == (old @history).is_empty()
+
+  // The map has the last layout that it remembered, and still remembers all the others.
+  claim if succeeds { identical(@history + [@layout], old @history) }
 
   layout = @history.pop() else fail :nothing_to_undo
   @adopt(layout)
@@ -319,6 +346,11 @@ fn ZoneMap.terms(self, receiver: Receiver, take_from: List<ZoneId>?) -> Terms
 
 // Adopts the layout that an edit made, and remembers the one before it.
 fn ZoneMap.finish_edit(edit self, take layout: Layout) -> List<Move> {
+  proved require identical(layout.city, @layout.city) and has_ids_up_to(layout, @newest_zone)
+
+  claim identical(@layout.value, layout) and @newest_zone == old @newest_zone
+  claim is_exact_report(result, old self, self) and remembers(self, old self)
+
   if @history.size == max_remembered_edits { _ = @history.remove(0) }
   @history.push(@layout)
   @adopt(Frozen.of(layout))
@@ -326,9 +358,10 @@ fn ZoneMap.finish_edit(edit self, take layout: Layout) -> List<Move> {
 
 // Switches to another layout of the same city, and returns the restaurants that it reassigns.
 fn ZoneMap.adopt(edit self, take layout: Frozen<Layout>) -> List<Move> {
-  proved require every zone in layout.zones { 1 <= Int(zone) <= Int(@newest_zone) }
+  proved require identical(layout.city, @layout.city) and has_ids_up_to(layout, @newest_zone)
 
   claim identical(@layout, layout) and @newest_zone == old @newest_zone
+  claim identical(@history, old @history)
   claim is_exact_report(result, old self, self)
 
   var assignments = List<Assignment>(), moves = List<Move>()
@@ -369,6 +402,16 @@ fn assign(restaurants: [Restaurant], layout: Layout) -> List<Assignment> fails B
 }
 
 spec fn ZoneMap.has(self, zone: ZoneId) -> Bool { @layout.zones.has(zone) }
+
+spec fn has_ids_up_to(layout: Layout, newest_zone: ZoneId) -> Bool {
+  every zone in layout.zones { 1 <= Int(zone) <= Int(newest_zone) }
+}
+
+// The map can go back to the one before the edit, and has forgotten only what's beyond 20 edits.
+spec fn remembers(after: ZoneMap, before: ZoneMap) -> Bool {
+  all = before.history + [before.layout]
+  identical(after.history[..], all[max(0, all.size - 20)..])
+}
 
 spec fn may_give(owner: ZoneId?, take_from: List<ZoneId>?) -> Bool {
   owner is some(zone) and if take_from is some(listed) { listed.has(zone) }
