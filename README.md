@@ -3,7 +3,7 @@
 An editable map of a city's delivery zones, as a library for Rust. Each border is stored once, so
 splitting a zone, merging two, dragging a corner or handing over some ground updates both sides.
 Each edit returns exactly the restaurants that changed zones, or else is refused and changes
-nothing.
+nothing. The last 20 edits can be undone.
 
 ## Using it
 
@@ -35,6 +35,8 @@ fn main() -> Result<(), Box<dyn std::error::Error>> {
     let handover = map.hand_over(&Receiver::Existing(split.new_zone), &shape, None)?;
     println!("{:?}", handover.moves); // It moves to zone 2 again.
     println!("{}", handover.gifts[0].area); // Zone 1 gave 78/17.
+
+    println!("{:?}", map.undo()?); // The handover is taken back, so the cafe returns to zone 1.
     Ok(())
 }
 ```
@@ -46,6 +48,7 @@ fn main() -> Result<(), Box<dyn std::error::Error>> {
 | `merge(kept, absorbed)` | Joins two neighbors. |
 | `drag(corner, to)` | Moves a corner for every zone that meets there. One on the city's outline slides to the nearest place on the outline. |
 | `hand_over(receiver, shape, take_from)` | Gives a zone, or a new one, the ground inside a shape. With a list in `take_from`, only those zones give. |
+| `undo()` | Takes back the latest edit that hasn't been undone, and returns the restaurants that change zones. |
 | `zone_at(point)` | Returns the zone at a point, or `None` outside the city. |
 | `zones()`, `outline(zone)`, `neighbors(zone)`, `area(zone)`, `city_area()`, `restaurants_in(zone)` | Describe the map. |
 | `set_restaurants(restaurants)` | Replaces the list of restaurants. |
@@ -66,6 +69,15 @@ A `HandoverRefusal` gives the first of these reasons that applies:
 4. `NoGroundToTake`, which is also what an empty list gets.
 5. `ZoneInPieces` names the oldest zone that would be in pieces, or else `NewZoneInPieces`. Both
    give each piece's outline and area, so you can see which tip the shape cuts off.
+
+**An undo** puts the zones back exactly as they were before a split, merge, drag or handover that
+was accepted, even one that moved nothing. Call it again to go further back, by up to 20 edits. With
+none left it returns `UndoRefusal::NothingToUndo`, as it does on a map that's new or just loaded.
+There's no redo, and the id of a zone that was undone isn't used again.
+
+You get the edit's moves in the same order, each with its zones swapped. But an undo doesn't take
+back `set_restaurants`. If the list has changed since the edit, you get the restaurants on the
+current list that change zones, in that list's order.
 
 **Nothing is rounded.** You give points as any two `i32`s, with x to the east and y to the north. A
 cut can meet a border between whole numbers, so corners and areas come back as exact `Fraction`s. Use
@@ -98,6 +110,9 @@ refuse. Where a side between two corners with fractions crosses a border, the ne
 fractions than either, so drawing from such corners again and again makes edits slower. Thirty
 handovers, each from the longest so far, made numbers of 2,000 digits, and the last took 40 ms.
 
+An undo looks up every restaurant again but has nothing to check, so on the larger map it takes
+about 0.7 times as long as a split. Remembering 20 edits there takes about 35 MB.
+
 Sort keys add about 0.2 µs to `outline` for each corner that has fractions, and up to as much to
 `to_float` and `compare`. They take over half of the time of `plus`: adding up the areas of 300 zones
 takes about 60 ms.
@@ -107,11 +122,17 @@ takes about 60 ms.
 **Proved,** for every call that returns:
 - No two borders cross, overlap or touch, except at an end of both, and the same goes for a border
   and the city's outline. Each border is between two different zones.
-- An edit reports exactly the restaurants whose `zone_at` changed, with their old and new zones.
-- An edit that's refused changes nothing, and no edit changes the city's outline.
+- An edit or an undo reports exactly the restaurants whose `zone_at` changed, with their old and new
+  zones.
+- An edit or an undo that's refused changes nothing, and none changes the city's outline.
+- Each accepted edit remembers the zones from just before it, and forgets the oldest only if that
+  would make more than 20. A new or loaded map remembers none, and `set_restaurants` loses none.
+- An undo goes back to exactly the latest zones that are remembered, so every point is in the zone
+  that it was in then, and it keeps the earlier ones. It's refused just when there are none.
+- An undo right after an edit returns that edit's moves turned around.
 - A split adds one zone and removes none. Its id is one that the map has never had, even before it
-  was saved and loaded. A merge removes the absorbed zone, adds none, and keeps all those that it
-  doesn't name.
+  was saved and loaded, or before an undo. A merge removes the absorbed zone, adds none, and keeps
+  all those that it doesn't name.
 - A drag keeps every zone. It moves the borders' ends that were at the corner to the place that it
   returns, and no other end. That this is the right place is only tested.
 - A handover to a new zone gives it the next id, and no other handover uses one. Each gift's area is
@@ -158,25 +179,27 @@ that each region that's traced has its own zone, but not that a traced region is
 - that the city has the outline that was given, and that a bad one is refused for the right reason
 - `outline`, and so that a zone's area and its points are those inside the corners that it lists
 - the order of what `zones`, `neighbors` and `restaurants_in` list
+- that an undo's moves are still the edit's turned around when later edits were undone first
 - that a saved map loads, with the same outline and borders
 
 Beside the examples, the tests make random splits, merges, drags, slides and handovers, with lines
 of up to dozens of bends, and in cities of random shapes. A plain model, which shares no geometry
 with the library, says what shapes each should leave or why it should be refused, and which one zone
-each point of a grid is in. They also load arbitrary borders. From Rust, they redraw a large city,
-time a handover there against a split, time each kind of edit along streets with 12,000 bends, and
-compare every pair of the fractions that random maps and sums return.
+each point of a grid is in. Random undos are compared with what a caller saw before each edit. The
+tests also load arbitrary borders. From Rust, they redraw a large city, time a handover and an undo
+there against a split, time each kind of edit along streets with 12,000 bends, and compare every
+pair of the fractions that random maps and sums return.
 
 ## Where things are
 
 | Path | What it has |
 |-|-|
-| zones.stet | The calls, and the restaurants |
+| zones.stet | The calls, the restaurants and the edits to undo |
 | src/split.stet, merge.stet, drag.stet, handover.stet | The edits, each of which proposes new borders |
 | src/shape.stet, overlay.stet, straighten.stet, gifts.stet | A handover's shape, where it meets the map, the corners that it removes and the areas that it reports |
 | src/layout.stet | Zones, and the checks that proposed borders have to pass |
 | src/sweep.stet, stretches.stet, grounds.stet | The proved checks of the zones that were traced, and of the ground that was handed over |
 | src/fraction.stet, expansion.stet | The fractions that a caller gets, and their sort keys |
 | src/drawing.stet, city.stet, segment.stet and the rest | Exact geometry, saving and refusals |
-| src/proofs/ | Why borders are apart, each point has one zone, edits leave the others alone, the areas add up and fractions are in order |
+| src/proofs/ | Why borders are apart, each point has one zone, edits leave the others alone, an undo takes one back, the areas add up and fractions are in order |
 | tests/, hosts/rust/ | Tests of whole maps, the model, and the Rust caller, whose tests test/hosts.sh runs |
