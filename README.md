@@ -125,20 +125,22 @@ takes about 60 ms.
 - An edit or an undo reports exactly the restaurants whose `zone_at` changed, with their old and new
   zones.
 - An edit or an undo that's refused changes nothing, and none changes the city's outline.
-- Each accepted edit remembers the zones from just before it, and forgets the oldest only if that
-  would make more than 20. A new or loaded map remembers none, and `set_restaurants` loses none.
-- An undo goes back to exactly the latest zones that are remembered, so every point is in the zone
-  that it was in then, and it keeps the earlier ones. It's refused just when there are none.
+- The map remembers up to 20 accepted edits, and forgets the oldest only to make room. A new or
+  loaded map remembers none, and `set_restaurants` loses none.
+- An undo puts the zones back exactly as they were before the latest edit that's remembered, so every
+  point is in the zone that it was in then. The earlier edits can still be undone, and an undo is
+  refused just when none is left.
 - An undo right after an edit returns that edit's moves turned around.
-- A split adds one zone and removes none. Its id is one that the map has never had, even before it
-  was saved and loaded, or before an undo. A merge removes the absorbed zone, adds none, and keeps
+- A split adds one zone and removes none. A merge removes the absorbed zone, adds none, and keeps
   all those that it doesn't name.
+- A new zone gets the next id, which the map has never used, even for a zone that was undone. A
+  loaded map knows only the ids used before it was saved, so **going back to an older save gives out
+  the later ids again.**
 - A drag keeps every zone. It moves the borders' ends that were at the corner to the place that it
   returns, and no other end. That this is the right place is only tested.
-- A handover to a new zone gives it the next id, and no other handover uses one. Each gift's area is
-  exactly what its zone lost, and the gifts are oldest first, with no zone twice and none from the
-  receiver.
-- On every map, each zone's `area` added together is exactly `city_area`.
+- In a handover, each gift's area is exactly what its zone lost. The gifts are oldest first, with no
+  zone twice and none from the receiver.
+- The zones' areas add up to exactly `city_area`.
 - `neighbors` lists just the zones that share a border with the one that's given, and
   `restaurants_in` lists just the restaurants whose `zone_at` is that zone.
 - `set_restaurants` refuses a list just when a restaurant is outside the city, or an id is repeated.
@@ -147,8 +149,8 @@ takes about 60 ms.
 - Every fraction that a call returns is in lowest terms, and two of them are `==` just when their
   values are equal. Their sort keys, compared item by item, are in the order of their values.
 
-Some of those hold because an edit or a load that would break them is refused. None of them says
-that a sound split, drag or handover is allowed.
+Some of those, such as the first, hold because each edit and load is checked, and is refused if it
+would break them. It isn't proved that a split, drag or handover is accepted when it should be.
 
 **Checked on every call, by checks that are proved to be enough.** The code that traces the zones
 from the borders isn't proved, and nor is the code that finds a handover's borders. If either went
@@ -165,19 +167,23 @@ wrong, the call would panic or be refused, and would never leave a map that brea
 - A handover's gifts add up to what the receiver gained. The zones afterward are the receiver, and
   all the old ones but those whose gifts say that they were removed.
 
+It isn't proved that no call panics. If an edit did, Rust would get an `Error::Call`, and the map
+would be closed, so all that wasn't saved would be lost.
+
 **Checked on every edit and load, by code that's only tested:** no zone is in two pieces. It's proved
 that each region that's traced has its own zone, but not that a traced region is all in one piece.
 
 **Only tested:**
+- that values pass unchanged between Rust and the library
 - that Rust orders fractions by their sort keys, and corners by x and then by y
 - that a cut follows its line, with the new zone on its right, and that a merge leaves no stray corner
-- where a dragged corner lands, and which stretches of the outline each zone has after a drag
+- where a dragged corner lands, and which ground each zone has after a drag
 - which zone a point on the city's outline is in after a handover, and which corners it leaves
 - that a handover has a gift from just the zones that lost ground
 - that a split, a drag or a handover is refused only when it should be, and that a refusal gives the
   right reason and the right pieces
 - that the city has the outline that was given, and that a bad one is refused for the right reason
-- `outline`, and so that a zone's area and its points are those inside the corners that it lists
+- that `outline` lists the right corners, and so that what you draw matches `area` and `zone_at`
 - the order of what `zones`, `neighbors` and `restaurants_in` list
 - that an undo's moves are still the edit's turned around when later edits were undone first
 - that a saved map loads, with the same outline and borders
