@@ -2,7 +2,16 @@ import ../zones { Move, ZoneMap }
 import ../src/fraction { Fraction }
 import ../src/position { Corner }
 import ../src/refusal { ZoneId }
-import ./helpers { cut, move, point, points, pull, quartered_city, shape, square_city }
+import ./helpers {
+  areas, cut, large_square, move, point, points, pull, quartered_city, shape, square_city,
+}
+
+// Zone 2 is a small notch in the south side.
+fn notched_square() -> ZoneMap {
+  var map = large_square()
+  _ = cut(edit map, 1, [(40, 0), (45, 10), (50, 0)])
+  map
+}
 
 test "a drag reshapes every zone at the corner, and reports each restaurant that it moves" {
   var map = quartered_city([(1, 1), (7, 7), (7, 5), (5, 7), (11, 11), (9, 9)])
@@ -93,6 +102,39 @@ test "an island that touches the outline can't slide past another border's end" 
   _ = cut(edit map, 1, [(12, 10), (0, 10)])
   expect pull(edit map, (10, 0), (2, 0)) fails :borders_cross
   expect pull(edit map, (10, 0), (8, 0)).is_empty()
+}
+
+test "a border's end can't slide past its other end" {
+  var map = notched_square()
+  expect pull(edit map, (40, 0), (51, 0)) fails :borders_cross
+  expect pull(edit map, (40, 0), (100, 50)) fails :borders_cross
+  expect areas(map) == "9950 50"
+  expect pull(edit map, (40, 0), (49, 0)) == [move(2, 2, 1)] and areas(map) == "9995 5"
+}
+
+test "an island's tip can't slide past both ends of a border" {
+  var map = notched_square()
+  _ = cut(edit map, 1, [(20, 0), (30, 60), (70, 60), (20, 0)])
+  expect pull(edit map, (20, 0), (80, 0)) fails :borders_cross
+}
+
+test "an end slides halfway around the city, and no farther in one drag" {
+  var map = notched_square()
+  expect pull(edit map, (40, 0), (61, 100)) fails :borders_cross
+  expect pull(edit map, (40, 0), (60, 100)) == [move(1, 1, 2)] and areas(map) == "4800 5200"
+
+  map = notched_square()
+  _ = pull(edit map, (40, 0), (0, 50))
+  _ = pull(edit map, (0, 50), (61, 100))
+  expect areas(map) == "4755 5245"
+}
+
+test "a slanting stretch measures its east-west distance plus its north-south distance" {
+  var map = ZoneMap(points([(0, 0), (100, 0), (100, 100)]), [])
+  _ = cut(edit map, 1, [(10, 0), (15, 5), (20, 0)])
+  expect pull(edit map, (10, 0), (99, 99)) fails :borders_cross
+  _ = pull(edit map, (10, 0), (90, 90))
+  expect areas(map) == "4500 500"
 }
 
 test "a border can't be laid along the outline or across a bay" {
