@@ -240,4 +240,11 @@ pub fn twice_area(sides: [Side]) -> Integer {
   total
 }
 
+// Adds up the distances that the sides go east or west, and north or south.
+pub fn length_of(sides: [Side]) -> Integer {
+  var total = Integer.from_int(0)
+  for (from, to) in sides { total = total.add(from.x.sub(to.x).abs()).add(from.y.sub(to.y).abs()) }
+  total
+}
+
 fn quotient(a: Integer, b: Integer) -> Integer { a.div_rem_floor(b)?.quotient else panic("b is 0") }

@@ -7,7 +7,7 @@ import ../src/layout { Outline }
 import ../src/position { Corner, Point }
 import ../src/refusal { Refusal }
 import ./model {
-  Model, Place, Shape, Side, divided, dot, is_on, middle, reversed, runs_into, shapes,
+  Model, Place, Shape, Side, divided, dot, is_on, length_of, middle, reversed, runs_into, shapes,
 }
 
 pub data WantedSplit {
@@ -96,6 +96,7 @@ pub fn wanted_drag(city: [Point], outlines: [Outline], corner: Corner, to: Point
   target = if slides { model.place_of(nearest) } else { model.place(to) }
   if target != from and ends.has(target) { fail :borders_cross }
   if not slides and model.city.locate(target) != :inside { fail :borders_cross }
+  if slides and target != from and not can_slide(model, ends, from, target) { fail :borders_cross }
 
   dragged = model.zones.map(zone => {
     rings = zone.rings.map(ring => {
@@ -107,6 +108,18 @@ pub fn wanted_drag(city: [Point], outlines: [Outline], corner: Corner, to: Point
 
   if not Model.of(city, dragged).is_sound() { fail :borders_cross }
   WantedDrag { shapes: shapes(dragged), corner: model.corner(target) }
+}
+
+// An end goes the shorter way, or either way in a tie, and can't pass a border's end.
+fn can_slide(model: Model, ends: [Place], from: Place, to: Place) -> Bool {
+  ways = [(from, to), (to, from)].map(((start, stop)) => {
+    places = [start] + corners_between(model, start, stop) + [stop]
+    List.filled_by(places.size - 1, at => (places[at], places[at + 1]))
+  })
+
+  ways
+    .filter(way => ways.all(other => length_of(way).compare(length_of(other)) <= 0))
+    .any(way => ends.all(end => end == from or not way.any(side => is_on(side, end))))
 }
 
 // Moves one of the borders' ends. Where the ring followed the outline from one end to another, it

@@ -10,7 +10,7 @@ import ../src/layout { Outline }
 import ../src/position { Corner, Point }
 import ../src/refusal { RestaurantId, ZoneId }
 import ./helpers { point, points, ratio, restaurants }
-import ./model { Model, Shape, shapes, side_of }
+import ./model { Model, Shape, divided, length_of, shapes, side_of }
 import ./model_edits { wanted_drag, wanted_merge, wanted_split }
 import ./model_handover { WantedZone, wanted_handover }
 
@@ -567,5 +567,33 @@ test "a straight line splits a convex zone whenever it has corners on both sides
     cut = (pieces.place(line[0]), pieces.place(line[1]))
     expect pieces.zones[0].rings[0].all(corner => side_of(cut, corner) >= 0)
     expect pieces.zones[1].rings[0].all(corner => side_of(cut, corner) <= 0)
+  }
+}
+
+// Returns true if no more than half of the city's outline is in a different zone.
+fn keeps_half_the_outline(city: [Point], before: [Outline], after: [Outline]) -> Bool {
+  model = Model.of(city, before + after)
+  stops = model.zones.flat_map(zone => zone.rings.join([]))
+  stretches = model.zones.map(zone => {
+    zone.sides.filter(side => model.is_along_outline(side)).flat_map(side => divided(side, stops))
+  })
+
+  lost = List.filled_by(before.size, at => {
+    stretches[at].filter(side => not stretches[before.size + at].has(side))
+  })
+
+  length_of(lost.join([])).mul_int(2).compare(length_of(model.city.sides)) <= 0
+}
+
+test "no slide hands over more than half of the city's outline" (seed: u64) {
+  set_time_limit(120s)
+  var trial = Trial.in_any_city(seed)
+  for _ in 0..4 {
+    trial.attempt(:split)
+    for _ in 0..10 {
+      before = outlines(trial.map)
+      _ = trial.map.drag(trial.any_end(), trial.any_point()) catch _ { continue }
+      expect keeps_half_the_outline(trial.city, before, outlines(trial.map))
+    }
   }
 }
