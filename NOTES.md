@@ -37,6 +37,7 @@
     receiver gained.
 12. After an undo, every point is in the zone that it was in just before the edit that was taken
     back.
+13. A border's end never gets past another's, and never goes the longer way around the city.
 
 ## Other rules
 - An outline may run in either direction, and may repeat a corner in a row or at both ends. It needs
@@ -67,11 +68,9 @@
   the youngest. The pieces have the corners that they would have had on the map.
 - An island that touches its surrounding zone's edge at one corner isn't listed as a hole. That
   zone's outer ring goes around it, and has the corner twice.
-- A drag is judged by where the corner ends up, and not by its path. It can't drop a corner on
-  another corner or a border, drop an inner corner on the outline, carry a border over an island or
-  turn an island inside out.
-- One border's end can't slide past another's, even if it's an island's tip. If it would pass all of
-  the others, it's taken to have gone the other way around the city.
+- Apart from an end's way along the outline, a drag is judged by where the corner ends up, and not
+  by its path. It can't drop a corner on another corner or a border, drop an inner corner on the
+  outline, carry a border over an island or turn an island inside out.
 - If two places on the outline are equally near, a border's end slides to the one that comes first,
   going counterclockwise from the first corner that was given.
 - A save has no restaurants in it, and no edits to undo.

@@ -56,6 +56,12 @@ fn main() -> Result<(), Box<dyn std::error::Error>> {
 
 An edit that would make borders cross or leave a zone in two pieces returns a `Refusal` that says why.
 
+**A slide** takes a border's end, or the tip of an island that touches the outline, the shorter way
+along the outline. Each stretch measures its east-west distance plus its north-south distance. If
+that way passes any border's end, the drag is refused with `BordersCross`. If the two ways are
+equally long, one clear way is enough. So a slide of more than halfway around the city takes more
+than one drag.
+
 **A handover's shape** is a ring of `Corner`s, under the same rules as a city's outline. Each is
 made by `Corner::at(point)`, or is one that the map has now, from `outline`. The shape may run along
 borders, pass through corners and reach beyond the city. You get back the receiver's id, the moves,
@@ -178,6 +184,7 @@ that each region that's traced has its own zone, but not that a traced region is
 - that Rust orders fractions by their sort keys, and corners by x and then by y
 - that a cut follows its line, with the new zone on its right, and that a merge leaves no stray corner
 - where a dragged corner lands, and which ground each zone has after a drag
+- that a slide goes the shorter way, and passes no border's end
 - which zone a point on the city's outline is in after a handover, and which corners it leaves
 - that a handover has a gift from just the zones that lost ground
 - that a split, a drag or a handover is refused only when it should be, and that a refusal gives the

@@ -164,7 +164,8 @@ export fn ZoneMap.merge(edit self, kept: ZoneId, absorbed: ZoneId) -> List<Move>
 }
 
 // Moves a corner, and with it the end of every border that meets there. A corner on the city's
-// outline stays on it, and goes to the place there that's nearest to the point.
+// outline stays on it, and goes to the place there that's nearest to the point. It takes the
+// shorter way along the outline, and the drag is refused if that passes any border's end.
 export fn ZoneMap.drag(edit self, corner: Corner, to: Point) -> Drag fails Refusal {
   claim if succeeds {
     is_exact_report(result.moves, old self, self) and remembers(self, old self)

@@ -1,9 +1,11 @@
 // Drags a corner, along with the borders that end there.
 
-import ./drawing { outside }
+import ./city { City }
 import ./layout { Border, Layout }
 import ./position { Point, Position, order_of }
+import ./ratio { Ratio }
 import ./refusal { Refusal, ZoneId }
+import ./segment { Segment }
 
 // Returns the new layout, and the place where the corner ends up.
 pub fn drag(layout: Layout, corner: Position, to: Point) -> (Layout, Position) fails Refusal {
@@ -34,6 +36,9 @@ pub fn drag(layout: Layout, corner: Position, to: Point) -> (Layout, Position) f
 
   if not slides and city.is_on_outline(place) { fail :borders_cross }
 
+  // An end that got past another could still leave a sound layout.
+  if slides and not can_slide(city, borders, corner, place) { fail :borders_cross }
+
   for done, edit border in borders {
     invariant every at, each in borders {
       if at < done {
@@ -53,25 +58,32 @@ pub fn drag(layout: Layout, corner: Position, to: Point) -> (Layout, Position) f
   (before, after) = if slides { (corner, place) } else { (city.sides[0].from, city.sides[0].from) }
   if dragged.zone_at(after) != layout.zone_at(before) { fail :borders_cross }
 
-  // An island that touches the outline has one zone on both sides, so it could also get past
-  // another border's end and leave a sound layout.
-  if slides and next_end(dragged, place) != next_end(layout, corner) { fail :borders_cross }
-
   (dragged, place)
 }
 
-// Returns the next place counterclockwise along the outline where a border ends, if there's
-// another.
-fn next_end(layout: Layout, end: Position) -> Position? {
-  ends = Set.of(layout.borders().flat_map(border => [border.segment.from, border.segment.to]))
-  pieces = layout.drawing.edges.filter(edge => edge.right == outside)
-  start = pieces.find_where(piece => piece.segment.from == end) else panic("an end divides a side")
-  for step in 1..pieces.size {
-    place = pieces[(start + step) % pieces.size].segment.from
-    if ends.has(place) { return copy place }
-  }
+// Returns true if the shorter way along the outline passes no border's end. If the two ways are
+// equally long, either will do.
+fn can_slide(city: City, borders: [Border], from: Position, to: Position) -> Bool {
+  ends = Set.of(borders.flat_map(border => [border.segment.from, border.segment.to]))
+  pieces = city.sides_divided_at(ends.keys() + [to])
+  start = pieces.find_where(piece => piece.from == from) else panic("it's on the outline")
+  around = pieces[start..] + pieces[..start]
+  stop = around.find_where(piece => piece.from == to) else panic("it's on the outline")
+  (ahead, behind) = (around[..stop], around[stop..])
 
-  none
+  order = length_of(ahead).compare(length_of(behind))
+  (order <= 0 and is_clear(ahead, ends)) or (order >= 0 and is_clear(behind, ends))
+}
+
+// Returns true if none of the ends is where one piece of the way meets the next.
+fn is_clear(way: [Frozen<Segment>], ends: Set<Position>) -> Bool {
+  way.is_empty() or not way[1..].any(piece => ends.has(piece.from))
+}
+
+fn length_of(way: [Frozen<Segment>]) -> Ratio {
+  var length = Ratio.whole(0)
+  for piece in way { length = length.plus(piece.grid_length()) }
+  length
 }
 
 // The borders are between the same zones as before. Each end that was at the corner is now at the

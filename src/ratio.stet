@@ -32,7 +32,7 @@ pub fn Ratio.plus(self, other: Ratio) -> Ratio {
   claim result.is_sum_of(self, other)
 
   if @denominator == other.denominator {
-    return Ratio { numerator: @numerator.add(other.numerator), denominator: @denominator }
+    return Ratio { numerator: @numerator.add(other.numerator), denominator: copy @denominator }
   }
 
   shared = common_factor(@denominator, other.denominator)

@@ -34,7 +34,8 @@ pub BadInput is Shown {
 // Why a question or an edit was refused. The map is then as it was.
 pub type Refusal =
   | no_such_zone(ZoneId)
-  // Borders would cross, overlap or touch, or one would leave the city or jump over a zone.
+  // Borders would cross, overlap or touch, or one would leave the city, jump over a zone or slide
+  // past a border's end.
   | borders_cross
   // A zone would be in more than one piece. Parts that only meet at a corner are separate pieces.
   | zone_in_pieces

@@ -63,6 +63,11 @@ pub fn Segment.turn_to(self, other: Segment) -> Int { @a.mul(other.b).compare(@b
 // Due north counts as east, and due south doesn't.
 pub fn Segment.heads_east(self) -> Bool { @from.compare(@to) < 0 }
 
+// Returns the east-west distance between the ends, plus the north-south distance.
+pub fn Segment.grid_length(self) -> Ratio {
+  Ratio { numerator: @b.abs().add(@a.abs()), denominator: @from.scale.mul(@to.scale) }
+}
+
 pub fn Segment.ends_at(self, place: Position) -> Bool {
   claim result == @is_end(place)
 

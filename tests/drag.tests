@@ -96,12 +96,11 @@ test "an island that touches the outline can't slide past another border's end" 
   var map = square_city()
   _ = cut(edit map, 1, [(5, 0), (6, 1), (7, 0)])
   _ = cut(edit map, 1, [(2, 0), (4, 8), (8, 8), (2, 0)])
+  expect pull(edit map, (2, 0), (10, 0)) fails :borders_cross
 
-  // It's taken to have gone the other way around the city, until there are ends that way too.
-  expect pull(edit map, (2, 0), (10, 0)).is_empty()
   _ = cut(edit map, 1, [(12, 10), (0, 10)])
-  expect pull(edit map, (10, 0), (2, 0)) fails :borders_cross
-  expect pull(edit map, (10, 0), (8, 0)).is_empty()
+  expect pull(edit map, (2, 0), (10, 0)) fails :borders_cross
+  expect pull(edit map, (2, 0), (4, 0)).is_empty()
 }
 
 test "a border's end can't slide past its other end" {
@@ -127,6 +126,11 @@ test "an end slides halfway around the city, and no farther in one drag" {
   _ = pull(edit map, (40, 0), (0, 50))
   _ = pull(edit map, (0, 50), (61, 100))
   expect areas(map) == "4755 5245"
+
+  // The other end goes the other way around.
+  map = notched_square()
+  expect pull(edit map, (50, 0), (49, 100)) fails :borders_cross
+  expect pull(edit map, (50, 0), (50, 100)) == [move(3, 1, 2)]
 }
 
 test "a slanting stretch measures its east-west distance plus its north-south distance" {

@@ -243,7 +243,10 @@ pub fn twice_area(sides: [Side]) -> Integer {
 // Adds up the distances that the sides go east or west, and north or south.
 pub fn length_of(sides: [Side]) -> Integer {
   var total = Integer.from_int(0)
-  for (from, to) in sides { total = total.add(from.x.sub(to.x).abs()).add(from.y.sub(to.y).abs()) }
+  for (from, to) in sides {
+    total = total.add(from.x.sub(to.x).abs()).add(from.y.sub(to.y).abs())
+  }
+
   total
 }
 
