@@ -1,0 +1,43 @@
+//! Checks that a fraction is never printed as a different number.
+use std::fmt::Display;
+use stet_zones::*;
+
+/// Prints a value with a precision, as `{:.2}` does, or returns none if that wouldn't compile. Rust
+/// only takes the trait's method when the type's own doesn't apply.
+struct Direct<T>(T);
+
+impl<T: Display> Direct<T> {
+    fn with_precision(&self, places: usize) -> Option<String> {
+        Some(format!("{:.places$}", self.0))
+    }
+}
+
+trait DoesNotCompile {
+    fn with_precision(&self, _: usize) -> Option<String> {
+        None
+    }
+}
+
+impl<T> DoesNotCompile for Direct<T> {}
+
+/// The area of zone 2 in README.md, and the x of its east side.
+fn area_and_coordinate() -> (Fraction, Fraction) {
+    let outline = [(0, 0), (10, 0), (10, 10), (0, 7)].map(|(x, y)| Point { x, y });
+    let mut map = ZoneMap::new(&outline, &[]).unwrap();
+    map.split(ZoneId(1), &[Point { x: 5, y: 0 }, Point { x: 5, y: 10 }]).unwrap();
+    let east = map.outline(ZoneId(2)).unwrap().outer.into_iter().max().unwrap();
+    (map.area(ZoneId(2)).unwrap(), east.x)
+}
+
+#[test]
+fn a_precision_never_prints_a_different_number() {
+    let (area, x) = area_and_coordinate();
+    let printed = Direct(area).with_precision(2);
+    assert!(matches!(printed.as_deref(), None | Some("46.25" | "185/4")), "{printed:?}");
+
+    let printed = Direct(x).with_precision(1);
+    assert!(matches!(printed.as_deref(), None | Some("10.0" | "10")), "{printed:?}");
+
+    // What can be printed directly is.
+    assert_eq!(Direct(46.25).with_precision(2).unwrap(), "46.25");
+}
