@@ -3,5 +3,15 @@
 set -eu
 
 stet build --lib rust zones.stet -o dist/rust
+
+# The crate prints whatever is Shown as text, which a precision such as {:.2} cuts short. So no
+# number may be Shown, but for the two from `big`, which README.md warns of. The rest are messages.
+allowed='BadInput HandoverRefusal Integer Nat Refusal UndoRefusal'
+printable=$(sed -n 's/^impl std::fmt::Display for \(.*\) {$/\1/p' dist/rust/src/bound.rs | sort)
+if [ "$(echo $printable)" != "$allowed" ]; then
+  echo "Rust can print" $printable "directly, and should only print $allowed" >&2
+  exit 1
+fi
+
 export CARGO_TARGET_DIR=dist/target
 cargo test --offline --quiet --manifest-path hosts/rust/Cargo.toml
