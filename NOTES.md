@@ -38,6 +38,7 @@
 12. After an undo, every point is in the zone that it was in just before the edit that was taken
     back.
 13. A border's end never gets past another's, and never goes the longer way around the city.
+14. A fraction is never printed as a different number.
 
 ## Other rules
 - An outline may run in either direction, and may repeat a corner in a row or at both ends. It needs

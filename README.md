@@ -25,7 +25,7 @@ fn main() -> Result<(), Box<dyn std::error::Error>> {
 
     let split = map.split(ZoneId(1), &[point(5, 0), point(5, 10)])?;
     println!("{:?}", split.moves); // The cafe moves from zone 1 to zone 2.
-    println!("{}", map.area(split.new_zone)?); // 185/4
+    println!("{}", map.area(split.new_zone)?.text()?); // 185/4
 
     let drag = map.drag(&Corner::at(&point(5, 0))?, &point(8, 0))?;
     println!("{:?}", drag.moves); // It moves back.
@@ -34,7 +34,7 @@ fn main() -> Result<(), Box<dyn std::error::Error>> {
     let shape = block.iter().map(Corner::at).collect::<Result<Vec<_>, _>>()?;
     let handover = map.hand_over(&Receiver::Existing(split.new_zone), &shape, None)?;
     println!("{:?}", handover.moves); // It moves to zone 2 again.
-    println!("{}", handover.gifts[0].area); // Zone 1 gave 78/17.
+    println!("{}", handover.gifts[0].area.text()?); // Zone 1 gave 78/17.
 
     println!("{:?}", map.undo()?); // The handover is taken back, so the cafe returns to zone 1.
     Ok(())
@@ -89,6 +89,16 @@ current list that change zones, in that list's order.
 cut can meet a border between whole numbers, so corners and areas come back as exact `Fraction`s. Use
 `to_float()` to draw them, and pass a `Corner` back as it is to drag it. Rust's `<`, `min`, `max`,
 `sort`, `==` and hashing follow a fraction's exact value, and order corners by x and then by y.
+
+**To print a fraction,** ask for its text. Printing one directly with `{}` doesn't compile.
+
+```rust
+println!("{}", area.text()?); // 185/4, which is exact
+println!("{}", area.to_fixed(2)?); // 46.25, rounded to two places, with a tie to the even digit
+```
+
+**Never give a precision such as `{:.2}` to those texts, or to a `numerator` or a `denominator`.**
+Rust would keep only the first two characters, and print 185 as `18`.
 
 You can read a fraction's `numerator` and `denominator`, and make it again from them:
 
@@ -181,6 +191,7 @@ that each region that's traced has its own zone, but not that a traced region is
 
 **Only tested:**
 - that values pass unchanged between Rust and the library
+- that `text` and `to_fixed` give the right digits, and that Rust can't print a fraction directly
 - that Rust orders fractions by their sort keys, and corners by x and then by y
 - that a cut follows its line, with the new zone on its right, and that a merge leaves no stray corner
 - where a dragged corner lands, and which ground each zone has after a drag

@@ -6,7 +6,7 @@ pub fn points(pairs: [(i32, i32)]) -> List<Point> { pairs.map(((x, y)) => Point 
 test "an outline may run either way, and repeat a corner in a row" {
   city = City(points([(0, 0), (0, 3), (0, 3), (5, 0), (0, 0)]))
   expect city.corners == points([(0, 0), (5, 0), (0, 3)])
-  expect "{Fraction.of_ratio(city.area())}" == "15/2"
+  expect Fraction.of_ratio(city.area()).text() == "15/2"
 }
 
 test "an outline needs three corners" {
@@ -30,7 +30,7 @@ test "the largest city's area is exact" {
   low = i32.min_value()
   high = i32.max_value()
   city = City(points([(low, low), (high, low), (high, high), (low, high)]))
-  expect "{Fraction.of_ratio(city.area())}" == "18446744065119617025"
+  expect Fraction.of_ratio(city.area()).text() == "18446744065119617025"
 }
 
 test "the outline is divided only at places that are on it" {

@@ -13,7 +13,7 @@ fn square(low: i32, high: i32) -> List<Frozen<Segment>> {
 fn draw(segments: [Frozen<Segment>]) -> Drawing { Drawing.of(segments) else panic("a clash") }
 
 fn Drawing.area_at(self, x: i32, y: i32) -> Text {
-  "{Fraction.of_ratio(@area(@face_at(at(x, y))))}"
+  Fraction.of_ratio(@area(@face_at(at(x, y)))).text()
 }
 
 test "a diagonal divides a square, and belongs to the face east of it" {

@@ -7,19 +7,15 @@ import ./expansion { Expansion, expand, scaling, whole_key }
 import ./ratio { Ratio, exact_quotient }
 
 // An exact number, in lowest terms. `==`, `<` and hashing all follow its value. Make one with
-// `new`, and don't set its fields, since they have to agree.
+// `new`, and don't set its fields, since they have to agree. Print it with `text` or `to_fixed`. It
+// has no Display, which a precision such as `{:.2}` would cut short. Its numerator and denominator
+// do have that fault, so print those with no precision.
 pub data Fraction {
   // What Rust orders fractions by, since it's the first field. The library never reads it.
   sort_key: List<Int>,
   numerator: Integer,
   denominator: Integer,
 } where denominator.sign() > 0
-
-pub Fraction is Shown {
-  fn text(self) -> Text {
-    if @denominator.to_int() == 1 { "{@numerator}" } else { "{@numerator}/{@denominator}" }
-  }
-}
 
 // Returns the numerator over the denominator, in lowest terms.
 export fn Fraction.new(numerator: Integer, denominator: Integer) -> Fraction {
@@ -66,7 +62,23 @@ export fn Fraction.compare(self, other: Fraction) -> Int {
   @numerator.mul(other.denominator).compare(other.numerator.mul(@denominator))
 }
 
-// Returns the nearest float, for display.
+// Returns the exact value, as in "185/4", or "10" for a whole number.
+export fn Fraction.text(self) -> Text {
+  if @denominator.to_int() == 1 { "{@numerator}" } else { "{@numerator}/{@denominator}" }
+}
+
+// Returns the nearest number with this many decimal places, as in "46.25". A tie goes to the even
+// digit.
+export fn Fraction.to_fixed(self, places: u8) -> Text {
+  scaled = @numerator.mul(Integer.from_int(10).pow(places))
+  rounded = scaled.div_rounded(@denominator, :half_even) else panic("a denominator is positive")
+  sign = if rounded.sign() < 0 { "-" } else { "" }
+  digits = rounded.abs().decimal().pad_start(Int(places) + 1, '0')
+  point = digits.size - places
+  if places == 0 { sign + digits } else { "{sign}{digits[..point]}.{digits[point..]}" }
+}
+
+// Returns the nearest float, for drawing.
 export fn Fraction.to_float(self) -> F64 {
   @numerator.divide_to_float(@denominator) else F64(@numerator.sign()) * F64.infinity()
 }

@@ -20,7 +20,7 @@ fn described(seams: [Seam]) -> List<Text> {
   })
 }
 
-fn place_text(place: Position) -> Text { "{place.corner().x},{place.corner().y}" }
+fn place_text(place: Position) -> Text { "{place.corner().x.text()},{place.corner().y.text()}" }
 
 fn ground_text(ground: Ground) -> Text {
   if ground.is_in_shape { "{ground.face}*" } else { "{ground.face}" }

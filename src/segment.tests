@@ -15,7 +15,7 @@ test "a point just beside the longest segment isn't on it" {
 
 test "segments can cross between whole numbers" {
   place = segment(0, 0, 10, 3).crossing(segment(0, 1, 10, 1)) else panic("they cross")
-  expect "{place.corner().x} {place.corner().y}" == "10/3 1"
+  expect "{place.corner().x.text()} {place.corner().y.text()}" == "10/3 1"
   expect segment(0, 0, 10, 3).passes_through(place)
   expect segment(0, 0, 10, 3).crossing(segment(0, 3, 9, 3)) is none
 }

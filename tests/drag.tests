@@ -42,7 +42,7 @@ test "a border's end slides from one place with fractions to another" {
   var map = ZoneMap(points([(0, 0), (12, 0), (0, 9)]), [])
   _ = cut(edit map, 1, [(2, 0), (2, 9)])
   corners = map.outline(ZoneId(2)).outer
-  end = corners.first_where(each => "{each.y}" == "15/2") else panic("the cut ends there")
+  end = corners.first_where(each => each.y.text() == "15/2") else panic("the cut ends there")
   _ = map.drag(end, point(6, 6))
   expect shape(map, 2) == "2,0 12,0 132/25,126/25"
 }
@@ -52,7 +52,7 @@ test "a corner between whole numbers can be dragged" {
   _ = cut(edit map, 1, [(0, 0), (12, 5)])
   _ = cut(edit map, 1, [(7, -1), (7, 13)])
   corners = map.outline(ZoneId(3)).outer
-  corner = corners.first_where(each => "{each.y}" == "35/12") else panic("the cut ends there")
+  corner = corners.first_where(each => each.y.text() == "35/12") else panic("the cut ends there")
   _ = map.drag(corner, point(6, 6))
   expect shape(map, 2) == "0,0 12,0 12,5 6,6"
 }

@@ -14,7 +14,8 @@ fn zone(id: Int) -> Receiver { :existing(ZoneId(id)) }
 
 fn gifts(handover: Handover) -> List<Text> {
   handover.gifts.map(gift => {
-    "{Int(gift.zone)} gives {gift.area}" + if gift.is_removed { " and is removed" } else { "" }
+    "{Int(gift.zone)} gives {gift.area.text()}"
+      + if gift.is_removed { " and is removed" } else { "" }
   })
 }
 
@@ -34,7 +35,7 @@ fn in_pieces(map: ZoneMap, receiver: Receiver, ring: [Corner]) -> (ZoneId?, List
 }
 
 fn described(pieces: [Piece]) -> List<Text> {
-  pieces.map(piece => "{piece.area}: {outline_text(piece.outline)}").sorted()
+  pieces.map(piece => "{piece.area.text()}: {outline_text(piece.outline)}").sorted()
 }
 
 test "a zone takes ground from two others, whichever way the shape runs" {

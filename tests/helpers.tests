@@ -69,7 +69,7 @@ pub fn move(restaurant: Int, from: Int, to: Int) -> Move {
   Move { restaurant: RestaurantId(restaurant), from: ZoneId(from), to: ZoneId(to) }
 }
 
-pub fn areas(map: ZoneMap) -> Text { map.zones().map(each => "{map.area(each)}").join(" ") }
+pub fn areas(map: ZoneMap) -> Text { map.zones().map(each => map.area(each).text()).join(" ") }
 
 pub fn shape(map: ZoneMap, zone: Int) -> Text { outline_text(map.outline(ZoneId(zone))) }
 
@@ -80,5 +80,5 @@ pub fn outline_text(outline: Outline) -> Text {
 
 fn ring_text(ring: [Corner]) -> Text {
   first = ring.find_min_by(corner => (corner.x.to_float(), corner.y.to_float())) else panic("empty")
-  (ring[first..] + ring[..first]).map(corner => "{corner.x},{corner.y}").join(" ")
+  (ring[first..] + ring[..first]).map(corner => "{corner.x.text()},{corner.y.text()}").join(" ")
 }

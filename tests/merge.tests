@@ -44,7 +44,7 @@ test "a zone may wrap around another that touches the outline at one place" {
   var map = square_city()
   _ = cut(edit map, 1, [(6, 0), (4, 4), (8, 4), (6, 0)])
   expect shape(map, 1) == "0,0 6,0 4,4 8,4 6,0 12,0 12,12 0,12"
-  expect "{map.area(ZoneId(1))}" == "136"
+  expect map.area(ZoneId(1)).text() == "136"
 }
 
 test "a straight border keeps its corner where it touches the outline" {

@@ -6,7 +6,7 @@ test "a new map has one zone, which is the whole city" {
   map = ZoneMap(points([(0, 0), (0, 3), (5, 0)]), restaurants(points([(1, 1), (5, 0)])))
   expect map.zones() == [ZoneId(1)]
   expect shape(map, 1) == "0,0 5,0 0,3"
-  expect "{map.area(ZoneId(1))}" == "15/2" and map.area(ZoneId(1)) == map.city_area()
+  expect map.area(ZoneId(1)).text() == "15/2" and map.area(ZoneId(1)) == map.city_area()
   expect map.restaurants_in(ZoneId(1)) == [RestaurantId(0), RestaurantId(1)]
 }
 

@@ -41,7 +41,7 @@ test "a cut follows every one of a thousand bends" {
   // This stops two legs short of the outline.
   expect map.split(ZoneId(1), stairs[..999]) fails :line_does_not_divide
   _ = map.split(ZoneId(1), stairs)
-  corners = stairs[..1001].map(each => "{each.x},{each.y}")
+  corners = stairs[..1001].map(each => "{each.x.text()},{each.y.text()}")
   expect shape(map, 1) == (corners + ["0,501"]).join(" ")
   expect shape(map, 2) == (["0,0 501,0 501,501"] + corners.reversed()).join(" ")
 }
@@ -50,7 +50,7 @@ test "a closed line cuts out an island, and a line across it cuts the zone aroun
   var map = square_city([(5, 5)])
   expect cut(edit map, 1, [(4, 4), (4, 8), (8, 8), (8, 4), (4, 4)]) == [move(0, 1, 2)]
   expect shape(map, 1) == "0,0 12,0 12,12 0,12 | 4,4 4,8 8,8 8,4"
-  expect "{map.area(ZoneId(1))}" == "128"
+  expect map.area(ZoneId(1)).text() == "128"
 
   expect cut(edit map, 1, [(6, 0), (6, 6)]) fails :line_does_not_divide
   expect cut(edit map, 1, [(6, 0), (6, 12)]).is_empty()

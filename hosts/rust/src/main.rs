@@ -18,14 +18,15 @@ fn report(edit: &str, moves: &[Move]) {
 }
 
 fn describe(map: &ZoneMap) -> Result<(), Box<dyn Error>> {
-    println!("The city's area is {}", map.city_area()?);
+    println!("The city's area is {}", map.city_area()?.text()?);
     for zone in map.zones()? {
         let neighbors: Vec<_> = map.neighbors(zone)?.iter().map(|other| other.0).collect();
-        println!("  Zone {} has area {} and neighbors {neighbors:?}", zone.0, map.area(zone)?);
+        let area = map.area(zone)?.text()?;
+        println!("  Zone {} has area {area} and neighbors {neighbors:?}", zone.0);
 
         print!("   ");
         for Corner { x, y } in map.outline(zone)?.outer {
-            print!(" ({:.1}, {:.1})", x.to_float()?, y.to_float()?);
+            print!(" ({}, {})", x.to_fixed(1)?, y.to_fixed(1)?);
         }
         println!();
     }
@@ -64,7 +65,7 @@ fn main() -> Result<(), Box<dyn Error>> {
     let handover = map.hand_over(&Receiver::NewZone, &shape, None)?;
     report("Hand some blocks to a new zone", &handover.moves);
     for gift in &handover.gifts {
-        println!("  Zone {} gives an area of {:.1}", gift.zone.0, gift.area.to_float()?);
+        println!("  Zone {} gives an area of {}", gift.zone.0, gift.area.to_fixed(1)?);
     }
 
     let stored = map.save()?;

@@ -43,10 +43,10 @@ fn a_split_has_exact_corners_and_areas() {
     assert_eq!(split, Split { new_zone: ZoneId(2), moves: vec![moved] });
 
     let corners = map.outline(ZoneId(1)).unwrap().outer;
-    assert!(corners.iter().any(|corner| corner.x.to_string() == "1550/97"));
+    assert!(corners.iter().any(|corner| corner.x.text().unwrap() == "1550/97"));
 
     let (north, south) = (map.area(ZoneId(1)).unwrap(), map.area(ZoneId(2)).unwrap());
-    assert_eq!(north.to_string(), "110450/97");
+    assert_eq!(north.text().unwrap(), "110450/97");
     assert_eq!(north.plus(&south).unwrap(), map.city_area().unwrap());
 }
 
@@ -99,7 +99,7 @@ fn a_refused_handover_shows_the_tip_that_it_would_cut_off() {
 
     let Failed(HandoverRefusal::ZoneInPieces(ZoneId(1), pieces)) = refused else { panic!() };
     let tip = pieces.iter().min_by_key(|piece| &piece.area).unwrap();
-    assert_eq!(tip.area.to_string(), "110450/97");
+    assert_eq!(tip.area.text().unwrap(), "110450/97");
     assert!(tip.outline.outer.contains(&corners(&[(31, 97)])[0]));
 }
 

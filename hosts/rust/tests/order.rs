@@ -25,6 +25,10 @@ fn corners(map: &ZoneMap, zone: i64) -> Vec<Corner> {
     map.outline(ZoneId(zone)).unwrap().outer
 }
 
+fn text(number: &Fraction) -> String {
+    number.text().unwrap()
+}
+
 /// The map in README.md.
 fn example() -> ZoneMap {
     let mut map = city(&[(0, 0), (10, 0), (10, 10), (0, 7)]);
@@ -36,7 +40,7 @@ fn example() -> ZoneMap {
 fn a_zone_is_smaller_than_its_city() {
     let map = example();
     let (zone, city) = (area(&map, 2), map.city_area().unwrap());
-    assert_eq!(format!("{zone} {city}"), "185/4 85");
+    assert_eq!([&zone, &city].map(text), ["185/4", "85"]);
     assert!(zone < city);
 }
 
@@ -47,7 +51,7 @@ fn zones_sort_by_area() {
     let mut zones = [1, 2, 3];
     zones.sort_by_key(|&zone| area(&map, zone));
     assert_eq!(zones, [3, 1, 2]);
-    assert_eq!(zones.map(|zone| area(&map, zone).to_string()), ["25/4", "155/4", "40"]);
+    assert_eq!(zones.map(|zone| text(&area(&map, zone))), ["25/4", "155/4", "40"]);
 }
 
 #[test]
@@ -56,7 +60,7 @@ fn corners_sort_by_x_and_then_by_y() {
     cut(&mut map, 1, &[(-4, -11), (-1, 11)]);
     let mut sorted = corners(&map, 1);
     sorted.sort();
-    let texts: Vec<_> = sorted.iter().map(|Corner { x, y }| format!("{x},{y}")).collect();
+    let texts: Vec<_> = sorted.iter().map(|Corner { x, y }| [x, y].map(text).join(",")).collect();
     assert_eq!(texts, ["-10,-10", "-10,10", "-85/22,-10", "-25/22,10"]);
 }
 
@@ -67,7 +71,7 @@ fn corners_that_floats_cannot_tell_apart_are_in_order() {
     cut(&mut map, 1, &[(1, 0), (1, N + 1)]);
     cut(&mut map, 2, &[(2, 0), (2, N + 1)]);
     let top = corners(&map, 2).into_iter().map(|corner| corner.y).max().unwrap();
-    assert_eq!(top.to_string(), "2000000000000000001/1000000000");
+    assert_eq!(text(&top), "2000000000000000001/1000000000");
 }
 
 #[test]
@@ -75,7 +79,8 @@ fn huge_areas_and_their_sums_are_in_order() {
     let mut map = city(&[(LOW, LOW), (HIGH, LOW), (HIGH, HIGH), (LOW, HIGH)]);
     cut(&mut map, 1, &[(LOW, LOW + 1), (LOW + 1, LOW)]);
     let (tip, rest, city) = (area(&map, 2), area(&map, 1), map.city_area().unwrap());
-    assert_eq!(format!("{tip} {rest} {city}"), "1/2 36893488130239234049/2 18446744065119617025");
+    let texts = [&tip, &rest, &city].map(text);
+    assert_eq!(texts, ["1/2", "36893488130239234049/2", "18446744065119617025"]);
     assert!(tip < rest && rest < city && city < city.plus(&city).unwrap());
     assert_eq!(tip.plus(&rest).unwrap(), city);
 }
@@ -101,5 +106,5 @@ fn a_corner_from_an_old_save_can_be_made_again_and_dragged() {
     assert!(all.contains(&corner));
 
     map.drag(&corner, &Point { x: 10, y: 10 }).unwrap();
-    assert_eq!(format!("{} {}", area(&map, 1), area(&map, 2)), "60 25");
+    assert_eq!([1, 2].map(|zone| text(&area(&map, zone))), ["60", "25"]);
 }

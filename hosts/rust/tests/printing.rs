@@ -41,3 +41,18 @@ fn a_precision_never_prints_a_different_number() {
     // What can be printed directly is.
     assert_eq!(Direct(46.25).with_precision(2).unwrap(), "46.25");
 }
+
+#[test]
+fn a_fraction_prints_exactly_or_to_two_places() {
+    let (area, x) = area_and_coordinate();
+    assert_eq!([&area, &x].map(|number| number.text().unwrap()), ["185/4", "10"]);
+    assert_eq!([&area, &x].map(|number| number.to_fixed(2).unwrap()), ["46.25", "10.00"]);
+}
+
+#[test]
+fn an_area_too_long_for_a_float_keeps_its_digits() {
+    let (low, high) = (i32::MIN, i32::MAX);
+    let outline = [(low, low), (high, low), (high, high)].map(|(x, y)| Point { x, y });
+    let area = ZoneMap::new(&outline, &[]).unwrap().city_area().unwrap();
+    assert_eq!(area.to_fixed(2).unwrap(), "9223372032559808512.50");
+}

@@ -80,9 +80,9 @@ fn check_pairs(fractions: &[Fraction]) {
     for (at, a) in fractions.iter().enumerate() {
         for b in &fractions[..at] {
             let order = exact_order(a, b);
-            assert_eq!((a.cmp(b), a.partial_cmp(b)), (order, Some(order)), "{a} and {b}");
-            assert_eq!(a == b, order.is_eq(), "{a} and {b}");
-            assert!(order.is_ne() || hasher.hash_one(a) == hasher.hash_one(b), "{a} and {b}");
+            assert_eq!((a.cmp(b), a.partial_cmp(b)), (order, Some(order)), "{a:?} and {b:?}");
+            assert_eq!(a == b, order.is_eq(), "{a:?} and {b:?}");
+            assert!(order.is_ne() || hasher.hash_one(a) == hasher.hash_one(b), "{a:?} and {b:?}");
         }
     }
 }
