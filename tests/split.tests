@@ -1,6 +1,6 @@
 import ../zones { ZoneMap }
 import ../src/refusal { ZoneId }
-import ./helpers { cut, move, point, points, shape, square_city }
+import ./helpers { areas, cut, large_square, move, point, points, shape, square_city }
 
 // Its two arms point north.
 fn u_shaped_city() -> ZoneMap {
@@ -55,6 +55,27 @@ test "a closed line cuts out an island, and a line across it cuts the zone aroun
   expect cut(edit map, 1, [(6, 0), (6, 6)]) fails :line_does_not_divide
   expect cut(edit map, 1, [(6, 0), (6, 12)]).is_empty()
   expect shape(map, 3) == "6,0 12,0 12,12 6,12 6,8 8,8 8,4 6,4"
+}
+
+test "a block that's circled is the new zone, whichever way the line runs" {
+  block: List<(i32, i32)> = [(40, 30), (60, 30), (60, 50), (40, 50), (40, 30)]
+  var map = large_square(), other = large_square()
+  expect cut(edit map, 1, block) == [move(3, 1, 2)] and areas(map) == "9600 400"
+  expect cut(edit other, 1, block.reversed()) == [move(3, 1, 2)] and other.save() == map.save()
+}
+
+test "the piece inside a closed line is the new zone, even if the line reaches beyond the zone" {
+  block: List<(i32, i32)> = [(30, -10), (60, -10), (60, 10), (30, 10), (30, -10)]
+  var map = large_square()
+  expect cut(edit map, 1, each(block, block.reversed())) == [move(2, 1, 2)]
+  expect areas(map) == "9700 300"
+}
+
+test "the new zone is on the right of a line that's open, or that crosses itself beyond the zone" {
+  open: List<(i32, i32)> = [(60, -10), (60, 10), (30, 10), (30, -10)]
+  var map = large_square()
+  line = each(open, open + [(70, -20), (20, -20), (60, -10)])
+  expect cut(edit map, 1, line) == [move(1, 1, 2), move(3, 1, 2)] and areas(map) == "300 9700"
 }
 
 test "an island goes with the piece that it's in" {
