@@ -8,12 +8,13 @@ import ../src/position { Corner, Point }
 import ../src/refusal { Refusal }
 import ./model {
   Model, Place, Shape, Side, divided, dot, is_on, length_of, middle, reversed, runs_into, shapes,
+  twice_area,
 }
 
 pub data WantedSplit {
   // The zone that was split has the sides of both of its pieces.
   shapes: List<Shape>,
-  // The first part of the line that's inside that zone.
+  // The first part of the line that's inside that zone, turned to have the new zone on its right.
   first_cut: (Corner, Corner),
 }
 
@@ -47,10 +48,21 @@ pub fn wanted_split(city: [Point], outlines: [Outline], zone: Int, line: [Point]
   if loops > 1 { fail :zone_in_pieces }
 
   sides[zone].extend(both_ways)
+  is_on_left = is_sound_loop(model, line) and twice_area(legs(model, line)).sign() > 0
+  (from, to) = if is_on_left { reversed(cuts[0]) } else { cuts[0] }
   WantedSplit {
     shapes: sides.map(each => model.shape(each)),
-    first_cut: (model.corner(cuts[0].0), model.corner(cuts[0].1)),
+    first_cut: (model.corner(from), model.corner(to)),
   }
+}
+
+// Returns true if the line ends where it began, and would be sound as a city's outline.
+pub fn is_sound_loop(model: Model, line: [Point]) -> Bool {
+  sides = legs(model, line)
+  line.first() == line.last()
+    and sides.size >= 3
+    and Set.of(sides.map(side => side.0)).size == sides.size
+    and not sides.any(side => sides.any(other => runs_into(side, other)))
 }
 
 // Returns the shapes of the zones that are left.

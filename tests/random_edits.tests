@@ -11,7 +11,7 @@ import ../src/position { Corner, Point }
 import ../src/refusal { RestaurantId, ZoneId }
 import ./helpers { point, points, ratio, restaurants }
 import ./model { Model, Shape, divided, length_of, shapes, side_of }
-import ./model_edits { wanted_drag, wanted_merge, wanted_split }
+import ./model_edits { is_sound_loop, wanted_drag, wanted_merge, wanted_split }
 import ./model_handover { WantedZone, wanted_handover }
 
 // The first two are convex.
@@ -138,6 +138,18 @@ fn Trial.scribble(edit self) -> List<Point> {
   }
 
   if @rng.below(3) == 0 { line + [line[0]] } else { line }
+}
+
+// Returns a box or a ring that ends where it began, and runs either way. It may cross itself.
+fn Trial.closed_line(edit self) -> List<Point> {
+  (a, b) = (@any_point(), @any_point())
+  rest: List<Point> = if @rng.below(3) == 0 {
+    [point(b.x, a.y), b, point(a.x, b.y)]
+  } else {
+    List.filled_by(2 + @rng.below(3), _ => @any_point())
+  }
+
+  [a] + rest + [a]
 }
 
 // Returns a shape around all that's on one side of a street.
@@ -427,6 +439,7 @@ type Edit =
   | split
   | split_along_scribble
   | split_along_street
+  | split_along_closed_line
   | merge
   | drag
   | slide
@@ -441,6 +454,7 @@ fn Trial.make(edit self, kind: Edit) -> List<Move> {
     :split => @split(@any_zone(), @any_line())
     :split_along_scribble => @split(@any_zone(), @scribble())
     :split_along_street => @split(@any_zone(), @street())
+    :split_along_closed_line => @split(@any_zone(), @closed_line())
     :merge => @merge()
     :reload => @reload()
     :undo => @undo()
@@ -493,6 +507,12 @@ test "lines with many bends split a zone just when they should" (seed: u64) {
   set_time_limit(120s)
   var trial = Trial(seed, cities.size)
   trial.run(30, [:split_along_scribble, :split_along_scribble, :split_along_scribble, :merge])
+}
+
+test "closed lines split a zone just when they should, and make the proper piece new" (seed: u64) {
+  set_time_limit(120s)
+  var trial = Trial(seed, cities.size)
+  trial.run(20, [:split_along_closed_line, :split_along_closed_line, :merge])
 }
 
 test "a border's end slides to the nearest place, just when it should" (seed: u64) {
@@ -595,5 +615,20 @@ test "no slide hands over more than half of the city's outline" (seed: u64) {
       _ = trial.map.drag(trial.any_end(), trial.any_point()) catch _ { continue }
       expect keeps_half_the_outline(trial.city, before, outlines(trial.map))
     }
+  }
+}
+
+test "a split along a sound closed line moves no point that's outside it" (seed: u64) {
+  set_time_limit(120s)
+  var trial = Trial.in_any_city(seed)
+  model = Model.of(trial.city, [])
+  for _ in 0..20 {
+    (zone, line, before) = (trial.any_zone(), trial.closed_line(), copy trial.map)
+    _ = trial.map.split(zone, line) catch _ { continue }
+    if not is_sound_loop(model, line) { continue }
+
+    circled = model.polygon(line.map(each => Corner.at(each)))
+    outside = trial.locations.filter(each => circled.locate(model.place(each)) == :outside)
+    expect outside.all(each => trial.map.zone_at(each) == before.zone_at(each))
   }
 }
