@@ -39,6 +39,7 @@
     back.
 13. A border's end never gets past another's, and never goes the longer way around the city.
 14. A fraction is never printed as a different number.
+15. A split along a sound closed line never moves a point that's strictly outside it.
 
 ## Other rules
 - An outline may run in either direction, and may repeat a corner in a row or at both ends. It needs

@@ -44,7 +44,7 @@ fn main() -> Result<(), Box<dyn std::error::Error>> {
 | Call | What it does |
 |-|-|
 | `ZoneMap::new(outline, restaurants)` | Makes a map in which zone 1 is the whole city. |
-| `split(zone, line)` | Cuts a zone along a line, which may bend. Only the parts inside the zone count, so start and end on its border or beyond. The piece on the right is the new zone. A closed line cuts out an island. |
+| `split(zone, line)` | Cuts a zone along a line, which may bend. Only the parts inside the zone count, so start and end on its border or beyond. The new zone is the piece on the right, or the one inside a closed line. |
 | `merge(kept, absorbed)` | Joins two neighbors. |
 | `drag(corner, to)` | Moves a corner for every zone that meets there. One on the city's outline slides to the nearest place on the outline. |
 | `hand_over(receiver, shape, take_from)` | Gives a zone, or a new one, the ground inside a shape. With a list in `take_from`, only those zones give. |
@@ -55,6 +55,10 @@ fn main() -> Result<(), Box<dyn std::error::Error>> {
 | `save()`, `ZoneMap::load(bytes, restaurants)` | Turn the zones into bytes for you to store, and back. |
 
 An edit that would make borders cross or leave a zone in two pieces returns a `Refusal` that says why.
+
+**A closed line** is one that ends where it began, and would be sound as a city's outline. The piece
+inside it is the new zone, whichever way it was drawn, and even if it reaches beyond the zone. One
+that's all inside the zone cuts out an island. For every other line, the new zone is on the right.
 
 **A slide** takes a border's end, or the tip of an island that touches the outline, the shorter way
 along the outline. Each stretch measures its east-west distance plus its north-south distance. If
@@ -193,7 +197,9 @@ that each region that's traced has its own zone, but not that a traced region is
 - that values pass unchanged between Rust and the library
 - that `text` and `to_fixed` give the right digits, and that Rust can't print a fraction directly
 - that Rust orders fractions by their sort keys, and corners by x and then by y
-- that a cut follows its line, with the new zone on its right, and that a merge leaves no stray corner
+- that a cut follows its line, with the new zone on its right or inside a closed line, so that no
+  point outside a closed line moves
+- that a merge leaves no stray corner
 - where a dragged corner lands, and which ground each zone has after a drag
 - that a slide goes the shorter way, and passes no border's end
 - which zone a point on the city's outline is in after a handover, and which corners it leaves

@@ -104,8 +104,9 @@ export fn ZoneMap.set_restaurants(edit self, restaurants: [Restaurant]) fails Ba
 }
 
 // Splits a zone in two along a line through these points, which may bend. Only the parts of the
-// line inside the zone count, so it can start and end anywhere on the zone's border or beyond. The
-// piece on the right, where the line first enters, becomes a new zone.
+// line inside the zone count, so it can start and end anywhere on the zone's border or beyond. If
+// the line ends where it began, and would be sound as a city's outline, the piece inside it becomes
+// a new zone. For any other line, the piece on the right does, where the line first enters.
 export fn ZoneMap.split(edit self, zone: ZoneId, line: [Point]) -> Split fails Refusal {
   claim if succeeds {
     is_exact_report(result.moves, old self, self) and remembers(self, old self)

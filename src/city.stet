@@ -119,7 +119,7 @@ fn City.side_with(self, place: Position) -> Size? {
 }
 
 // This is positive if the corners run counterclockwise.
-fn twice_signed_area(corners: [Point]) -> i128 {
+pub fn twice_signed_area(corners: [Point]) -> i128 {
   var total = i128(0)
   for at, from in corners {
     to = corners[(at + 1) % corners.size]

@@ -1,5 +1,6 @@
 // Splits a zone along a line.
 
+import ./city { City, twice_signed_area }
 import ./drawing { Edge, Face }
 import ./layout { Border, Layout, adding_pieces, draw, keep_others, relabeling }
 import ./position { Point, Position }
@@ -26,7 +27,9 @@ pub fn split(layout: Layout, zone: ZoneId, line: [Point], new_zone: ZoneId) -> L
 
   claim if succeeds { keep_places(result, layout, zone, new_zone) }
 
-  cuts = parts_inside(layout, layout.face_of(zone), line)
+  // The new zone is on the right, which is the inside of a loop only if that runs clockwise.
+  turned = if is_counterclockwise_loop(line) { line.reversed() } else { copy line }
+  cuts = parts_inside(layout, layout.face_of(zone), turned)
   if cuts.is_empty() { fail :line_does_not_divide }
 
   // The cuts come first, and for now they have the same zone on both sides.
@@ -67,6 +70,14 @@ pub fn split(layout: Layout, zone: ZoneId, line: [Point], new_zone: ZoneId) -> L
 
   check_other_zones(divided, layout, zone, new_zone)
   divided
+}
+
+// Returns true if the line ends where it began, runs counterclockwise and would be sound as a
+// city's outline.
+fn is_counterclockwise_loop(line: [Point]) -> Bool {
+  if line.first() != line.last() or twice_signed_area(line) <= 0 { return false }
+  _ = City(line) catch _ { return false }
+  true
 }
 
 // Returns the parts of the line that are inside the face, and not along its edge, in order.
