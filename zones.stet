@@ -16,7 +16,7 @@ import ./src/refusal {
 }
 import ./src/saved
 import ./src/segment { Segment, total_passage }
-import ./src/shape { draw_shape, ring_through, runs_through }
+import ./src/shape { draw_shape, is_short, ring_through, runs_through }
 import ./src/split { split }
 
 pub data Restaurant { id: RestaurantId, location: Point }
@@ -210,6 +210,11 @@ export fn ZoneMap.hand_over(
   claim identical(@layout.city, old @layout.city)
   claim if fails :zone_in_pieces(_, pieces) { are_standard(pieces) }
   claim if fails :new_zone_in_pieces(pieces) { are_standard(pieces) }
+
+  // Nothing is drawn from a corner with long fractions, which would make longer ones.
+  claim if succeeds {
+    every corner in shape { is_short(corner) }
+  }
 
   // A new zone takes the next id, and no other handover uses one.
   claim if succeeds {

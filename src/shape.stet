@@ -1,7 +1,10 @@
 // The shape that a caller draws around some ground, for a handover.
 
+import big { power }
 import ./drawing { Drawing, segments_of }
+import ./fraction { Fraction }
 import ./position { Corner, Position }
+import ./ratio { Ratio }
 import ./refusal { HandoverRefusal }
 import ./segment { Segment, total_passage }
 
@@ -40,5 +43,17 @@ fn place_of(corner: Corner, map: Drawing) -> Position? {
 pub spec fn runs_through(ring: [Frozen<Segment>], corners: [Corner]) -> Bool {
   ring.size == corners.size and every at, side in ring {
     side.from.is_at(corners[at]) and side.to.is_at(corners[(at + 1) % corners.size])
+  }
+}
+
+// Its x and its y can each be written with a denominator of up to 1,000 digits.
+pub spec fn is_short(corner: Corner) -> Bool {
+  fits_below(corner.x, power(10, 1000)) and fits_below(corner.y, power(10, 1000))
+}
+
+spec fn fits_below(number: Fraction, limit: Int) -> Bool {
+  any short: Ratio {
+    short.denominator.value() < limit
+      and short.is_ratio(number.numerator.value(), number.denominator.value())
   }
 }
