@@ -10,7 +10,7 @@
 ### Settled by the owner
 - A corner goes exactly where a cut meets a border, so corners and areas come back as exact
   fractions. All that the caller draws is in whole numbers, except that a handover's shape may use
-  corners that the map has.
+  corners that the map has, if their denominators have up to 1,000 digits.
 - No drag changes the city's outline. A border's end on the outline slides along it, and the
   outline's own corners can't be dragged.
 - A zone may surround another.
@@ -64,8 +64,10 @@
 - A handover adds no corner in the middle of a straight border, and removes one that's left there
   when a border that ended at it goes. One that was already there stays, even inside the shape.
 - A handover is refused for the first of these that applies: the receiver doesn't exist, a listed
-  zone doesn't (the first in the list is named), the ids have run out, a corner isn't allowed, the
-  shape isn't sound, there's no ground to take, or a zone would be in pieces.
+  zone doesn't (the first in the list is named), the ids have run out, any corner is neither a point
+  nor the map's, a corner's denominator is too long, the shape isn't sound, there's no ground to
+  take, or a zone would be in pieces.
+- A corner that's refused for its denominator comes back in lowest terms, however it was given.
 - If a handover would leave several zones in pieces, it names the oldest, and a new zone counts as
   the youngest. The pieces have the corners that they would have had on the map.
 - An island that touches its surrounding zone's edge at one corner isn't listed as a hole. That

@@ -75,9 +75,12 @@ all that it had is removed, and its gift says so.
 A `HandoverRefusal` gives the first of these reasons that applies:
 1. `NoSuchZone` names the receiver or a listed zone, or `NoIdsLeft` refuses a new one.
 2. `NoSuchCorner`: a corner is neither a point nor one of the map's.
-3. `TooFewCorners` or `ShapeCrossesItself`.
-4. `NoGroundToTake`, which is also what an empty list gets.
-5. `ZoneInPieces` names the oldest zone that would be in pieces, or else `NewZoneInPieces`. Both
+3. `DenominatorTooLong` gives the shape's first corner whose x or y, in lowest terms, has a
+   denominator of more than 1,000 digits. Use a whole-number point instead, or drag the corner to
+   one. Such corners can still be made, saved, loaded and dragged.
+4. `TooFewCorners` or `ShapeCrossesItself`.
+5. `NoGroundToTake`, which is also what an empty list gets.
+6. `ZoneInPieces` names the oldest zone that would be in pieces, or else `NewZoneInPieces`. Both
    give each piece's outline and area, so you can see which tip the shape cuts off.
 
 **An undo** puts the zones back exactly as they were before a split, merge, drag or handover that
@@ -127,8 +130,9 @@ such teeth takes 2 or 3 seconds to check, and four times as long with twice as m
 On that larger map, a handover of 50 corners from 20 zones takes about one and a half times as long
 as a split. A comb is slow as a shape too: one that makes 10,000 pieces takes about 7 seconds to
 refuse. Where a side between two corners with fractions crosses a border, the new corner has longer
-fractions than either, so drawing from such corners again and again makes edits slower. Thirty
-handovers, each from the longest so far, made numbers of 2,000 digits, and the last took 40 ms.
+fractions than either, so drawing from such corners again and again makes edits slower. That's why a
+shape's denominators are limited to 1,000 digits. In runs of 1,000 such handovers on 40 zones, the
+slowest took about 0.2 seconds, and a save about 1 MB.
 
 An undo looks up every restaurant again but has nothing to check, so on the larger map it takes
 about 0.7 times as long as a split. Remembering 20 edits there takes about 35 MB.
@@ -160,6 +164,8 @@ takes about 60 ms.
   returns, and no other end. That this is the right place is only tested.
 - In a handover, each gift's area is exactly what its zone lost. The gifts are oldest first, with no
   zone twice and none from the receiver.
+- No shape is accepted that has a corner with a denominator of over 1,000 digits in lowest terms. A
+  refusal for that reason gives the first such corner. That this keeps edits quick is only tested.
 - The zones' areas add up to exactly `city_area`.
 - `neighbors` lists just the zones that share a border with the one that's given, and
   `restaurants_in` lists just the restaurants whose `zone_at` is that zone.
@@ -217,8 +223,9 @@ of up to dozens of bends, and in cities of random shapes. A plain model, which s
 with the library, says what shapes each should leave or why it should be refused, and which one zone
 each point of a grid is in. Random undos are compared with what a caller saw before each edit. The
 tests also load arbitrary borders. From Rust, they redraw a large city, time a handover and an undo
-there against a split, time each kind of edit along streets with 12,000 bends, and compare every
-pair of the fractions that random maps and sums return.
+there against a split, time each kind of edit along streets with 12,000 bends, time hundreds of
+handovers from a map's own corners, and compare every pair of the fractions that random maps and
+sums return.
 
 ## Where things are
 
@@ -233,3 +240,4 @@ pair of the fractions that random maps and sums return.
 | src/drawing.stet, city.stet, segment.stet and the rest | Exact geometry, saving and refusals |
 | src/proofs/ | Why borders are apart, each point has one zone, edits leave the others alone, an undo takes one back, the areas add up and fractions are in order |
 | tests/, hosts/rust/ | Tests of whole maps, the model, and the Rust caller, whose tests test/hosts.sh runs |
+| slow/ | A test that takes about a minute, which `stet test` doesn't run |

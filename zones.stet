@@ -16,7 +16,9 @@ import ./src/refusal {
 }
 import ./src/saved
 import ./src/segment { Segment, total_passage }
-import ./src/shape { draw_shape, is_short, ring_through, runs_through }
+import ./src/shape {
+  check_denominators, draw_shape, is_first_too_long, is_short, ring_through, runs_through,
+}
 import ./src/split { split }
 
 pub data Restaurant { id: RestaurantId, location: Point }
@@ -195,7 +197,8 @@ export fn ZoneMap.drag(edit self, corner: Corner, to: Point) -> Drag fails Refus
 
 // Gives the receiver all of the city that's inside the shape. With a list of zones to take from, it
 // only gets what those have there. The shape follows the rules for a city's outline, and each of
-// its corners is at a Point or is one that the map has. A zone that's left with nothing is removed.
+// its corners is at a Point or is one that the map has, with denominators of up to 1,000 digits. A
+// zone that's left with nothing is removed.
 export fn ZoneMap.hand_over(
   edit self,
   receiver: Receiver,
@@ -215,6 +218,8 @@ export fn ZoneMap.hand_over(
   claim if succeeds {
     every corner in shape { is_short(corner) }
   }
+
+  claim if fails :denominator_too_long(corner) { is_first_too_long(corner, shape) }
 
   // A new zone takes the next id, and no other handover uses one.
   claim if succeeds {
@@ -246,6 +251,7 @@ export fn ZoneMap.hand_over(
 
   terms = @terms(receiver, take_from)
   ring = ring_through(shape, @layout.drawing)
+  check_denominators(shape)
   (layout, gifts) = hand_over(@layout, draw_shape(ring), terms)
   if receiver is :new_zone { @newest_zone = terms.receiver }
   Handover { receiver: terms.receiver, moves: @finish_edit(layout), gifts }

@@ -1,6 +1,7 @@
 // The reasons that the library refuses things, and the ids that those name.
 
 import ./handover { Piece }
+import ./position { Corner }
 
 // Names a zone. A map numbers its zones from 1, and never uses a number twice.
 pub type ZoneId = distinct Int
@@ -72,6 +73,9 @@ pub type HandoverRefusal =
   | no_ids_left
   // One of the shape's corners is neither a Point nor a corner that the map has.
   | no_such_corner
+  // This is the shape's first corner whose x or y, in lowest terms, has a denominator of more than
+  // 1,000 digits. Use a Point instead, or drag the corner to one.
+  | denominator_too_long(Corner)
   | too_few_corners
   | shape_crosses_itself
   // No zone that may give has any ground inside the shape.
@@ -86,6 +90,7 @@ pub HandoverRefusal is Shown {
       :no_such_zone(zone) => Refusal.no_such_zone(zone).text()
       :no_ids_left => Refusal.no_ids_left.text()
       :no_such_corner => "a corner of the shape is neither a point nor one of the map's corners"
+      :denominator_too_long(_) => "a corner of the shape has a denominator of over 1,000 digits"
       :too_few_corners => "the shape has fewer than three corners"
       :shape_crosses_itself => "the shape crosses or touches itself"
       :no_ground_to_take => "there's no ground to take"

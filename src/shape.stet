@@ -1,12 +1,14 @@
 // The shape that a caller draws around some ground, for a handover.
 
-import big { power }
+import big { Integer, power }
 import ./drawing { Drawing, segments_of }
 import ./fraction { Fraction }
 import ./position { Corner, Position }
 import ./ratio { Ratio }
 import ./refusal { HandoverRefusal }
 import ./segment { Segment, total_passage }
+
+const max_denominator_digits = 1000
 
 // Returns a side from each corner to the next. A corner has to be at a Point, or be the map's own.
 pub fn ring_through(corners: [Corner], map: Drawing) -> List<Frozen<Segment>>
@@ -17,6 +19,28 @@ pub fn ring_through(corners: [Corner], map: Drawing) -> List<Frozen<Segment>>
   List.filled_by(places.size, at => {
     Frozen.of(Segment(places[at], places[(at + 1) % places.size]))
   })
+}
+
+// Refuses the first corner whose x or y, in lowest terms, has too long a denominator. A side from
+// one would cross the borders at corners with longer ones still, and so make every edit slower.
+pub fn check_denominators(corners: [Corner]) fails HandoverRefusal {
+  claim if succeeds {
+    every corner in corners { is_short(corner) }
+  }
+
+  claim succeeds or fails :denominator_too_long(_)
+  claim if fails :denominator_too_long(corner) { is_first_too_long(corner, corners) }
+
+  limit = Integer.from_int(10).pow(max_denominator_digits)
+  for done, corner in corners {
+    invariant every earlier in corners[..done] { is_short(earlier) }
+
+    // This spares nearly every corner the time that finding its lowest terms would take.
+    if has_denominators_below(corner, limit) { continue }
+    (x, y) = (corner.x.ratio(), corner.y.ratio())
+    lowest = Corner { x: Fraction.of_ratio(x), y: Fraction.of_ratio(y) }
+    if not has_denominators_below(lowest, limit) { fail :denominator_too_long(lowest) }
+  }
 }
 
 // Returns a drawing of the ring alone, whose one face is the inside. It has to follow the rules for
@@ -40,6 +64,10 @@ fn place_of(corner: Corner, map: Drawing) -> Position? {
   if place.is_whole() or map.has_corner(place) { place } else { none }
 }
 
+fn has_denominators_below(corner: Corner, limit: Integer) -> Bool {
+  corner.x.denominator.compare(limit) < 0 and corner.y.denominator.compare(limit) < 0
+}
+
 pub spec fn runs_through(ring: [Frozen<Segment>], corners: [Corner]) -> Bool {
   ring.size == corners.size and every at, side in ring {
     side.from.is_at(corners[at]) and side.to.is_at(corners[(at + 1) % corners.size])
@@ -49,6 +77,18 @@ pub spec fn runs_through(ring: [Frozen<Segment>], corners: [Corner]) -> Bool {
 // Its x and its y can each be written with a denominator of up to 1,000 digits.
 pub spec fn is_short(corner: Corner) -> Bool {
   fits_below(corner.x, power(10, 1000)) and fits_below(corner.y, power(10, 1000))
+}
+
+// It's one of the corners, in lowest terms. It has a denominator of over 1,000 digits, and no
+// earlier one needs that many.
+pub spec fn is_first_too_long(named: Corner, corners: [Corner]) -> Bool {
+  named.is_standard()
+    and max(named.x.denominator.value(), named.y.denominator.value()) >= power(10, 1000)
+    and any at, corner in corners {
+      named.x.compare(corner.x) == 0
+        and named.y.compare(corner.y) == 0
+        and every earlier in corners[..at] { is_short(earlier) }
+    }
 }
 
 spec fn fits_below(number: Fraction, limit: Int) -> Bool {

@@ -27,12 +27,14 @@ pub fn square_city(locations: [(i32, i32)] = []) -> ZoneMap {
   ZoneMap(points([(0, 0), (12, 0), (12, 12), (0, 12)]), restaurants(points(locations)))
 }
 
-// A city from (0, 0) to (100, 100). Its restaurants are numbered 1 to 3.
+// A city from (0, 0) to (100, 100).
 pub fn large_square() -> ZoneMap {
-  ZoneMap(
-    points([(0, 0), (100, 0), (100, 100), (0, 100)]),
-    restaurants(points([(0, 0), (10, 90), (45, 3), (53, 40)]))[1..],
-  )
+  ZoneMap(points([(0, 0), (100, 0), (100, 100), (0, 100)]), large_square_restaurants())
+}
+
+// They're numbered 1 to 3.
+pub fn large_square_restaurants() -> List<Restaurant> {
+  copy restaurants(points([(0, 0), (10, 90), (45, 3), (53, 40)]))[1..]
 }
 
 // Splits a zone, and returns the moves.

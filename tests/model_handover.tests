@@ -65,6 +65,12 @@ fn sound_ring(city: [Point], outlines: [Outline], ring: [Corner]) -> List<Corner
     if not is_whole and not known.has(corner) { fail :no_such_corner }
   }
 
+  for corner in ring {
+    if [corner.x, corner.y].any(number => number.denominator.decimal().size > 1000) {
+      fail :denominator_too_long(corner)
+    }
+  }
+
   var corners = copy ring
   corners.dedup()
   if corners.size > 1 and corners.first() == corners.last() { _ = corners.pop() }

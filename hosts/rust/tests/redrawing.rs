@@ -5,7 +5,6 @@ use stet_zones::{stet::Error::Failed, *};
 
 const SIDE: i32 = 20_000;
 const ZONES: usize = 40;
-const HANDOVERS: usize = 1_000;
 
 const TIME_LIMIT: Duration = Duration::from_secs(1);
 const SAVE_LIMIT: usize = 3_000_000;
@@ -29,33 +28,43 @@ impl Random {
     }
 }
 
-/// Returns whether the shape was accepted, and how long that took. The machine may be busy, so a
-/// handover that seems slow gets a few more tries.
-fn timed_handover(map: &mut ZoneMap, zone: ZoneId, shape: &[Corner]) -> (bool, Duration) {
+fn is_too_long(corner: &Corner) -> bool {
+    [&corner.x, &corner.y].iter().any(|number| number.denominator.to_string().len() > 1_000)
+}
+
+/// Returns any refusal, and how long the call took. The machine may be busy, so a handover that
+/// seems slow gets a few more tries.
+fn timed_handover(
+    map: &mut ZoneMap,
+    zone: ZoneId,
+    shape: &[Corner],
+) -> (Option<HandoverRefusal>, Duration) {
     for _ in 0..3 {
         let start = Instant::now();
-        let is_accepted = match map.hand_over(&Receiver::Existing(zone), shape, None) {
-            Ok(_) => true,
-            Err(Failed(_)) => false,
+        let refusal = match map.hand_over(&Receiver::Existing(zone), shape, None) {
+            Ok(_) => None,
+            Err(Failed(refusal)) => Some(refusal),
             Err(error) => panic!("{error}"),
         };
 
         let time = start.elapsed();
         if time < TIME_LIMIT {
-            return (is_accepted, time);
+            return (refusal, time);
         }
-        if is_accepted {
+        if refusal.is_none() {
             map.undo().unwrap();
         }
     }
     panic!("a handover takes longer than {TIME_LIMIT:?}");
 }
 
-fn redraw(mut random: Random) {
+/// Goes on until this many handovers have been accepted.
+fn redraw(handovers: usize) {
+    let mut random = Random(1);
     let outline = [(0, 0), (SIDE, 0), (SIDE, SIDE), (0, SIDE)].map(|(x, y)| Point { x, y });
     let mut map = ZoneMap::new(&outline, &[]).unwrap();
     let (mut accepted, mut slowest) = (0, Duration::ZERO);
-    while accepted < HANDOVERS {
+    while accepted < handovers {
         let zones = map.zones().unwrap();
         let zone = random.pick(&zones);
         if zones.len() < ZONES {
@@ -66,11 +75,20 @@ fn redraw(mut random: Random) {
         let neighbor = random.pick(&map.neighbors(zone).unwrap());
         let [ours, theirs] = [zone, neighbor].map(|each| map.outline(each).unwrap().outer);
         let shape = [random.pick(&ours), random.pick(&ours), random.pick(&theirs)];
-        let (is_accepted, time) = timed_handover(&mut map, zone, &shape);
+        let (refusal, time) = timed_handover(&mut map, zone, &shape);
         slowest = slowest.max(time);
-        accepted += usize::from(is_accepted);
 
-        if is_accepted && accepted % 100 == 0 {
+        let named = match &refusal {
+            Some(HandoverRefusal::DenominatorTooLong(corner)) => Some(corner),
+            _ => None,
+        };
+        assert_eq!(named, shape.iter().find(|corner| is_too_long(corner)));
+        if refusal.is_some() {
+            continue;
+        }
+
+        accepted += 1;
+        if accepted % 100 == 0 {
             let size = map.save().unwrap().len();
             println!("{accepted} handovers: the slowest took {slowest:?}, and a save {size} bytes");
             assert!(size < SAVE_LIMIT);
@@ -79,6 +97,12 @@ fn redraw(mut random: Random) {
 }
 
 #[test]
-fn a_thousand_handovers_from_the_maps_own_corners_stay_quick_and_small() {
-    redraw(Random(1));
+fn handovers_from_the_maps_own_corners_stay_quick_and_small() {
+    redraw(600);
+}
+
+#[test]
+#[ignore = "It takes about a minute, so slow/redrawing.sh runs it."]
+fn a_thousand_handovers_do_too() {
+    redraw(1_000);
 }
