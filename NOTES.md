@@ -1,11 +1,7 @@
 # Notes
 
 ## Open questions about the spec
-- **What should an undo report if `set_restaurants` was called after the edit?** The ticket asks for
-  the edit's own moves turned around. Those could name a restaurant that has closed or moved, and
-  miss one that has opened, which would give dispatch the wrong zones. So rule 2 wins: an undo keeps
-  the current list, and reports those on it that change zones, in that list's order. If the list is
-  the same, that's just what the ticket asks for.
+None.
 
 ### Settled by the owner
 - A corner goes exactly where a cut meets a border, so corners and areas come back as exact
@@ -18,6 +14,12 @@
 - Saves need no checksum, since the caller's tool keeps the bytes intact.
 - The slow check of a comb of slanting teeth is acceptable, with its limit in README.md.
 - The time that exact comparisons cost, in `outline` and a fraction's own methods, is accepted.
+- After the list of restaurants changes, an undo reports those on the current list.
+- Going back to an older save gives out the later ids again.
+- A split is refused if any stretch of its line inside the zone separates nothing, as when it ends
+  in an island.
+- A shared border makes neighbors, however short it is.
+- An outline with 100,000 corners in one narrow strip may be slow, with that limit in README.md.
 
 ## Rules that must always hold
 1. Every point in the city is in exactly one zone, even on a border, and no other point is in any.
@@ -45,9 +47,9 @@
 - An outline may run in either direction, and may repeat a corner in a row or at both ends. It needs
   three corners, and may not cross or touch itself. A city is one piece, with no holes.
 - Restaurants may share a location, but not an id. Moves are listed in the restaurants' order.
-- Zone ids count up from 1 and are never used again, even after a save or an undo. A refused edit
-  uses none. The last is 2^62, and a map that has used it refuses a split, or a handover to a new
-  zone.
+- Zone ids count up from 1, and a map never uses one again, even after an undo. A loaded map knows
+  only the ids that were used before it was saved. A refused edit uses none. The last is 2^62, and a
+  map that has used it refuses a split, or a handover to a new zone.
 - A map remembers its latest 20 edits, which are the splits, merges, drags and handovers that were
   accepted, even those that moved nothing. An undo takes back the latest that's left, and the zones
   are then exactly as they were, so one that the edit removed is back under its own id.

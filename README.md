@@ -125,7 +125,9 @@ outline just counterclockwise of it. [NOTES.md](NOTES.md) has the smaller rules.
 with 40 zones, 300 corners on the outline and 1,000 restaurants, and about 70 ms with 500 zones,
 5,000 corners and 50,000 restaurants. `zone_at` then takes about 2 µs. Long slanting sides that lie
 side by side are slow, since each is tried against all the others: an outline that's a comb of 1,000
-such teeth takes 2 or 3 seconds to check, and four times as long with twice as many.
+such teeth takes 2 or 3 seconds to check, and four times as long with twice as many. An outline
+with 100,000 corners in one narrow strip may be slow too: with 200,000 along a side that runs due
+north, a new map took 80 seconds, and a split 40.
 
 On that larger map, a handover of 50 corners from 20 zones takes about one and a half times as long
 as a split. A comb is slow as a shape too: one that makes 10,000 pieces takes about 7 seconds to

@@ -3,7 +3,8 @@
 import ./handover { Piece }
 import ./position { Corner }
 
-// Names a zone. A map numbers its zones from 1, and never uses a number twice.
+// Names a zone. A map numbers its zones from 1, and never uses a number twice. One that's loaded
+// from an older save gives out the later numbers again.
 pub type ZoneId = distinct Int
 
 // No map could be split this many times, but a save could say that it was.
