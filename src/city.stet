@@ -50,6 +50,17 @@ pub fn City.new(outline: [Point]) -> City fails BadInput {
 
 pub fn City.area(self) -> Ratio { swept_area(@sides) }
 
+// Adds up each side's east-west distance and its north-south distance.
+pub fn City.grid_length(self) -> Int {
+  var total = 0
+  for at, from in @corners {
+    to = @corners[(at + 1) % @corners.size]
+    total += (Int(to.x) - from.x).abs() + (Int(to.y) - from.y).abs()
+  }
+
+  total
+}
+
 pub fn City.is_on_outline(self, place: Position) -> Bool { @side_with(place) is not none }
 
 // Returns the outline's sides, divided at those of the places that are on them.

@@ -69,21 +69,18 @@ fn can_slide(city: City, borders: [Border], from: Position, to: Position) -> Boo
   start = pieces.find_where(piece => piece.from == from) else panic("it's on the outline")
   around = pieces[start..] + pieces[..start]
   stop = around.find_where(piece => piece.from == to) else panic("it's on the outline")
-  (ahead, behind) = (around[..stop], around[stop..])
-
-  order = length_of(ahead).compare(length_of(behind))
-  (order <= 0 and is_clear(ahead, ends)) or (order >= 0 and is_clear(behind, ends))
+  is_open(around[..stop], ends, city) or is_open(around[stop..], ends, city)
 }
 
-// Returns true if none of the ends is where one piece of the way meets the next.
-fn is_clear(way: [Frozen<Segment>], ends: Set<Position>) -> Bool {
-  way.is_empty() or not way[1..].any(piece => ends.has(piece.from))
-}
-
-fn length_of(way: [Frozen<Segment>]) -> Ratio {
+// Returns true if the way passes none of the ends, and goes no more than halfway around the city.
+fn is_open(way: [Frozen<Segment>], ends: Set<Position>, city: City) -> Bool {
   var length = Ratio.whole(0)
-  for piece in way { length = length.plus(piece.grid_length()) }
-  length
+  for at, piece in way {
+    if at > 0 and ends.has(piece.from) { return false }
+    length = length.plus(piece.grid_length())
+  }
+
+  length.plus(length).compare(Ratio.whole(city.grid_length())) <= 0
 }
 
 // The borders are between the same zones as before. Each end that was at the corner is now at the
