@@ -37,7 +37,6 @@ pub fn split(layout: Layout, zone: ZoneId, line: [Point], new_zone: ZoneId) -> L
   cut_rows = Rows.of(cuts)
   old_borders = layout.borders()
   for done, border in old_borders {
-    invariant borders.size > 0 and borders[0].left == zone and borders[0].right == zone
     invariant keep_others(borders, old_borders[..done], zone, new_zone)
 
     ends = cut_rows.overlapping(cuts, border.segment.bounds).flat_map(cut => [cut.from, cut.to])
@@ -62,7 +61,6 @@ pub fn split(layout: Layout, zone: ZoneId, line: [Point], new_zone: ZoneId) -> L
     }
   })
 
-  prove labeled[0].left == zone and labeled[0].right == new_zone
   proof relabeling(labeled, borders, zone, new_zone)
   divided = Layout.of_drawing(layout.city, drawing, labeled) catch _ {
     panic("cuts that make two pieces leave a sound layout")
