@@ -1,7 +1,7 @@
-import ../zones { Move, ZoneMap }
+import ../zones { Drag, Move, ZoneMap }
 import ../src/fraction { Fraction }
 import ../src/position { Corner }
-import ../src/refusal { ZoneId }
+import ../src/refusal { Refusal, ZoneId }
 import ./helpers {
   areas, cut, large_square, move, point, points, pull, quartered_city, shape, square_city,
 }
@@ -109,6 +109,17 @@ test "a border's end can't slide past its other end" {
   expect pull(edit map, (40, 0), (100, 50)) fails :borders_cross
   expect areas(map) == "9950 50"
   expect pull(edit map, (40, 0), (49, 0)) == [move(2, 2, 1)] and areas(map) == "9995 5"
+}
+
+test "a slide that stays where it is counts as an edit, and a drag onto the outline doesn't" {
+  var map = notched_square()
+  end = Corner.at(point(40, 0))
+  expect map.drag(end, point(40, -7)) == Drag { corner: end, moves: [] }
+  expect pull(edit map, (45, 10), (45, 0)) fails :borders_cross
+  expect "{Refusal.borders_cross}" == "borders would cross or touch"
+
+  expect map.undo().is_empty() and areas(map) == "9950 50"
+  expect map.undo() == [move(2, 2, 1)]
 }
 
 test "an island's tip can't slide past both ends of a border" {

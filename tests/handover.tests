@@ -3,11 +3,7 @@ import ../src/handover { Piece }
 import ../src/position { Corner }
 import ../src/refusal { RestaurantId, ZoneId }
 import ./helpers {
-  areas, corners, cut, ids, move, outline_text, points, ratio, shape, square_city, three_zones,
-}
-
-fn box(west: i32, south: i32, east: i32, north: i32) -> List<Corner> {
-  corners([(west, south), (east, south), (east, north), (west, north)])
+  areas, box, corners, cut, ids, move, outline_text, points, ratio, shape, square_city, three_zones,
 }
 
 fn zone(id: Int) -> Receiver { :existing(ZoneId(id)) }

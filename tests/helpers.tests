@@ -13,6 +13,10 @@ pub fn points(pairs: [(i32, i32)]) -> List<Point> { pairs.map(((x, y)) => point(
 
 pub fn corners(pairs: [(i32, i32)]) -> List<Corner> { points(pairs).map(each => Corner.at(each)) }
 
+pub fn box(west: i32, south: i32, east: i32, north: i32) -> List<Corner> {
+  corners([(west, south), (east, south), (east, north), (west, north)])
+}
+
 pub fn ratio(numerator: Int, denominator: Int) -> Fraction {
   Fraction(Integer.from_int(numerator), Integer.from_int(denominator))
 }

@@ -1,6 +1,8 @@
 import ../zones { ZoneMap }
-import ../src/refusal { ZoneId }
-import ./helpers { cut, move, points, quartered_city, shape, square_city }
+import ../src/refusal { Refusal, ZoneId }
+import ./helpers {
+  box, corners, cut, ids, large_square, move, points, quartered_city, shape, square_city,
+}
 
 test "a merge moves the absorbed zone's restaurants, and no others" {
   var map = quartered_city([(1, 1), (9, 9), (9, 1), (6, 3), (9, 6)])
@@ -19,6 +21,18 @@ test "zones that only meet at a corner aren't neighbors" {
   expect map.merge(ZoneId(5), ZoneId(1)) fails :no_such_zone(ZoneId(5))
 }
 
+test "a shared border makes neighbors, however short it is" {
+  var map = ZoneMap(points([(0, 0), (12000, 0), (12000, 12000), (0, 12000)]), [])
+  _ = cut(edit map, 1, [(0, 6000), (12000, 6001)])
+  _ = cut(edit map, 1, [(6000, 6000), (6001, 12000)])
+  _ = cut(edit map, 2, [(6000, 0), (6000, 6001)])
+  expect map.neighbors(ZoneId(1)) == ids([2, 3, 4]) and map.neighbors(ZoneId(2)) == ids([1, 4])
+
+  expect map.merge(ZoneId(2), ZoneId(3)) fails :not_neighbors
+  expect "{Refusal.not_neighbors}" == "the zones aren't neighbors"
+  expect map.merge(ZoneId(1), ZoneId(4)) succeeds
+}
+
 test "merging back leaves no stray corners, and the old id isn't used again" {
   var map = square_city()
   _ = cut(edit map, 1, [(0, 0), (12, 5)])
@@ -29,6 +43,21 @@ test "merging back leaves no stray corners, and the old id isn't used again" {
   _ = map.merge(ZoneId(2), ZoneId(1))
   expect shape(map, 2) == "0,0 12,0 12,12 0,12"
   expect map.split(ZoneId(2), points([(0, 0), (12, 12)])).new_zone == ZoneId(4)
+}
+
+test "a merge and a handover both remove two junctions, and keep the bend between them" {
+  var map = large_square()
+  _ = cut(edit map, 1, [(0, 50), (50, 50), (100, 50)])
+  _ = cut(edit map, 1, [(30, 50), (40, 70), (60, 70), (70, 50)])
+  expect map.area(ZoneId(3)).text() == "600"
+
+  south = corners([(50, 50), (0, 50), (0, 0), (100, 0), (100, 50)])
+  _ = map.merge(ZoneId(1), ZoneId(3))
+  expect map.outline(ZoneId(2)).outer == south
+
+  _ = map.undo()
+  _ = map.hand_over(:existing(ZoneId(1)), box(0, 50, 100, 100), none)
+  expect map.zones() == ids([1, 2]) and map.outline(ZoneId(2)).outer == south
 }
 
 test "a merge can close a ring around another zone" {

@@ -1,6 +1,8 @@
-import ../zones { ZoneMap }
+import ../zones { Split, ZoneMap }
 import ../src/refusal { RestaurantId, ZoneId }
-import ./helpers { cut, points, restaurants, shape, square_city }
+import ./helpers {
+  cut, large_square, large_square_restaurants, move, points, restaurants, shape, square_city,
+}
 
 test "a map comes back with its fractions, its islands and its used ids" {
   var map = square_city()
@@ -22,6 +24,16 @@ test "a map of one zone keeps that zone's id" {
   _ = cut(edit map, 1, [(0, 0), (12, 12)])
   _ = map.merge(ZoneId(2), ZoneId(1))
   expect ZoneMap.load(map.save(), []).zones() == [ZoneId(2)]
+}
+
+test "going back to an older save gives out the later ids again" {
+  var map = large_square()
+  older = map.save()
+  expect map.split(ZoneId(1), points([(50, 0), (50, 100)])).new_zone == ZoneId(2)
+
+  map = ZoneMap.load(older, large_square_restaurants())
+  expect map.split(ZoneId(1), points([(0, 50), (100, 50)]))
+    == Split { new_zone: ZoneId(2), moves: [move(2, 1, 2), move(3, 1, 2)] }
 }
 
 test "a save that's cut short is refused" {

@@ -1,6 +1,6 @@
 import ../zones { ZoneMap }
-import ../src/refusal { ZoneId }
-import ./helpers { areas, cut, large_square, move, point, points, shape, square_city }
+import ../src/refusal { Refusal, ZoneId }
+import ./helpers { areas, box, corners, cut, large_square, move, point, points, shape, square_city }
 
 // Its two arms point north.
 fn u_shaped_city() -> ZoneMap {
@@ -78,6 +78,45 @@ test "the new zone is on the right of a line that's open, or that crosses itself
   expect cut(edit map, 1, line) == [move(1, 1, 2), move(3, 1, 2)] and areas(map) == "300 9700"
 }
 
+test "a closed line may repeat points and circle an island, but not the whole zone" {
+  var map = large_square()
+  _ = cut(edit map, 1, [(40, 30), (60, 30), (60, 50), (40, 50), (40, 30)])
+  around: List<(i32, i32)> = [
+    (30, 20),
+    (30, 20),
+    (70, 20),
+    (70, 60),
+    (70, 60),
+    (30, 60),
+    (30, 20),
+    (30, 20),
+  ]
+  expect cut(edit map, 1, around).is_empty() and areas(map) == "8400 400 1200"
+  expect shape(map, 3) == "30,20 70,20 70,60 30,60 | 40,30 40,50 60,50 60,30"
+
+  wider: List<(i32, i32)> = [(20, 10), (80, 10), (80, 70), (20, 70), (20, 10)]
+  expect cut(edit map, 3, wider) fails :line_does_not_divide
+}
+
+test "a ring that touches itself is no outline or shape, and splits as an open line does" {
+  ring: List<(i32, i32)> = [
+    (30, -10),
+    (60, -10),
+    (60, 10),
+    (30, 10),
+    (30, -10),
+    (20, -20),
+    (10, -10),
+    (30, -10),
+  ]
+  var map = large_square(), other = large_square()
+  expect ZoneMap(points(ring), []) fails :outline_crosses_itself
+  expect map.hand_over(:new_zone, corners(ring), none) fails :shape_crosses_itself
+
+  expect cut(edit map, 1, ring) == [move(1, 1, 2), move(3, 1, 2)] and areas(map) == "300 9700"
+  expect cut(edit other, 1, ring.reversed()) == [move(2, 1, 2)] and areas(other) == "9700 300"
+}
+
 test "an island goes with the piece that it's in" {
   var map = square_city()
   _ = cut(edit map, 1, [(8, 4), (8, 8), (10, 6), (8, 4)])
@@ -92,6 +131,18 @@ test "a line through both arms is refused, and one through a single arm isn't" {
   expect cut(edit map, 1, [(-1, 3), (10, 3)]) fails :zone_in_pieces
   _ = cut(edit map, 1, [(4, 6), (-1, 6)])
   expect shape(map, 2) == "0,6 3,6 3,9 0,9"
+}
+
+test "a line that cuts off one arm is refused if it ends in an island in the other" {
+  outline =
+    points([(0, 0), (100, 0), (100, 100), (60, 100), (60, 30), (40, 30), (40, 100), (0, 100)])
+  var map = ZoneMap(outline, [])
+  _ = map.hand_over(:new_zone, box(70, 50, 90, 70), none)
+  expect cut(edit map, 1, [(-10, 60), (80, 60)]) fails :line_does_not_divide
+  expect "{Refusal.line_does_not_divide}" == "the line doesn't go right across the zone"
+
+  _ = cut(edit map, 1, [(-10, 60), (50, 60)])
+  expect areas(map) == "1600 400 6600"
 }
 
 test "a line that doesn't go right across is refused" {
