@@ -14,10 +14,10 @@ import ./src/position { Corner, Point, Position }
 import ./src/refusal {
   BadInput, HandoverRefusal, Refusal, RestaurantId, UndoRefusal, ZoneId, last_zone_id,
 }
+import ./src/ring { winding_around }
 import ./src/saved
-import ./src/segment { Segment, total_passage }
 import ./src/shape {
-  check_denominators, draw_shape, is_first_too_long, is_short, ring_through, runs_through,
+  are_at, check_denominators, draw_shape, is_first_too_long, is_short, places_of,
 }
 import ./src/split { split }
 
@@ -239,10 +239,10 @@ export fn ZoneMap.hand_over(
   // A point that the shape winds around goes to the receiver if its zone may give, and no other
   // point moves. That's only tested for the points on the city's outline.
   claim if succeeds {
-    any ring: List<Frozen<Segment>> {
-      runs_through(ring, shape) and every point: Point {
+    any ring: List<Position> {
+      are_at(ring, shape) and every point: Point {
         (before, after) = ((old self).zone_at(point), @zone_at(point))
-        is_taken = total_passage(ring, Position.at(point)) != 0 and may_give(before, take_from)
+        is_taken = winding_around(ring, Position.at(point)) != 0 and may_give(before, take_from)
         @layout.city.has_on_outline(Position.at(point))
           or if is_taken { after == result.receiver } else { after == before }
       }
@@ -250,9 +250,9 @@ export fn ZoneMap.hand_over(
   }
 
   terms = @terms(receiver, take_from)
-  ring = ring_through(shape, @layout.drawing)
+  places = places_of(shape, @layout.drawing)
   check_denominators(shape)
-  (layout, gifts) = hand_over(@layout, draw_shape(ring), terms)
+  (layout, gifts) = hand_over(@layout, draw_shape(places), terms)
   if receiver is :new_zone { @newest_zone = terms.receiver }
   Handover { receiver: terms.receiver, moves: @finish_edit(layout), gifts }
 }

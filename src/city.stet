@@ -4,10 +4,11 @@ import big { Integer }
 import ./ratio { Ratio }
 import ./position { Point, Position, order_of, points_are_distinct }
 import ./refusal { BadInput }
+import ./ring { SoundRing, counterclockwise }
 import ./rows { Rows }
 import ./segment {
-  Segment, any_clash, divide, dividing_in_turn, is_simple_ring, retrace, retracing_in_turn,
-  swept_area, total_passage,
+  Segment, divide, dividing_in_turn, is_simple_ring, retrace, retracing_in_turn, swept_area,
+  total_passage,
 }
 
 // The outline runs counterclockwise, so the city is on the left of each of its sides.
@@ -18,31 +19,19 @@ pub type City {
 }
   claim is_simple_ring(@sides)
 
-// Takes the corners in either direction. One may be repeated in a row, or at both ends of the list.
+// The outline has to be a sound ring, and may run in either direction.
 pub fn City.new(outline: [Point]) -> City fails BadInput {
-  var corners = copy outline
-  corners.dedup()
-  if corners.size > 1 and corners.first() == corners.last() { _ = corners.pop() }
-  if corners.size < 3 { fail :too_few_corners }
+  SoundRing { corners, sides } = SoundRing.through(counterclockwise(outline)) catch fault {
+    match fault {
+      :too_few_corners => fail BadInput.too_few_corners
+      :crosses_itself => fail BadInput.outline_crosses_itself
+    }
+  }
 
-  if twice_signed_area(corners) < 0 { corners[1..].reverse() }
-  sides = List.filled_by(corners.size, at => {
-    Frozen.of(Segment(Position.at(corners[at]), Position.at(corners[(at + 1) % corners.size])))
-  })
-
-  if Set.of(corners).size < corners.size or any_clash(sides) { fail :outline_crosses_itself }
-  prove every at, side in sides { side.from == Position.at(corners[at]) }
   prove every i in 0..sides.size {
     every j in 0..sides.size { i == j or order_of(sides[i].from, sides[j].from) != 0 }
   } by {
     points_are_distinct(corners[i], corners[j])
-  }
-
-  // Each side leads to the next.
-  prove every at, side in sides {
-    side.to == sides[if at + 1 < sides.size { at + 1 } else { 0 }].from
-  } by {
-    prove (at + 1) % sides.size == if at + 1 < sides.size { at + 1 } else { 0 }
   }
 
   City { corners, rows: Rows.of(sides), sides }
@@ -127,17 +116,6 @@ fn square(number: i128) -> Integer { Integer.from_i128(number).pow(2) }
 fn City.side_with(self, place: Position) -> Size? {
   row = @rows.near(place.y_rank)
   row.first_where(entry => entry.bounds.has(place) and @sides[entry.at].has(place))?.at
-}
-
-// This is positive if the corners run counterclockwise.
-pub fn twice_signed_area(corners: [Point]) -> i128 {
-  var total = i128(0)
-  for at, from in corners {
-    to = corners[(at + 1) % corners.size]
-    total += i128(from.x) * to.y - i128(to.x) * from.y
-  }
-
-  total
 }
 
 pub spec fn City.has_on_outline(self, place: Position) -> Bool {

@@ -5,7 +5,7 @@ part proofs/drawing_areas, proofs/drawing_rays
 import ./ratio { Ratio }
 import ./position { Position }
 import ./rows { Entry, Rows }
-import ./segment { Segment, any_clash, are_apart, passage_by_bounds, swept_area }
+import ./segment { Segment, any_clash, are_all_apart, are_apart, passage_by_bounds, swept_area }
 import ./sweep { faces_fit }
 
 // A connected region, which may have holes. Faces are numbered from 0, which is `outside`.
@@ -36,14 +36,22 @@ pub type Drawing {
     every j, b in @edges { i == j or are_apart(a.segment, b.segment) }
   }
 
-// Returns a drawing with an edge for each segment, in order, or none if any two of them clash. The
-// faces are found by code that's only tested, and then have to pass `faces_fit`.
+// Returns a drawing with an edge for each segment, in order, or none if any two of them clash.
 pub fn Drawing.of(segments: [Frozen<Segment>]) -> Drawing? {
   require not segments.is_empty()
 
   claim if result is some(drawing) { are_along(drawing.edges, segments) }
 
-  if any_clash(segments) { return none }
+  if any_clash(segments) { none } else { Drawing.of_apart(segments) }
+}
+
+// Does the same for segments that are known not to clash. The faces are found by code that's only
+// tested, and then have to pass `faces_fit`.
+pub fn Drawing.of_apart(segments: [Frozen<Segment>]) -> Drawing {
+  require not segments.is_empty()
+  proved require are_all_apart(segments)
+
+  claim are_along(result.edges, segments)
 
   var edges = segments.map(segment => Edge { segment, left: outside, right: outside })
   rows = Rows.of(segments)

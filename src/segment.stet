@@ -260,8 +260,12 @@ pub spec fn Segment.leads_from(self, place: Position) -> Bool {
 // spot a hair east of the place, and a far finer hair north.
 pub spec fn Segment.passage(self, place: Position) -> Int {
   opaque
-  heading = Int(y_gap(@to, place) > 0) - Int(y_gap(@from, place) > 0)
-  if sign_of(leftness(@from, @to, place)) == heading { heading } else { 0 }
+  passage_between(@from, @to, place)
+}
+
+pub spec fn passage_between(from: Position, to: Position, place: Position) -> Int {
+  heading = Int(y_gap(to, place) > 0) - Int(y_gap(from, place) > 0)
+  if sign_of(leftness(from, to, place)) == heading { heading } else { 0 }
 }
 
 pub spec fn total_passage(segments: [Frozen<Segment>], place: Position) -> Int {

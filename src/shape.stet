@@ -6,19 +6,16 @@ import ./fraction { Fraction }
 import ./position { Corner, Position }
 import ./ratio { Ratio }
 import ./refusal { HandoverRefusal }
-import ./segment { Segment, total_passage }
+import ./ring { SoundRing, winding_around }
+import ./segment { total_passage }
 
 const max_denominator_digits = 1000
 
-// Returns a side from each corner to the next. A corner has to be at a Point, or be the map's own.
-pub fn ring_through(corners: [Corner], map: Drawing) -> List<Frozen<Segment>>
-    fails HandoverRefusal {
-  claim if succeeds { runs_through(result, corners) }
+// Returns where each corner is. A corner has to be at a Point, or be the map's own.
+pub fn places_of(corners: [Corner], map: Drawing) -> List<Position> fails HandoverRefusal {
+  claim if succeeds { are_at(result, corners) }
 
-  places = corners.map(corner => place_of(corner, map) else fail HandoverRefusal.no_such_corner)
-  List.filled_by(places.size, at => {
-    Frozen.of(Segment(places[at], places[(at + 1) % places.size]))
-  })
+  corners.map(corner => place_of(corner, map) else fail HandoverRefusal.no_such_corner)
 }
 
 // Refuses the first corner whose x or y, in lowest terms, has too long a denominator. A side from
@@ -43,20 +40,22 @@ pub fn check_denominators(corners: [Corner]) fails HandoverRefusal {
   }
 }
 
-// Returns a drawing of the ring alone, whose one face is the inside. It has to follow the rules for
-// a city's outline.
-pub fn draw_shape(ring: [Frozen<Segment>]) -> Drawing fails HandoverRefusal {
+// Returns a drawing of the ring alone, whose one face is the inside. It has to be a sound ring.
+pub fn draw_shape(places: [Position]) -> Drawing fails HandoverRefusal {
   claim if succeeds {
     every place: Position {
-      total_passage(segments_of(result.edges), place) == total_passage(ring, place)
+      total_passage(segments_of(result.edges), place) == winding_around(places, place)
     }
   }
 
-  sides = ring.filter(side => side.from != side.to)
-  prove every place: Position { total_passage(sides, place) == total_passage(ring, place) }
-  if sides.size < 3 { fail :too_few_corners }
-  if Set.of(sides.map(side => side.from)).size < sides.size { fail :shape_crosses_itself }
-  Drawing.of(sides) else fail :shape_crosses_itself
+  ring = SoundRing.through(places) catch fault {
+    match fault {
+      :too_few_corners => fail HandoverRefusal.too_few_corners
+      :crosses_itself => fail HandoverRefusal.shape_crosses_itself
+    }
+  }
+
+  Drawing.of_apart(ring.sides)
 }
 
 fn place_of(corner: Corner, map: Drawing) -> Position? {
@@ -68,10 +67,8 @@ fn has_denominators_below(corner: Corner, limit: Integer) -> Bool {
   corner.x.denominator.compare(limit) < 0 and corner.y.denominator.compare(limit) < 0
 }
 
-pub spec fn runs_through(ring: [Frozen<Segment>], corners: [Corner]) -> Bool {
-  ring.size == corners.size and every at, side in ring {
-    side.from.is_at(corners[at]) and side.to.is_at(corners[(at + 1) % corners.size])
-  }
+pub spec fn are_at(places: [Position], corners: [Corner]) -> Bool {
+  places.size == corners.size and every at, place in places { place.is_at(corners[at]) }
 }
 
 // Its x and its y can each be written with a denominator of up to 1,000 digits.

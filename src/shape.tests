@@ -1,7 +1,7 @@
 import big { Integer }
 import ./drawing { outside }
 import ./fraction { Fraction }
-import ./segment { at }
+import ./segment { Segment, at }
 import ../tests/helpers { corners, ratio }
 
 // A triangle with a corner at (1/2, 1/2).
@@ -11,7 +11,7 @@ fn triangle() -> Drawing {
   Drawing.of(sides) else panic("its sides don't clash")
 }
 
-fn drawn(ring: [Corner]) -> Drawing { draw_shape(ring_through(ring, triangle())) }
+fn drawn(ring: [Corner]) -> Drawing { draw_shape(places_of(ring, triangle())) }
 
 test "a shape may run either way, and repeat a corner in a row or at both ends" {
   ring = corners([(0, 0), (0, 3), (0, 3), (5, 0), (0, 0)])

@@ -1,10 +1,10 @@
 // Splits a zone along a line.
 
-import ./city { City, twice_signed_area }
 import ./drawing { Edge, Face }
 import ./layout { Border, Layout, adding_pieces, draw, keep_others, relabeling }
 import ./position { Point, Position }
 import ./refusal { Refusal, ZoneId }
+import ./ring { is_counterclockwise_loop }
 import ./rows { Rows }
 import ./segment { Segment }
 import ./stretches { check_other_zones, keep_places }
@@ -68,14 +68,6 @@ pub fn split(layout: Layout, zone: ZoneId, line: [Point], new_zone: ZoneId) -> L
 
   check_other_zones(divided, layout, zone, new_zone)
   divided
-}
-
-// Returns true if the line ends where it began, runs counterclockwise and would be sound as a
-// city's outline.
-fn is_counterclockwise_loop(line: [Point]) -> Bool {
-  if line.first() != line.last() or twice_signed_area(line) <= 0 { return false }
-  _ = City(line) catch _ { return false }
-  true
 }
 
 // Returns the parts of the line that are inside the face, and not along its edge, in order.

@@ -1,7 +1,6 @@
 // What each edit should do to the model's polygons, worked out from README.md and NOTES.md. Zones
 // are named by their positions in the list of outlines.
 
-import big { Integer }
 import ../src/ratio { Ratio }
 import ../src/layout { Outline }
 import ../src/position { Corner, Point }
