@@ -8,7 +8,7 @@ import ./layout { Border, Layout, Outline, draw, is_beside }
 import ./overlay { Ground, Seam, overlay }
 import ./position { Position }
 import ./refusal { HandoverRefusal, ZoneId }
-import ./straighten { straighten }
+import ./straighten { straighten_at_once }
 
 // One of the separate pieces that a zone would have been left in.
 pub data Piece { outline: Outline, area: Fraction }
@@ -116,7 +116,7 @@ fn borders_after(layout: Layout, seams: [Seam], terms: Terms) -> List<Border> {
     }
   }
 
-  straighten(borders, kept, layout.city)
+  straighten_at_once(borders, kept, layout.city)
 }
 
 // Returns the oldest zone that has more than one face, with its faces. The drawing is of the

@@ -38,10 +38,6 @@ pub fn Border.move_end(edit self, corner: Position, place: Position) {
   @segment = Frozen.of(Segment(copy from, copy to))
 }
 
-pub fn Border.has_corner(self, corner: Position) -> Bool {
-  @segment.from == corner or @segment.to == corner
-}
-
 // Returns the same border, heading the other way.
 pub fn Border.reversed(self) -> Border {
   Border {

@@ -126,7 +126,7 @@ pub proof fn joining(
   leaving: Border,
   joined: Border,
 ) {
-  require borders.filter(border => border.has_corner(corner)) == [first, second]
+  require borders.filter(border => border.segment.ends_at(corner)) == [first, second]
   require is_same_border(first, arriving),
     is_same_border(second, leaving),
     leaving.continues(arriving)
@@ -134,7 +134,7 @@ pub proof fn joining(
   require joined.left == arriving.left, joined.right == arriving.right
   require is_between(joined.segment.from, joined.segment.to, arriving.segment.to)
 
-  spec rest = borders.filter(border => not border.has_corner(corner))
+  spec rest = borders.filter(border => not border.segment.ends_at(corner))
 
   claim every zone: ZoneId { zone_is_alike(zone, rest + [joined], borders) }
 
@@ -144,7 +144,11 @@ pub proof fn joining(
     prove every place: Position {
       border_winding(rest + [joined], zone, place) == border_winding(borders, zone, place)
     } by {
-      filter_sum(borders, border => border.has_corner(corner), border => border.exits(zone, place))
+      filter_sum(
+        borders,
+        border => border.segment.ends_at(corner),
+        border => border.exits(zone, place),
+      )
       same_exits(first, arriving, zone, place)
       same_exits(second, leaving, zone, place)
       stopping_on_the_way(joined.segment, arriving.segment, leaving.segment, place)
