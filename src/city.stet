@@ -39,7 +39,8 @@ pub fn City.new(outline: [Point]) -> City fails BadInput {
 
 pub fn City.area(self) -> Ratio { swept_area(@sides) }
 
-// Adds up each side's east-west distance and its north-south distance.
+// Adds up each side's east-west distance and its north-south distance, as `Segment.grid_length`
+// does. Its fractions made a slide over a third slower, and a city's corners are whole numbers.
 pub fn City.grid_length(self) -> Int {
   var total = 0
   for at, from in @corners {

@@ -33,6 +33,13 @@ test "the largest city's area is exact" {
   expect Fraction.of_ratio(city.area()).text() == "18446744065119617025"
 }
 
+test "the outline is as long as its sides are" (corners: [Point; 3]) {
+  city = City(corners) catch _ { return }
+  var total = Ratio.whole(0)
+  for side in city.sides { total = total.plus(side.grid_length()) }
+  expect total.compare(Ratio.whole(city.grid_length())) == 0
+}
+
 test "the outline is divided only at places that are on it" {
   city = City(points([(0, 0), (6, 0), (0, 6)]))
   pieces = city.sides_divided_at([at(2, 4), at(1, 1), at(6, 0), at(4, 2), at(9, 9), at(2, 4)])

@@ -18,26 +18,85 @@ pub fn drag(layout: Layout, corner: Position, to: Point) -> (Layout, Position) f
     every each: ZoneId { result.0.zones.has(each) == layout.zones.has(each) }
   }
 
-  city = layout.city
-
-  var borders = layout.borders()
-  if not borders.any(border => border.segment.ends_at(corner)) {
-    if city.sides.any(side => side.from == corner) { fail :outline_is_fixed }
+  borders = layout.borders()
+  if not has_end_at(borders, corner) {
+    if layout.city.sides.any(side => side.from == corner) { fail :outline_is_fixed }
     fail :no_such_corner
   }
 
-  slides = city.is_on_outline(corner)
-  place = if slides { city.nearest_on_outline(to) } else { Position.at(to) }
-
-  // A corner that landed on another, or on the outline, could never be dragged off it again.
-  if place != corner and borders.any(border => border.segment.ends_at(place)) {
-    fail :borders_cross
+  dragged = if layout.city.is_on_outline(corner) {
+    slide(layout, borders, corner, to)
+  } else {
+    drag_inner_corner(layout, borders, corner, to)
   }
 
-  if not slides and city.is_on_outline(place) { fail :borders_cross }
+  dragged else fail :borders_cross
+}
+
+// A corner on the outline goes to the nearest place there. Returns none if it can't.
+fn slide(
+  layout: Layout,
+  take borders: List<Border>,
+  corner: Position,
+  to: Point,
+) -> (Layout, Position)? {
+  proved require borders == layout.all_borders()
+
+  place = layout.city.nearest_on_outline(to)
+  if lands_on_another(borders, corner, place) { return none }
 
   // An end that got past another could still leave a sound layout.
-  if slides and not can_slide(city, borders, corner, place) { fail :borders_cross }
+  if not has_open_way(layout.city, borders, corner, place) { return none }
+
+  slid = try with_corner_moved(layout, borders, corner, place)
+
+  // So could a lone island that's turned inside out, and has changed places with the zone around
+  // it. The outline just ahead of the corner would then be in another zone.
+  if slid.zone_at(place) != layout.zone_at(corner) { return none }
+  (slid, place)
+}
+
+// A corner inside the city goes to the point itself. Returns none if it can't.
+fn drag_inner_corner(
+  layout: Layout,
+  take borders: List<Border>,
+  corner: Position,
+  to: Point,
+) -> (Layout, Position)? {
+  proved require borders == layout.all_borders()
+
+  // If it landed on the outline, it could never be dragged off it again.
+  place = Position.at(to)
+  if lands_on_another(borders, corner, place) or layout.city.is_on_outline(place) { return none }
+
+  dragged = try with_corner_moved(layout, borders, corner, place)
+
+  // A lone island that's turned inside out leaves a sound layout, in which it has changed places
+  // with the zone around it. All of the outline would then be in another zone, so any place on it
+  // will show that.
+  on_outline = layout.city.sides[0].from
+  if dragged.zone_at(on_outline) != layout.zone_at(on_outline) { return none }
+  (dragged, place)
+}
+
+// Returns the layout with every border's end at the corner moved to the place, if that's sound. The
+// borders are the layout's own. No face is added, so no zone can be left in pieces.
+fn with_corner_moved(
+  layout: Layout,
+  take borders: List<Border>,
+  corner: Position,
+  place: Position,
+) -> Layout? {
+  proved require borders == layout.all_borders()
+
+  claim if result is some(moved) {
+    identical(moved.city, layout.city)
+      and are_dragged(moved.all_borders(), layout.all_borders(), corner, place)
+  }
+
+  claim if result is some(moved) {
+    every each: ZoneId { moved.zones.has(each) == layout.zones.has(each) }
+  }
 
   for done, edit border in borders {
     invariant every at, each in borders {
@@ -51,19 +110,21 @@ pub fn drag(layout: Layout, corner: Position, to: Point) -> (Layout, Position) f
     if border.segment.ends_at(corner) { border.move_end(corner, place) }
   }
 
-  dragged = Layout.of_borders(city, borders)
+  Layout.of_borders(layout.city, borders) catch _ { return none }
+}
 
-  // A lone island that's turned inside out makes a sound layout, in which it has changed places
-  // with the zone around it. That shows on the outline.
-  (before, after) = if slides { (corner, place) } else { (city.sides[0].from, city.sides[0].from) }
-  if dragged.zone_at(after) != layout.zone_at(before) { fail :borders_cross }
+// Two corners in one place could never be dragged apart again.
+fn lands_on_another(borders: [Border], corner: Position, place: Position) -> Bool {
+  place != corner and has_end_at(borders, place)
+}
 
-  (dragged, place)
+fn has_end_at(borders: [Border], place: Position) -> Bool {
+  borders.any(border => border.segment.ends_at(place))
 }
 
 // Returns true if the shorter way along the outline passes no border's end. If the two ways are
 // equally long, either will do.
-fn can_slide(city: City, borders: [Border], from: Position, to: Position) -> Bool {
+fn has_open_way(city: City, borders: [Border], from: Position, to: Position) -> Bool {
   ends = Set.of(borders.flat_map(border => [border.segment.from, border.segment.to]))
   pieces = city.sides_divided_at(ends.keys() + [to])
   start = pieces.find_where(piece => piece.from == from) else panic("it's on the outline")

@@ -64,6 +64,7 @@ pub fn Segment.turn_to(self, other: Segment) -> Int { @a.mul(other.b).compare(@b
 pub fn Segment.heads_east(self) -> Bool { @from.compare(@to) < 0 }
 
 // Returns the east-west distance between the ends, plus the north-south distance.
+// `City.grid_length` measures a whole outline in the same way, but more quickly.
 pub fn Segment.grid_length(self) -> Ratio {
   Ratio { numerator: @b.abs().add(@a.abs()), denominator: @from.scale.mul(@to.scale) }
 }
