@@ -16,9 +16,7 @@ import ./src/refusal {
 }
 import ./src/ring { winding_around }
 import ./src/saved
-import ./src/shape {
-  are_at, check_denominators, draw_shape, is_first_too_long, is_short, places_of,
-}
+import ./src/shape { are_at, draw_shape, is_first_too_long, is_short }
 import ./src/split { split }
 
 pub data Restaurant { id: RestaurantId, location: Point }
@@ -133,8 +131,7 @@ export fn ZoneMap.split(edit self, zone: ZoneId, line: [Point]) -> Split fails R
     }
   }
 
-  if Int(@newest_zone) == last_zone_id { fail :no_ids_left }
-  new_zone = ZoneId(Int(@newest_zone) + 1)
+  new_zone = @next_zone() else fail :no_ids_left
   layout = split(@layout, zone, line, new_zone)
   @newest_zone = new_zone
   moves = @finish_edit(layout)
@@ -249,10 +246,12 @@ export fn ZoneMap.hand_over(
     }
   }
 
+  // A refusal has to give the first of HandoverRefusal's cases that applies, so these steps have to
+  // stay in this order: the zones and the new id, then the shape, and then the ground.
   terms = @terms(receiver, take_from)
-  places = places_of(shape, @layout.drawing)
-  check_denominators(shape)
-  (layout, gifts) = hand_over(@layout, draw_shape(places), terms)
+  drawn_shape = draw_shape(shape, @layout.drawing)
+  (layout, gifts) = hand_over(@layout, drawn_shape, terms)
+
   if receiver is :new_zone { @newest_zone = terms.receiver }
   Handover { receiver: terms.receiver, moves: @finish_edit(layout), gifts }
 }
@@ -340,6 +339,12 @@ export fn ZoneMap.restaurants_in(self, zone: ZoneId) -> List<RestaurantId> fails
   @assignments.filter(each => each.zone == zone).map(each => each.restaurant.id)
 }
 
+// Returns the id that a new zone would get, or none if they have run out.
+fn ZoneMap.next_zone(self) -> ZoneId? {
+  if Int(@newest_zone) == last_zone_id { none } else { ZoneId(Int(@newest_zone) + 1) }
+}
+
+// Checks the receiver, then the listed zones, and then that a new zone can have an id.
 fn ZoneMap.terms(self, receiver: Receiver, take_from: List<ZoneId>?) -> Terms
     fails HandoverRefusal {
   if receiver is :existing(zone) and not @layout.zones.has(zone) { fail :no_such_zone(zone) }
@@ -350,8 +355,7 @@ fn ZoneMap.terms(self, receiver: Receiver, take_from: List<ZoneId>?) -> Terms
 
   id = match receiver {
     :existing(zone) => zone
-    :new_zone if Int(@newest_zone) == last_zone_id => fail :no_ids_left
-    :new_zone => ZoneId(Int(@newest_zone) + 1)
+    :new_zone => @next_zone() else fail :no_ids_left
   }
 
   Terms { receiver: id, givers: Set.of(listed) }

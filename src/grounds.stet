@@ -19,7 +19,7 @@ import ./sweep { faces_fit }
 pub fn is_handed_over(
   after: Layout,
   before: Layout,
-  shape: Drawing,
+  drawn_shape: Drawing,
   terms: Terms,
   seams: [Seam],
 ) -> Bool {
@@ -28,7 +28,7 @@ pub fn is_handed_over(
   claim if result {
     every place: Position {
       if place.y_rank % 2 == 0 {
-        hands_over_at(after, before, segments_of(shape.edges), terms, place)
+        hands_over_at(after, before, segments_of(drawn_shape.edges), terms, place)
       }
     }
   }
@@ -44,8 +44,8 @@ pub fn is_handed_over(
   new_faces = grounds.map(ground => face_in(after, terms.zone_after(ground, before)))
 
   // The sides wind once around the inside, or -1 times if they run clockwise.
-  sides = shape.edges.map(edge => Edge { ..edge, left: 1, right: 0 })
-  turn = if shape.edges.any(edge => edge.left == outside) { -1 } else { 1 }
+  sides = drawn_shape.edges.map(edge => Edge { ..edge, left: 1, right: 0 })
+  turn = if drawn_shape.edges.any(edge => edge.left == outside) { -1 } else { 1 }
   turns = grounds.map(ground => if ground.is_in_shape { turn } else { 0 })
 
   is_sound = faces_fit(edges)
@@ -56,18 +56,18 @@ pub fn is_handed_over(
 
   prove every place: Position {
     if place.y_rank % 2 == 0 {
-      hands_over_at(after, before, segments_of(shape.edges), terms, place)
+      hands_over_at(after, before, segments_of(drawn_shape.edges), terms, place)
     }
   } by {
     renumbering(edges, old_faces, place)
     renumbering(edges, turns, place)
     renumbering(edges, new_faces, place)
-    total_of_sides(shape.edges, place)
+    total_of_sides(drawn_shape.edges, place)
     ray_finds_a_face(before.drawing, place)
     ray_finds_a_face(after.drawing, place)
     prove ray_total(before.drawing.edges, place) == number_for(ray_total(edges, place), old_faces)
     prove ray_total(after.drawing.edges, place) == number_for(ray_total(edges, place), new_faces)
-    prove total_passage(segments_of(shape.edges), place)
+    prove total_passage(segments_of(drawn_shape.edges), place)
       == number_for(ray_total(edges, place), turns)
   }
 

@@ -8,16 +8,16 @@ fn to_zone_1(givers: [Int]) -> Terms {
 }
 
 test "only the map that the handover should leave passes the check" {
-  (before, shape) = (strips([3, 6], [1, 2, 3]), west_of(7))
-  seams = overlay(before.drawing, shape)
-  expect is_handed_over(strips([7], [1, 3]), before, shape, to_zone_1([2, 3]), seams)
-  expect is_handed_over(strips([6], [1, 3]), before, shape, to_zone_1([2]), seams)
+  (before, drawn_shape) = (strips([3, 6], [1, 2, 3]), west_of(7))
+  seams = overlay(before.drawing, drawn_shape)
+  expect is_handed_over(strips([7], [1, 3]), before, drawn_shape, to_zone_1([2, 3]), seams)
+  expect is_handed_over(strips([6], [1, 3]), before, drawn_shape, to_zone_1([2]), seams)
 
   for wrong in [before, strips([6], [1, 3]), strips([8], [1, 3]), strips([7], [3, 1])] {
-    expect not is_handed_over(wrong, before, shape, to_zone_1([2, 3]), seams)
+    expect not is_handed_over(wrong, before, drawn_shape, to_zone_1([2, 3]), seams)
   }
 
-  expect not is_handed_over(strips([7], [1, 3]), before, shape, to_zone_1([2]), seams)
+  expect not is_handed_over(strips([7], [1, 3]), before, drawn_shape, to_zone_1([2]), seams)
 }
 
 test "seams that aren't this map's and this shape's don't pass the check" {

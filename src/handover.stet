@@ -22,8 +22,9 @@ pub fn Terms.zone_after(self, ground: Ground, layout: Layout) -> ZoneId? {
   if ground.is_in_shape and @givers.has(zone) { @receiver } else { zone }
 }
 
-// Returns the new layout, and what each zone gave, oldest first.
-pub fn hand_over(layout: Layout, shape: Drawing, terms: Terms) -> (Layout, List<Gift>)
+// Returns the new layout, and what each zone gave, oldest first. Having no ground to take is
+// refused before a zone in pieces is.
+pub fn hand_over(layout: Layout, drawn_shape: Drawing, terms: Terms) -> (Layout, List<Gift>)
     fails HandoverRefusal {
   claim if fails :zone_in_pieces(_, pieces) { are_standard(pieces) }
   claim if fails :new_zone_in_pieces(pieces) { are_standard(pieces) }
@@ -32,17 +33,17 @@ pub fn hand_over(layout: Layout, shape: Drawing, terms: Terms) -> (Layout, List<
   claim if succeeds {
     every place: Position {
       if place.y_rank % 2 == 0 {
-        hands_over_at(result.0, layout, segments_of(shape.edges), terms, place)
+        hands_over_at(result.0, layout, segments_of(drawn_shape.edges), terms, place)
       }
     }
   }
 
-  seams = overlay(layout.drawing, shape)
+  seams = overlay(layout.drawing, drawn_shape)
   givers = zones_that_give(layout, seams, terms)
   if givers.is_empty() { fail :no_ground_to_take }
 
   after = layout_of(borders_after(layout, seams, terms), layout, terms.receiver)
-  if not is_handed_over(after, layout, shape, terms, seams) {
+  if not is_handed_over(after, layout, drawn_shape, terms, seams) {
     panic("the seams between different zones are the borders that a handover leaves")
   }
 

@@ -14,13 +14,13 @@ pub data Seam { segment: Frozen<Segment>, left: Ground, right: Ground }
 pub fn Seam.is_on_the_map(self) -> Bool { @left.face != @right.face }
 
 // Returns the seams along the map's edges, in order, and then those that only the shape has.
-pub fn overlay(map: Drawing, shape: Drawing) -> List<Seam> {
+pub fn overlay(map: Drawing, drawn_shape: Drawing) -> List<Seam> {
   var seams = List<Seam>()
-  for Part { segment, ours, theirs } in parts_of(map, shape) {
+  for Part { segment, ours, theirs } in parts_of(map, drawn_shape) {
     seams.push(Seam.of(segment, ours, theirs))
   }
 
-  for Part { segment, ours, theirs } in parts_of(shape, map) {
+  for Part { segment, ours, theirs } in parts_of(drawn_shape, map) {
     seam = Seam.of(segment, theirs, ours)
     if not seam.is_on_the_map() { seams.push(seam) }
   }

@@ -11,16 +11,42 @@ import ./segment { total_passage }
 
 const max_denominator_digits = 1000
 
-// Returns where each corner is. A corner has to be at a Point, or be the map's own.
-pub fn places_of(corners: [Corner], map: Drawing) -> List<Position> fails HandoverRefusal {
-  claim if succeeds { are_at(result, corners) }
+// Returns a drawing of the shape alone, whose one face is the inside. Its three checks are in the
+// order of HandoverRefusal's cases, and each is made on the whole shape before the next.
+pub fn draw_shape(shape: [Corner], map: Drawing) -> Drawing fails HandoverRefusal {
+  claim succeeds
+    or fails :no_such_corner
+    or fails :denominator_too_long(_)
+    or fails :too_few_corners
+    or fails :shape_crosses_itself
+  claim if fails :denominator_too_long(corner) { is_first_too_long(corner, shape) }
+  claim if succeeds {
+    every corner in shape { is_short(corner) }
+  }
 
-  corners.map(corner => place_of(corner, map) else fail HandoverRefusal.no_such_corner)
+  claim if succeeds {
+    any ring: List<Position> {
+      are_at(ring, shape) and every place: Position {
+        total_passage(segments_of(result.edges), place) == winding_around(ring, place)
+      }
+    }
+  }
+
+  places = shape.map(corner => place_of(corner, map) else fail HandoverRefusal.no_such_corner)
+  check_denominators(shape)
+  ring = SoundRing.through(places) catch fault {
+    match fault {
+      :too_few_corners => fail HandoverRefusal.too_few_corners
+      :crosses_itself => fail HandoverRefusal.shape_crosses_itself
+    }
+  }
+
+  Drawing.of_apart(ring.sides)
 }
 
 // Refuses the first corner whose x or y, in lowest terms, has too long a denominator. A side from
 // one would cross the borders at corners with longer ones still, and so make every edit slower.
-pub fn check_denominators(corners: [Corner]) fails HandoverRefusal {
+fn check_denominators(corners: [Corner]) fails HandoverRefusal {
   claim if succeeds {
     every corner in corners { is_short(corner) }
   }
@@ -40,24 +66,7 @@ pub fn check_denominators(corners: [Corner]) fails HandoverRefusal {
   }
 }
 
-// Returns a drawing of the ring alone, whose one face is the inside. It has to be a sound ring.
-pub fn draw_shape(places: [Position]) -> Drawing fails HandoverRefusal {
-  claim if succeeds {
-    every place: Position {
-      total_passage(segments_of(result.edges), place) == winding_around(places, place)
-    }
-  }
-
-  ring = SoundRing.through(places) catch fault {
-    match fault {
-      :too_few_corners => fail HandoverRefusal.too_few_corners
-      :crosses_itself => fail HandoverRefusal.shape_crosses_itself
-    }
-  }
-
-  Drawing.of_apart(ring.sides)
-}
-
+// A corner has to be at a Point, or be the map's own.
 fn place_of(corner: Corner, map: Drawing) -> Position? {
   place = try Position.of_corner(corner)
   if place.is_whole() or map.has_corner(place) { place } else { none }

@@ -11,13 +11,13 @@ fn triangle() -> Drawing {
   Drawing.of(sides) else panic("its sides don't clash")
 }
 
-fn drawn(ring: [Corner]) -> Drawing { draw_shape(places_of(ring, triangle())) }
+fn drawn(ring: [Corner]) -> Drawing { draw_shape(ring, triangle()) }
 
 test "a shape may run either way, and repeat a corner in a row or at both ends" {
   ring = corners([(0, 0), (0, 3), (0, 3), (5, 0), (0, 0)])
-  shape = drawn(if each(false, true) { ring.reversed() } else { ring })
-  expect shape.edges.size == 3
-  expect shape.face_at(at(1, 1)) != outside and shape.face_at(at(4, 2)) == outside
+  drawing = drawn(if each(false, true) { ring.reversed() } else { ring })
+  expect drawing.edges.size == 3
+  expect drawing.face_at(at(1, 1)) != outside and drawing.face_at(at(4, 2)) == outside
 }
 
 test "a shape needs three corners" {
