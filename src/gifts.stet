@@ -71,7 +71,7 @@ fn area_lost(zone: ZoneId, before: Layout, after: Layout) -> Ratio {
 
 // A zone that's new or has been removed has no area in one of the two layouts.
 fn area_in(layout: Layout, zone: ZoneId) -> Ratio {
-  if layout.zones.find(zone) is some(at) { layout.drawing.area(at + 1) } else { Ratio.whole(0) }
+  if layout.find_face(zone) is some(face) { layout.drawing.area(face) } else { Ratio.whole(0) }
 }
 
 // Each gift is what its zone lost, and together those zones lost what the receiver gained.

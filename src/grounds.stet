@@ -83,7 +83,7 @@ fn ground_numbered(number: Face) -> Ground {
 // A zone that has been removed gets a number that no face has.
 fn face_in(layout: Layout, zone: ZoneId?) -> Face {
   some(id) = zone else return outside
-  if layout.zones.find(id) is some(at) { at + 1 } else { -1 }
+  layout.find_face(id) else -1
 }
 
 // Returns true if giving the fine edges' faces these numbers leaves just the coarse edges.

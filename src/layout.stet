@@ -208,9 +208,11 @@ pub fn Layout.zone_of(self, face: Face) -> ZoneId? {
   if face == outside { none } else { @zones[face - 1] }
 }
 
+// Returns the zone's face, or none if the layout doesn't have the zone.
+pub fn Layout.find_face(self, zone: ZoneId) -> Face? { @zones.find(zone).map(at => at + 1) }
+
 pub fn Layout.face_of(self, zone: ZoneId) -> Face {
-  at = @zones.find(zone) else fail Refusal.no_such_zone(zone)
-  at + 1
+  @find_face(zone) else fail Refusal.no_such_zone(zone)
 }
 
 pub spec fn Outline.is_standard(self) -> Bool {

@@ -56,7 +56,8 @@ fn stretches_of(layout: Layout) -> List<Stretch> {
 
   layout.drawing.edges.filter_map(edge => {
     if edge.right != outside { return none }
-    Stretch { segment: edge.segment, zone: layout.zones[edge.left - 1] }
+    zone = layout.zone_of(edge.left) else panic("a zone is on the left of the outline")
+    Stretch { segment: edge.segment, zone }
   })
 }
 
