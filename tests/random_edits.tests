@@ -198,17 +198,26 @@ fn position_of(zone: ZoneId, map: ZoneMap) -> Int {
   map.zones().find(zone) else panic("it's on the map")
 }
 
+// Expects the library to refuse an edit as the model did, and returns that refusal.
+fn same_refusal<Reason: Equal + Shown + Owned, Answer>(
+  wanted: Reason,
+  name: Str,
+  make_edit: fn() -> Answer fails Reason,
+) -> Reason {
+  _ = make_edit() catch refusal {
+    expect refusal == wanted
+    return refusal
+  }
+
+  panic("{name} was allowed, though {wanted}")
+}
+
 // A split has to leave the shapes that the model does, or be refused for the same reason.
 fn Trial.split(edit self, zone: ZoneId, line: [Point]) -> List<Move> {
   before = copy @map
   at = position_of(zone, before)
   wanted = wanted_split(@city, outlines(before), at, line) catch refusal {
-    _ = @map.split(zone, line) catch other {
-      expect other == refusal
-      fail other
-    }
-
-    panic("a split was allowed, though {refusal}")
+    fail same_refusal(refusal, "a split", () => @map.split(zone, line))
   }
 
   split = @map.split(zone, line) catch refusal { panic("a sound split was refused: {refusal}") }
@@ -252,12 +261,7 @@ fn Trial.merge(edit self) -> List<Move> {
 fn Trial.drag(edit self, corner: Corner, to: Point) -> List<Move> {
   zones = @map.zones()
   wanted = wanted_drag(@city, outlines(@map), corner, to) catch refusal {
-    _ = @map.drag(corner, to) catch other {
-      expect other == refusal
-      fail other
-    }
-
-    panic("a drag was allowed, though {refusal}")
+    fail same_refusal(refusal, "a drag", () => @map.drag(corner, to))
   }
 
   drag = @map.drag(corner, to) catch refusal { panic("a sound drag was refused: {refusal}") }
@@ -278,12 +282,7 @@ fn Trial.hand_over(edit self, ring: [Corner]) -> List<Move> {
   may_give = zones.map(zone => givers.has(zone))
   old_outlines = outlines(before)
   wanted = wanted_handover(@city, old_outlines, at, ring, may_give) catch refusal {
-    _ = @map.hand_over(receiver, ring, listed) catch other {
-      expect other == refusal
-      fail other
-    }
-
-    panic("a handover was allowed, though {refusal}")
+    fail same_refusal(refusal, "a handover", () => @map.hand_over(receiver, ring, listed))
   }
 
   broken = wanted.find_where(zone => zone.piece_count > 1)
