@@ -1,7 +1,6 @@
 import ./fraction { Fraction }
 import ./segment { at }
-
-pub fn points(pairs: [(i32, i32)]) -> List<Point> { pairs.map(((x, y)) => Point { x, y }) }
+import ../tests/helpers { points }
 
 test "an outline may run either way, and repeat a corner in a row" {
   city = City(points([(0, 0), (0, 3), (0, 3), (5, 0), (0, 0)]))

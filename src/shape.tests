@@ -2,7 +2,7 @@ import big { Integer }
 import ./drawing { outside }
 import ./fraction { Fraction }
 import ./segment { Segment, at }
-import ../tests/helpers { corners, ratio }
+import ../tests/helpers { corners, fraction_of }
 
 // A triangle with a corner at (1/2, 1/2).
 fn triangle() -> Drawing {
@@ -39,10 +39,10 @@ test "a shape may not cross or touch itself" {
 
 test "a corner with fractions has to be one of the map's, and not just on a border" {
   others = corners([(4, 0), (0, 4)])
-  expect drawn(others + [Corner { x: ratio(1, 2), y: ratio(1, 2) }]) succeeds
+  expect drawn(others + [Corner { x: fraction_of(1, 2), y: fraction_of(1, 2) }]) succeeds
 
   for (x, y) in [(3, 3), (1, 2), (2, 1)] {
-    corner = Corner { x: ratio(x, 2), y: ratio(y, 2) }
+    corner = Corner { x: fraction_of(x, 2), y: fraction_of(y, 2) }
     expect drawn(others + [corner]) fails :no_such_corner
     expect drawn([corner]) fails :no_such_corner
   }

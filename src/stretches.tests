@@ -1,6 +1,7 @@
-import ./city { City, points }
+import ./city { City }
 import ./layout { Border }
 import ./segment { at }
+import ../tests/helpers { points }
 
 // A square with upright borders at these places, and these zones from west to east.
 pub fn strips(places: [i32], zones: [Int]) -> Layout {

@@ -1,9 +1,10 @@
-import ../zones { Drag, Move, ZoneMap }
+import ../zones { Drag, ZoneMap }
 import ../src/fraction { Fraction }
 import ../src/position { Corner }
 import ../src/refusal { Refusal, ZoneId }
 import ./helpers {
-  areas, cut, large_square, move, point, points, pull, quartered_city, shape, square_city,
+  areas, city_with_bay, cut, large_square, move, point, points, pull, quartered_city, shape,
+  square_city,
 }
 
 // Zone 2 is a small notch in the south side.
@@ -153,7 +154,7 @@ test "a slanting stretch measures its east-west distance plus its north-south di
 }
 
 test "a border can't be laid along the outline or across a bay" {
-  var map = ZoneMap(points([(0, 0), (4, 0), (6, 4), (8, 0), (12, 0), (12, 9), (0, 9)]), [])
+  var map = city_with_bay()
   _ = cut(edit map, 1, [(4, 0), (4, 9)])
   expect pull(edit map, (4, 9), (1, 0)) fails :borders_cross
   expect pull(edit map, (4, 9), (8, 0)) fails :borders_cross

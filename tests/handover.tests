@@ -3,7 +3,8 @@ import ../src/handover { Piece }
 import ../src/position { Corner }
 import ../src/refusal { RestaurantId, ZoneId }
 import ./helpers {
-  areas, box, corners, cut, ids, move, outline_text, points, ratio, shape, square_city, three_zones,
+  areas, box, city_with_bay, corners, cut, fraction_of, ids, move, outline_text, points, shape,
+  square_city, three_zones, u_shaped_city,
 }
 
 fn zone(id: Int) -> Receiver { :existing(ZoneId(id)) }
@@ -76,7 +77,7 @@ test "a corner that was already in the middle of a straight border stays" {
 }
 
 test "a straight border has a corner where it touches the outline" {
-  var map = ZoneMap(points([(0, 0), (4, 0), (6, 4), (8, 0), (12, 0), (12, 9), (0, 9)]), [])
+  var map = city_with_bay()
   _ = cut(edit map, 1, [(0, 6), (12, 6)])
   _ = cut(edit map, 2, [(6, 4), (6, 6)])
   _ = map.hand_over(zone(1), box(-1, 4, 13, 10), none)
@@ -124,7 +125,7 @@ test "a refused handover changes nothing, and uses no id" {
 
 test "a refusal gives the first reason that applies" {
   var map = three_zones()
-  stray = [Corner { x: ratio(1, 2), y: ratio(1, 2) }]
+  stray = [Corner { x: fraction_of(1, 2), y: fraction_of(1, 2) }]
   expect map.hand_over(zone(8), stray, ids([9])) fails :no_such_zone(ZoneId(8))
   expect map.hand_over(:new_zone, stray, ids([1, 4, 0])) fails :no_such_zone(ZoneId(4))
   expect map.hand_over(zone(1), stray, ids([])) fails :no_such_corner
@@ -174,16 +175,17 @@ test "a shape can be drawn from a corner with fractions" {
   base = corners([(5, 0), (10, 0)])
   expect map.hand_over(
     zone(1),
-    [Corner { x: ratio(5, 1), y: ratio(15, 2) }] + base,
+    [Corner { x: fraction_of(5, 1), y: fraction_of(15, 2) }] + base,
     none,
   ) fails :no_such_corner
 
-  handover = map.hand_over(zone(1), [Corner { x: ratio(5, 1), y: ratio(17, 2) }] + base, none)
+  handover =
+    map.hand_over(zone(1), [Corner { x: fraction_of(5, 1), y: fraction_of(17, 2) }] + base, none)
   expect gifts(handover) == ["2 gives 85/4"] and areas(map) == "60 25"
 }
 
 test "a new zone has to be in one piece" {
-  var map = ZoneMap(points([(0, 0), (9, 0), (9, 9), (6, 9), (6, 3), (3, 3), (3, 9), (0, 9)]), [])
+  var map = u_shaped_city()
   expect in_pieces(map, :new_zone, box(-1, 6, 10, 10))
     == (none, ["9: 0,6 3,6 3,9 0,9", "9: 6,6 9,6 9,9 6,9"])
   expect in_pieces(map, :new_zone, box(-1, 6, 10, 7)).0 == ZoneId(1)

@@ -17,7 +17,7 @@ pub fn box(west: i32, south: i32, east: i32, north: i32) -> List<Corner> {
   corners([(west, south), (east, south), (east, north), (west, north)])
 }
 
-pub fn ratio(numerator: Int, denominator: Int) -> Fraction {
+pub fn fraction_of(numerator: Int, denominator: Int) -> Fraction {
   Fraction(Integer.from_int(numerator), Integer.from_int(denominator))
 }
 
@@ -39,6 +39,16 @@ pub fn large_square() -> ZoneMap {
 // They're numbered 1 to 3.
 pub fn large_square_restaurants() -> List<Restaurant> {
   copy restaurants(points([(0, 0), (10, 90), (45, 3), (53, 40)]))[1..]
+}
+
+// The bay is in the south side, with its tip at (6, 4).
+pub fn city_with_bay() -> ZoneMap {
+  ZoneMap(points([(0, 0), (4, 0), (6, 4), (8, 0), (12, 0), (12, 9), (0, 9)]), [])
+}
+
+// Its two arms point north.
+pub fn u_shaped_city() -> ZoneMap {
+  ZoneMap(points([(0, 0), (9, 0), (9, 9), (6, 9), (6, 3), (3, 3), (3, 9), (0, 9)]), [])
 }
 
 // Splits a zone, and returns the moves.

@@ -9,7 +9,7 @@ import ../src/position { Corner, Position }
 import ../src/refusal { ZoneId }
 import ../src/saved
 import ../src/segment { Segment }
-import ./helpers { areas, corners, large_square_restaurants, move, point, points, ratio }
+import ./helpers { areas, corners, fraction_of, large_square_restaurants, move, point, points }
 
 // The first number with 1,001 digits, plus the offset.
 fn limit(offset: Int = 0) -> Integer { Integer.from_int(10).pow(1000).add_int(offset) }
@@ -93,7 +93,7 @@ test "the first corner that's too long is given, whether that's in its x or its 
 test "a corner that the map doesn't have comes before a long one, and an unsound shape after" {
   bend = east_of_middle(limit())
   var map = divided_through([bend])
-  stranger = Corner { x: ratio(1, 2), y: ratio(1, 2) }
+  stranger = Corner { x: fraction_of(1, 2), y: fraction_of(1, 2) }
   expect give(edit map, [bend, stranger] + corners([(60, 50)])) fails :no_such_corner
   expect give(edit map, [east_of_middle(limit(1))]) fails :no_such_corner
   expect too_long_in(corners([(40, 40), (60, 45), (60, 40), (40, 45)]) + [bend], map) == bend

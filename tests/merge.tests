@@ -1,7 +1,8 @@
 import ../zones { ZoneMap }
 import ../src/refusal { Refusal, ZoneId }
 import ./helpers {
-  box, corners, cut, ids, large_square, move, points, quartered_city, shape, square_city,
+  box, city_with_bay, corners, cut, ids, large_square, move, points, quartered_city, shape,
+  square_city,
 }
 
 test "a merge moves the absorbed zone's restaurants, and no others" {
@@ -77,7 +78,7 @@ test "a zone may wrap around another that touches the outline at one place" {
 }
 
 test "a straight border keeps its corner where it touches the outline" {
-  var map = ZoneMap(points([(0, 0), (4, 0), (6, 4), (8, 0), (12, 0), (12, 9), (0, 9)]), [])
+  var map = city_with_bay()
   _ = cut(edit map, 1, [(0, 4), (6, 4)])
   _ = cut(edit map, 1, [(6, 4), (12, 4)])
   _ = cut(edit map, 1, [(6, 4), (6, 9)])

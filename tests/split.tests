@@ -1,10 +1,7 @@
 import ../zones { ZoneMap }
 import ../src/refusal { Refusal, ZoneId }
-import ./helpers { areas, box, corners, cut, large_square, move, point, points, shape, square_city }
-
-// Its two arms point north.
-fn u_shaped_city() -> ZoneMap {
-  ZoneMap(points([(0, 0), (9, 0), (9, 9), (6, 9), (6, 3), (3, 3), (3, 9), (0, 9)]), [])
+import ./helpers {
+  areas, box, corners, cut, large_square, move, point, points, shape, square_city, u_shaped_city,
 }
 
 test "the piece on the right is the new zone, and its restaurants are reported" {

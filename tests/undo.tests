@@ -3,7 +3,7 @@ import ../src/fraction { Fraction }
 import ../src/position { Corner }
 import ../src/refusal { RestaurantId, UndoRefusal, ZoneId }
 import ./helpers {
-  areas, corners, cut, ids, move, point, points, pull, ratio, shape, square_city, three_zones,
+  areas, corners, cut, fraction_of, ids, move, point, points, pull, shape, square_city, three_zones,
 }
 
 fn restaurant(id: Int, x: i32, y: i32) -> Restaurant {
@@ -48,8 +48,8 @@ test "a handover that removed a zone is undone, even after an edit was refused" 
 test "a corner with fractions goes back to exactly where it was" {
   var map = ZoneMap(points([(0, 0), (10, 0), (10, 10), (0, 7)]), [restaurant(1, 6, 8)])
   _ = cut(edit map, 1, [(5, 0), (5, 10)])
-  drag = map.drag(Corner { x: Fraction.whole(5), y: ratio(17, 2) }, point(8, 10))
-  expect drag.corner == Corner { x: ratio(890, 109), y: ratio(1030, 109) }
+  drag = map.drag(Corner { x: Fraction.whole(5), y: fraction_of(17, 2) }, point(8, 10))
+  expect drag.corner == Corner { x: fraction_of(890, 109), y: fraction_of(1030, 109) }
 
   expect map.undo() == [move(1, 1, 2)]
   expect shape(map, 1) == "0,0 5,0 5,17/2 0,7" and areas(map) == "155/4 185/4"

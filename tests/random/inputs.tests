@@ -2,7 +2,7 @@
 
 import ../../src/position { Corner, Point }
 import ../../src/refusal { ZoneId }
-import ../helpers { point, ratio }
+import ../helpers { fraction_of, point }
 import ../model { Model }
 import ./trial { Trial, grid_point, outlines }
 
@@ -110,6 +110,6 @@ pub fn any_shape(edit trial: Trial) -> List<Corner> {
 
   at = trial.rng.below(ring.size)
   if trial.rng.below(3) == 0 { ring[at] = Corner.at(a) }
-  if trial.rng.below(40) == 0 { ring[at].x = ring[at].x.plus(ratio(1, 2)) }
+  if trial.rng.below(40) == 0 { ring[at].x = ring[at].x.plus(fraction_of(1, 2)) }
   ring
 }
