@@ -3,8 +3,8 @@ import ../src/handover { Piece }
 import ../src/position { Corner }
 import ../src/refusal { RestaurantId, ZoneId }
 import ./helpers {
-  areas, box, city_with_bay, corners, cut, fraction_of, ids, move, outline_text, points, shape,
-  square_city, three_zones, u_shaped_city,
+  areas, box, city_with_bay, corners, cut, fraction_of, ids, move, outline_text, points,
+  restaurants, shape, square_city, three_zones, u_shaped_city,
 }
 
 fn zone(id: Int) -> Receiver { :existing(ZoneId(id)) }
@@ -161,12 +161,19 @@ test "a handover can make a hole, fill it, and take the whole city" {
   expect map.zones() == ids([5]) and shape(map, 5) == "0,0 12,0 12,12 0,12"
   expect gifts(handover)
     == ["1 gives 72 and is removed", "2 gives 36 and is removed", "3 gives 36 and is removed"]
-  expect handover.moves[1..]
+  expect handover.moves
     == [move(1, 1, 5), move(2, 3, 5), move(3, 2, 5), move(4, 2, 5), move(5, 1, 5), move(6, 3, 5)]
 
   // A zone with no borders can be taken too.
-  expect map.hand_over(:new_zone, box(0, 0, 12, 12), none).moves.size == 7
+  expect map.hand_over(:new_zone, box(0, 0, 12, 12), none).moves.size == 6
   expect map.zones() == ids([6])
+}
+
+test "taking the whole city moves a restaurant at the city's own corner" {
+  var map = three_zones()
+  map.set_restaurants(restaurants(points([(0, 0)])))
+  expect map.hand_over(:new_zone, box(-5, -5, 20, 20), none).moves == [move(0, 1, 4)]
+  expect map.hand_over(:new_zone, box(0, 0, 12, 12), none).moves == [move(0, 4, 5)]
 }
 
 test "a shape can be drawn from a corner with fractions" {

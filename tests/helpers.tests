@@ -21,9 +21,12 @@ pub fn fraction_of(numerator: Int, denominator: Int) -> Fraction {
   Fraction(Integer.from_int(numerator), Integer.from_int(denominator))
 }
 
-// Numbers the restaurants from 0.
-pub fn restaurants(locations: [Point]) -> List<Restaurant> {
-  List.filled_by(locations.size, at => Restaurant { id: RestaurantId(at), location: locations[at] })
+// Numbers the restaurants in order.
+pub fn restaurants(locations: [Point], first_id: Int = 0) -> List<Restaurant> {
+  List.filled_by(locations.size, at => Restaurant {
+    id: RestaurantId(first_id + at),
+    location: locations[at],
+  })
 }
 
 // A city from (0, 0) to (12, 12).
@@ -36,9 +39,8 @@ pub fn large_square() -> ZoneMap {
   ZoneMap(points([(0, 0), (100, 0), (100, 100), (0, 100)]), large_square_restaurants())
 }
 
-// They're numbered 1 to 3.
 pub fn large_square_restaurants() -> List<Restaurant> {
-  copy restaurants(points([(0, 0), (10, 90), (45, 3), (53, 40)]))[1..]
+  restaurants(points([(10, 90), (45, 3), (53, 40)]), first_id: 1)
 }
 
 // The bay is in the south side, with its tip at (6, 4).
@@ -61,10 +63,11 @@ pub fn pull(edit map: ZoneMap, from: (i32, i32), to: (i32, i32)) -> List<Move> {
   map.drag(Corner.at(point(from.0, from.1)), point(to.0, to.1)).moves
 }
 
-// Zone 1 is the west half, 2 the southeast quarter and 3 the northeast. Restaurants are numbered
-// from 0, so one that never moves comes before the six that matter.
+// Zone 1 is the west half, 2 the southeast quarter and 3 the northeast.
 pub fn three_zones() -> ZoneMap {
-  var map = square_city([(0, 0), (5, 5), (7, 7), (7, 5), (8, 5), (4, 7), (10, 10)])
+  var map = square_city()
+  locations = points([(5, 5), (7, 7), (7, 5), (8, 5), (4, 7), (10, 10)])
+  map.set_restaurants(restaurants(locations, first_id: 1))
   _ = cut(edit map, 1, [(6, 0), (6, 12)])
   _ = cut(edit map, 2, [(12, 6), (6, 6)])
   map
