@@ -1,9 +1,8 @@
 //! Checks that each kind of call and answer gets across between Rust and the library.
-use stet_zones::{stet::Error::Failed, *};
+mod common;
 
-fn points(pairs: &[(i32, i32)]) -> Vec<Point> {
-    pairs.iter().map(|&(x, y)| Point { x, y }).collect()
-}
+use common::maps::points;
+use stet_zones::{stet::Error::Failed, *};
 
 fn corners(pairs: &[(i32, i32)]) -> Vec<Corner> {
     points(pairs).iter().map(|point| Corner::at(point).unwrap()).collect()

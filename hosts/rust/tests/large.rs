@@ -1,4 +1,7 @@
 //! Redraws a very large city. To see its timings, pass `--nocapture`.
+mod common;
+
+use common::random::Random;
 use std::{f64::consts::TAU, time::Instant};
 use stet_zones::{stet::Error::Failed, *};
 
@@ -10,14 +13,7 @@ const ZONES: usize = 300;
 const RADIUS: i32 = 2_000_000;
 const CENTER: Point = Point { x: -1_224_194_000, y: 377_749_000 };
 
-struct Random(u64);
-
 impl Random {
-    fn below(&mut self, limit: usize) -> usize {
-        self.0 = self.0.wrapping_mul(6364136223846793005).wrapping_add(1442695040888963407);
-        (self.0 >> 33) as usize % limit
-    }
-
     fn near(&mut self, center: Point, reach: i32) -> Point {
         let mut offset = || self.below(2 * reach as usize) as i32 - reach;
         Point { x: center.x + offset(), y: center.y + offset() }

@@ -1,21 +1,12 @@
 //! Checks that Rust's own comparisons of fractions and corners follow their exact values.
+mod common;
+
+use common::maps::{city, cut, example};
 use std::collections::HashSet;
 use stet_zones::*;
 
 const LOW: i32 = i32::MIN;
 const HIGH: i32 = i32::MAX;
-
-fn points(pairs: &[(i32, i32)]) -> Vec<Point> {
-    pairs.iter().map(|&(x, y)| Point { x, y }).collect()
-}
-
-fn city(outline: &[(i32, i32)]) -> ZoneMap {
-    ZoneMap::new(&points(outline), &[]).unwrap()
-}
-
-fn cut(map: &mut ZoneMap, zone: i64, line: &[(i32, i32)]) {
-    map.split(ZoneId(zone), &points(line)).unwrap();
-}
 
 fn area(map: &ZoneMap, zone: i64) -> Fraction {
     map.area(ZoneId(zone)).unwrap()
@@ -27,13 +18,6 @@ fn corners(map: &ZoneMap, zone: i64) -> Vec<Corner> {
 
 fn text(number: &Fraction) -> String {
     number.text().unwrap()
-}
-
-/// The map in README.md.
-fn example() -> ZoneMap {
-    let mut map = city(&[(0, 0), (10, 0), (10, 10), (0, 7)]);
-    cut(&mut map, 1, &[(5, 0), (5, 10)]);
-    map
 }
 
 #[test]

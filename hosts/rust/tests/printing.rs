@@ -1,4 +1,7 @@
 //! Checks that a fraction is never printed as a different number.
+mod common;
+
+use common::maps::{city, example};
 use std::fmt::Display;
 use stet_zones::*;
 
@@ -22,9 +25,7 @@ impl<T> DoesNotCompile for Direct<T> {}
 
 /// The area of zone 2 in README.md, and the x of its east side.
 fn area_and_coordinate() -> (Fraction, Fraction) {
-    let outline = [(0, 0), (10, 0), (10, 10), (0, 7)].map(|(x, y)| Point { x, y });
-    let mut map = ZoneMap::new(&outline, &[]).unwrap();
-    map.split(ZoneId(1), &[Point { x: 5, y: 0 }, Point { x: 5, y: 10 }]).unwrap();
+    let map = example();
     let east = map.outline(ZoneId(2)).unwrap().outer.into_iter().max().unwrap();
     (map.area(ZoneId(2)).unwrap(), east.x)
 }
@@ -52,7 +53,6 @@ fn a_fraction_prints_exactly_or_to_two_places() {
 #[test]
 fn an_area_too_long_for_a_float_keeps_its_digits() {
     let (low, high) = (i32::MIN, i32::MAX);
-    let outline = [(low, low), (high, low), (high, high)].map(|(x, y)| Point { x, y });
-    let area = ZoneMap::new(&outline, &[]).unwrap().city_area().unwrap();
+    let area = city(&[(low, low), (high, low), (high, high)]).city_area().unwrap();
     assert_eq!(area.to_fixed(2).unwrap(), "9223372032559808512.50");
 }

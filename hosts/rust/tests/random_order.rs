@@ -1,26 +1,15 @@
 //! Draws fractions from every call that returns one, and checks each pair of them. Rust's own order,
 //! `==` and hash have to agree with `compare`, which is proved to be exact.
+mod common;
+
+use common::random::Random;
 use std::hash::{BuildHasher, RandomState};
 use stet_zones::*;
 
-struct Random(u64);
-
 impl Random {
-    fn next(&mut self) -> u64 {
-        self.0 = self.0.wrapping_mul(6364136223846793005).wrapping_add(1442695040888963407);
-        (self.0 ^ self.0 >> 32).wrapping_mul(0x9e3779b97f4a7c15)
-    }
-
-    fn below(&mut self, limit: usize) -> usize {
-        (self.next() >> 16) as usize % limit
-    }
-
-    fn pick<T: Clone>(&mut self, items: &[T]) -> T {
-        items[self.below(items.len())].clone()
-    }
-
     fn point(&mut self, reach: i32) -> Point {
-        let mut number = || (self.below(2 * reach as usize + 1) as i64 - reach as i64) as i32;
+        let reach = reach as i64;
+        let mut number = || ((self.any_u64() >> 16) as i64 % (2 * reach + 1) - reach) as i32;
         Point { x: number(), y: number() }
     }
 
@@ -30,7 +19,7 @@ impl Random {
         let limb = |_| match self.below(3) {
             0 => 1 + self.below(6) as u64,
             1 => (1 << self.pick(&[31, 32, 60, 61, 62, 63])) + self.below(3) as u64 - 1,
-            _ => self.next().max(1),
+            _ => self.any_u64().max(1),
         };
         Nat { limbs: (0..size).map(limb).collect() }
     }

@@ -1,5 +1,8 @@
 //! Keeps drawing handovers from a map's own corners, which makes its fractions longer and longer.
 //! To see the slowest handover and the size of the save, pass `--nocapture`.
+mod common;
+
+use common::random::Random;
 use std::time::{Duration, Instant};
 use stet_zones::{stet::Error::Failed, *};
 
@@ -9,18 +12,7 @@ const ZONES: usize = 40;
 const TIME_LIMIT: Duration = Duration::from_secs(1);
 const SAVE_LIMIT: usize = 3_000_000;
 
-struct Random(u64);
-
 impl Random {
-    fn below(&mut self, limit: usize) -> usize {
-        self.0 = self.0.wrapping_mul(6364136223846793005).wrapping_add(1442695040888963407);
-        (self.0 >> 33) as usize % limit
-    }
-
-    fn pick<T: Clone>(&mut self, items: &[T]) -> T {
-        items[self.below(items.len())].clone()
-    }
-
     fn line_across(&mut self) -> [Point; 2] {
         let [a, b] = [0, 1].map(|_| self.below(SIDE as usize + 1) as i32);
         let ends = self.pick(&[[(0, a), (SIDE, b)], [(a, 0), (b, SIDE)]]);
