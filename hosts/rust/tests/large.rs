@@ -2,6 +2,7 @@
 mod common;
 
 use common::random::Random;
+use common::timing::{best_of, timed};
 use std::{f64::consts::TAU, time::Instant};
 use stet_zones::{stet::Error::Failed, *};
 
@@ -165,18 +166,6 @@ fn drawn_around(center: Point, radius: i32, random: &mut Random) -> Vec<Corner> 
     (0..50).map(corner).collect()
 }
 
-/// The machine may be busy, so this is the best of a few tries, each on a map of its own.
-fn best_time(launch: &Launch, edit: impl Fn(&mut ZoneMap)) -> f64 {
-    let saved = launch.map.save().unwrap();
-    let time = |_| {
-        let mut map = ZoneMap::load(&saved, &launch.restaurants).unwrap();
-        let start = Instant::now();
-        edit(&mut map);
-        start.elapsed().as_secs_f64()
-    };
-    (0..7).map(time).fold(f64::INFINITY, f64::min)
-}
-
 /// It's quicker to draw the zones with no restaurants on the map, so it's left with none.
 fn city_of_500_zones() -> Launch {
     let mut launch = Launch::new();
@@ -210,9 +199,14 @@ fn a_handover_from_20_of_500_zones_takes_no_longer_than_three_splits() {
     let shape = shapes.take(200).find(is_wanted).unwrap();
 
     let (zone, line) = (launch.map.zone_at(&CENTER).unwrap().unwrap(), launch.line_through(CENTER));
-    let split = best_time(&launch, |map| drop(map.split(zone, &line).unwrap()));
-    let handover =
-        best_time(&launch, |map| drop(map.hand_over(&Receiver::NewZone, &shape, None).unwrap()));
+    let fresh_map = || ZoneMap::load(&saved, &launch.restaurants).unwrap();
+    let ((), [split, handover]) = best_of(7, None, || {
+        let mut map = fresh_map();
+        let (_, split) = timed(|| map.split(zone, &line).unwrap());
+        map = fresh_map();
+        let (_, handover) = timed(|| map.hand_over(&Receiver::NewZone, &shape, None).unwrap());
+        ((), [split, handover])
+    });
     println!("handover: {:.0} ms, or {:.1} splits", handover * 1000.0, handover / split);
     assert!(handover <= 3.0 * split);
 }
@@ -223,17 +217,11 @@ fn an_undo_among_500_zones_takes_no_longer_than_a_split() {
     launch.map.set_restaurants(&launch.restaurants).unwrap();
     let (zone, line) = (launch.map.zone_at(&CENTER).unwrap().unwrap(), launch.line_through(CENTER));
 
-    // The machine may be busy, so these are the best of a few tries.
-    let (mut split, mut undo) = (f64::INFINITY, f64::INFINITY);
-    for _ in 0..15 {
-        let start = Instant::now();
-        launch.map.split(zone, &line).unwrap();
-        split = split.min(start.elapsed().as_secs_f64());
-
-        let start = Instant::now();
-        launch.map.undo().unwrap();
-        undo = undo.min(start.elapsed().as_secs_f64());
-    }
+    let ((), [split, undo]) = best_of(15, None, || {
+        let (_, split) = timed(|| launch.map.split(zone, &line).unwrap());
+        let (_, undo) = timed(|| launch.map.undo().unwrap());
+        ((), [split, undo])
+    });
     println!("undo: {:.0} ms, or {:.1} splits", undo * 1000.0, undo / split);
     assert!(undo <= split);
 }

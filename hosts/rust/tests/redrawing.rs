@@ -3,13 +3,13 @@
 mod common;
 
 use common::random::Random;
-use std::time::{Duration, Instant};
+use common::timing::{best_of, timed};
 use stet_zones::{stet::Error::Failed, *};
 
 const SIDE: i32 = 20_000;
 const ZONES: usize = 40;
 
-const TIME_LIMIT: Duration = Duration::from_secs(1);
+const SECONDS_LIMIT: f64 = 1.0;
 const SAVE_LIMIT: usize = 3_000_000;
 
 impl Random {
@@ -24,30 +24,28 @@ fn is_too_long(corner: &Corner) -> bool {
     [&corner.x, &corner.y].iter().any(|number| number.denominator.to_string().len() > 1_000)
 }
 
-/// Returns any refusal, and how long the call took. The machine may be busy, so a handover that
-/// seems slow gets a few more tries.
+/// Returns any refusal, and the seconds that the call took, which have to be within the limit.
 fn timed_handover(
     map: &mut ZoneMap,
     zone: ZoneId,
     shape: &[Corner],
-) -> (Option<HandoverRefusal>, Duration) {
-    for _ in 0..3 {
-        let start = Instant::now();
-        let refusal = match map.hand_over(&Receiver::Existing(zone), shape, None) {
+) -> (Option<HandoverRefusal>, f64) {
+    let (refusal, [time]) = best_of(3, Some(SECONDS_LIMIT), || {
+        let (answer, time) = timed(|| map.hand_over(&Receiver::Existing(zone), shape, None));
+        let refusal = match answer {
             Ok(_) => None,
             Err(Failed(refusal)) => Some(refusal),
             Err(error) => panic!("{error}"),
         };
 
-        let time = start.elapsed();
-        if time < TIME_LIMIT {
-            return (refusal, time);
-        }
-        if refusal.is_none() {
+        // The next try has to start from the same map.
+        if time >= SECONDS_LIMIT && refusal.is_none() {
             map.undo().unwrap();
         }
-    }
-    panic!("a handover takes longer than {TIME_LIMIT:?}");
+        (refusal, [time])
+    });
+    assert!(time < SECONDS_LIMIT, "a handover takes {time:.2} s");
+    (refusal, time)
 }
 
 /// Goes on until this many handovers have been accepted.
@@ -55,7 +53,7 @@ fn redraw(handovers: usize) {
     let mut random = Random(1);
     let outline = [(0, 0), (SIDE, 0), (SIDE, SIDE), (0, SIDE)].map(|(x, y)| Point { x, y });
     let mut map = ZoneMap::new(&outline, &[]).unwrap();
-    let (mut accepted, mut slowest) = (0, Duration::ZERO);
+    let (mut accepted, mut slowest) = (0, 0.0_f64);
     while accepted < handovers {
         let zones = map.zones().unwrap();
         let zone = random.pick(&zones);
@@ -82,7 +80,7 @@ fn redraw(handovers: usize) {
         accepted += 1;
         if accepted % 100 == 0 {
             let size = map.save().unwrap().len();
-            println!("{accepted} handovers: the slowest took {slowest:?}, and a save {size} bytes");
+            println!("{accepted} handovers: the slowest took {slowest:.2} s, and a save {size} B");
             assert!(size < SAVE_LIMIT);
         }
     }

@@ -1,6 +1,9 @@
 //! Checks that an edit takes about as long as checking the whole map, which is what a load does.
 //! Comparing the two suits a machine of any speed. To see the ratios, pass `--nocapture`.
-use std::{f64::consts::TAU, time::Instant};
+mod common;
+
+use common::timing::{best_of, timed};
+use std::f64::consts::TAU;
 use stet_zones::*;
 
 /// The outline has this many corners, and each street has as many bends.
@@ -36,29 +39,22 @@ fn left_of(street: &[Point], angle: f64) -> Vec<Corner> {
 }
 
 fn timed_load(saved: &[u8]) -> (ZoneMap, f64) {
-    let start = Instant::now();
-    (ZoneMap::load(saved, &[]).unwrap(), start.elapsed().as_secs_f64())
+    timed(|| ZoneMap::load(saved, &[]).unwrap())
 }
 
 /// Makes the edit, and compares its time with loading the larger of the maps before and after it.
-/// The machine may be busy, so an edit that seems slow gets a few more tries.
 fn check_speed<T>(name: &str, map: &mut ZoneMap, edit: impl Fn(&mut ZoneMap) -> T) -> T {
     let saved = map.save().unwrap();
-    for _ in 0..5 {
+    let (answer, [loads]) = best_of(5, Some(LIMIT), || {
         let (mut draft, before) = timed_load(&saved);
-        let start = Instant::now();
-        let answer = edit(&mut draft);
-        let time = start.elapsed().as_secs_f64();
+        let (answer, time) = timed(|| edit(&mut draft));
         let (_, after) = timed_load(&draft.save().unwrap());
-
-        let loads = time / before.max(after);
-        println!("{name}: {loads:.1} loads");
-        if loads <= LIMIT {
-            *map = draft;
-            return answer;
-        }
-    }
-    panic!("{name} takes longer than {LIMIT} loads");
+        *map = draft;
+        (answer, [time / before.max(after)])
+    });
+    println!("{name}: {loads:.1} loads");
+    assert!(loads <= LIMIT, "{name} takes longer than {LIMIT} loads");
+    answer
 }
 
 #[test]

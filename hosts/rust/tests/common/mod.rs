@@ -5,3 +5,4 @@
 
 pub mod maps;
 pub mod random;
+pub mod timing;
