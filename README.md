@@ -1,21 +1,32 @@
 # Delivery zones
 
-An editable map of a city's delivery zones, as a library for Rust. Each border is stored once, so
-splitting a zone, merging two, dragging a corner or handing over some ground updates both sides.
-Each edit returns exactly the restaurants that changed zones, or else is refused and changes
-nothing. The last 20 edits can be undone.
+This is a library for Rust programs that draw and redraw a city's delivery zones. You give it the
+city's outline and its restaurants, and then split zones, merge them, drag their corners or hand
+ground from one to another. Your program displays the map and stores it.
 
-## Using it
+Each border is stored once, so an edit updates the zones on both sides. Every point in the city is
+in exactly one zone, and each edit tells you exactly which restaurants changed zones. An edit that
+would make borders cross or leave a zone in two pieces is refused with a reason, and changes nothing.
 
-Build the crate, and run the demo in [hosts/rust](hosts/rust/src/main.rs):
+## Getting started
+
+The library is written in Stet. These commands build it as a Rust crate, and run the demo in
+[hosts/rust](hosts/rust/src/main.rs):
 
     stet release zones.stet --lib rust -o dist/rust
     cargo run --manifest-path hosts/rust/Cargo.toml
 
-In your own program, depend on `stet_zones = { path = "dist/rust" }`.
+In your own Cargo.toml, depend on that folder, as in `stet_zones = { path = "dist/rust" }`. This
+program makes a city with one cafe, edits it three times and undoes the last edit:
 
 ```rust
-use stet_zones::{Corner, Point, Receiver, Restaurant, RestaurantId, ZoneId, ZoneMap};
+use stet_zones::{Corner, Move, Point, Receiver, Restaurant, RestaurantId, ZoneId, ZoneMap};
+
+fn report(edit: &str, moves: &[Move]) {
+    for Move { restaurant, from, to } in moves {
+        println!("The {edit} moves restaurant {} from zone {} to {}.", restaurant.0, from.0, to.0);
+    }
+}
 
 fn main() -> Result<(), Box<dyn std::error::Error>> {
     let point = |x, y| Point { x, y };
@@ -24,128 +35,163 @@ fn main() -> Result<(), Box<dyn std::error::Error>> {
     let mut map = ZoneMap::new(&outline, &[cafe])?;
 
     let split = map.split(ZoneId(1), &[point(5, 0), point(5, 10)])?;
-    println!("{:?}", split.moves); // The cafe moves from zone 1 to zone 2.
-    println!("{}", map.area(split.new_zone)?.text()?); // 185/4
+    report("split", &split.moves);
+    let area = map.area(split.new_zone)?;
+    println!("The new zone's area is {}, or {}.", area.text()?, area.to_fixed(2)?);
 
     let drag = map.drag(&Corner::at(&point(5, 0))?, &point(8, 0))?;
-    println!("{:?}", drag.moves); // It moves back.
+    report("drag", &drag.moves);
 
     let block = [point(5, 1), point(9, 1), point(9, 3), point(5, 3)];
     let shape = block.iter().map(Corner::at).collect::<Result<Vec<_>, _>>()?;
     let handover = map.hand_over(&Receiver::Existing(split.new_zone), &shape, None)?;
-    println!("{:?}", handover.moves); // It moves to zone 2 again.
-    println!("{}", handover.gifts[0].area.text()?); // Zone 1 gave 78/17.
+    report("handover", &handover.moves);
+    println!("It hands over an area of {}.", handover.gifts[0].area.text()?);
 
-    println!("{:?}", map.undo()?); // The handover is taken back, so the cafe returns to zone 1.
+    report("undo", &map.undo()?);
     Ok(())
 }
 ```
 
+It prints:
+
+```text
+The split moves restaurant 42 from zone 1 to 2.
+The new zone's area is 185/4, or 46.25.
+The drag moves restaurant 42 from zone 2 to 1.
+The handover moves restaurant 42 from zone 1 to 2.
+It hands over an area of 78/17.
+The undo moves restaurant 42 from zone 2 to 1.
+```
+
+### The calls
+
 | Call | What it does |
 |-|-|
 | `ZoneMap::new(outline, restaurants)` | Makes a map in which zone 1 is the whole city. |
-| `split(zone, line)` | Cuts a zone along a line, which may bend. Only the parts inside the zone count, so start and end on its border or beyond. The new zone is the piece on the right, or the one inside a closed line. |
+| `split(zone, line)` | Cuts a zone in two along a line, which may bend. |
 | `merge(kept, absorbed)` | Joins two neighbors. |
-| `drag(corner, to)` | Moves a corner for every zone that meets there. One on the city's outline slides to the nearest place on the outline. |
-| `hand_over(receiver, shape, take_from)` | Gives a zone, or a new one, the ground inside a shape. With a list in `take_from`, only those zones give. |
-| `undo()` | Takes back the latest edit that hasn't been undone, and returns the restaurants that change zones. |
+| `drag(corner, to)` | Moves a corner for every zone that meets there. |
+| `hand_over(receiver, shape, take_from)` | Gives a zone, or a new one, the ground inside a shape. |
+| `undo()` | Takes back the latest edit that hasn't been undone. |
 | `zone_at(point)` | Returns the zone at a point, or `None` outside the city. |
 | `zones()`, `outline(zone)`, `neighbors(zone)`, `area(zone)`, `city_area()`, `restaurants_in(zone)` | Describe the map. |
 | `set_restaurants(restaurants)` | Replaces the list of restaurants. |
 | `save()`, `ZoneMap::load(bytes, restaurants)` | Turn the zones into bytes for you to store, and back. |
 
-An edit that would make borders cross or leave a zone in two pieces returns a `Refusal` that says why.
+### Points and fractions
 
-**A closed line** is one that ends where it began, and would be sound as a city's outline. The piece
-inside it is the new zone, whichever way it was drawn, and even if it reaches beyond the zone. One
-that's all inside the zone cuts out an island. For every other line, the new zone is on the right.
+You give a point as any two `i32`s, with x to the east and y to the north. A cut can meet a border
+between whole numbers, and nothing is rounded, so corners and areas come back as exact `Fraction`s.
+Use `to_float()` to draw them, and pass a `Corner` back as it is to drag it. Rust's `<`, `min`,
+`max`, `sort`, `==` and hashing follow a fraction's exact value, and corners sort by x and then by y.
 
-**A slide** takes a border's end, or the tip of an island that touches the outline, the shorter way
-along the outline. Each stretch measures its east-west distance plus its north-south distance. If
-that way passes any border's end, the drag is refused with `BordersCross`. If the two ways are
-equally long, one clear way is enough. So a slide of more than halfway around the city takes more
-than one drag.
+Printing a fraction directly with `{}` doesn't compile. As in the example, use `text()` for its exact
+value, or `to_fixed(2)` to round it to two places, with a tie going to the even digit.
+**Never give a precision such as `{:.2}` to those texts, or to a `numerator` or a `denominator`.**
+Rust would keep only the first two characters, and print 185 as `18`.
 
-**A handover's shape** is a ring of `Corner`s, under the same rules as a city's outline. Each is
-made by `Corner::at(point)`, or is one that the map has now, from `outline`. The shape may run along
-borders, pass through corners and reach beyond the city. You get back the receiver's id, the moves,
-and a `Gift` from each zone that gave ground, oldest first, with its exact area. A zone that gave
-all that it had is removed, and its gift says so.
+You can read a fraction's two numbers, and make it again with
+`Fraction::new(&area.numerator, &area.denominator)?`. That reduces the fraction, and rejects a
+denominator that isn't positive. It also works out the `sort_key` that Rust compares, so make a new
+fraction and don't set the fields of an old one.
+
+## The finer rules
+
+These are the rules that you're most likely to meet. [NOTES.md](NOTES.md) has the rest.
+
+### Outlines and borders
+
+A city's outline has to be a *sound ring*, which has at least three corners and doesn't cross or
+touch itself. It may run in either direction, and may repeat a corner in a row or at both ends.
+
+A point on a border belongs to the zone just east of it, or just north if the border runs due east
+from there. A point on the city's outline is in the city, and belongs to the zone that has the
+outline just counterclockwise of it.
+
+### Splitting
+
+Only the parts of the line inside the zone count, so start and end it on the zone's border or beyond.
+The new zone is the piece on the line's right, unless the line ends where it began and is a sound
+ring. The new zone is then the piece inside it, whichever way it was drawn, and even if it reaches
+beyond the zone. Such a closed line that's all inside the zone cuts out an island, so one zone may
+surround another.
+
+### Dragging
+
+A corner inside the city goes to the point that you give. A border's end on the city's outline, or
+the tip of an island that touches it, slides to the nearest place on the outline. The outline itself
+can't be dragged.
+
+A slide goes the shorter way along the outline, where each stretch measures its east-west distance
+plus its north-south distance. If that way passes any border's end, the drag is refused with
+`BordersCross`. If the two ways are equally long, one clear way is enough. So a slide of more than
+halfway around the city takes more than one drag.
+
+### Handing over ground
+
+The shape is a sound ring of `Corner`s. Each is made by `Corner::at(point)`, or is one that the map
+has now, from `outline`. The shape may run along borders, pass through corners and reach beyond the
+city. With a list in `take_from`, only those zones give ground.
+
+You get back the receiver's id, the moves, and a `Gift` from each zone that gave ground, oldest first,
+with its exact area. A zone that gave all that it had is removed, and its gift says so.
 
 A `HandoverRefusal` gives the first of these reasons that applies:
-1. `NoSuchZone` names the receiver or a listed zone, or `NoIdsLeft` refuses a new one.
-2. `NoSuchCorner`: a corner is neither a point nor one of the map's.
-3. `DenominatorTooLong` gives the shape's first corner whose x or y, in lowest terms, has a
+1. `NoSuchZone` names the receiver if it doesn't exist, or else the first listed zone that doesn't.
+2. `NoIdsLeft` means that there's no id for a new zone.
+3. `NoSuchCorner` means that a corner is neither a point nor one of the map's.
+4. `DenominatorTooLong` gives the shape's first corner whose x or y, in lowest terms, has a
    denominator of more than 1,000 digits. Use a whole-number point instead, or drag the corner to
    one. Such corners can still be made, saved, loaded and dragged.
-4. `TooFewCorners` or `ShapeCrossesItself`.
-5. `NoGroundToTake`, which is also what an empty list gets.
-6. `ZoneInPieces` names the oldest zone that would be in pieces, or else `NewZoneInPieces`. Both
-   give each piece's outline and area, so you can see which tip the shape cuts off.
+5. `TooFewCorners` or `ShapeCrossesItself` means that the shape isn't a sound ring.
+6. `NoGroundToTake` means that no zone that may give has ground in the shape, as with an empty list.
+7. `ZoneInPieces` names the oldest zone that would be in pieces, and `NewZoneInPieces` means that
+   only the new one would be. Both give each piece's outline and area, so you can see which tip the
+   shape cuts off.
 
-**An undo** puts the zones back exactly as they were before a split, merge, drag or handover that
-was accepted, even one that moved nothing. Call it again to go further back, by up to 20 edits. With
-none left it returns `UndoRefusal::NothingToUndo`, as it does on a map that's new or just loaded.
-There's no redo, and the id of a zone that was undone isn't used again.
+### Undoing and saving
+
+An undo puts the zones back exactly as they were before a split, merge, drag or handover that was
+accepted, even one that moved nothing. A zone that the edit removed comes back under its own id.
+Call it again to go further back, by up to 20 edits. With none left it returns
+`UndoRefusal::NothingToUndo`. There's no redo.
 
 You get the edit's moves in the same order, each with its zones swapped. But an undo doesn't take
 back `set_restaurants`. If the list has changed since the edit, you get the restaurants on the
 current list that change zones, in that list's order.
 
-**Nothing is rounded.** You give points as any two `i32`s, with x to the east and y to the north. A
-cut can meet a border between whole numbers, so corners and areas come back as exact `Fraction`s. Use
-`to_float()` to draw them, and pass a `Corner` back as it is to drag it. Rust's `<`, `min`, `max`,
-`sort`, `==` and hashing follow a fraction's exact value, and order corners by x and then by y.
+A save has no restaurants in it, and no edits to undo. A map never uses a zone's id twice, even after
+an undo. But a loaded map knows only the ids that were used before it was saved, so **going back to
+an older save gives out the later ids again.**
 
-**To print a fraction,** ask for its text. Printing one directly with `{}` doesn't compile.
+## Speed and limits
 
-```rust
-println!("{}", area.text()?); // 185/4, which is exact
-println!("{}", area.to_fixed(2)?); // 46.25, rounded to two places, with a tie to the even digit
-```
+Each edit checks the whole map and looks up every restaurant again, so its time depends on the size
+of the map. It takes about 2 ms with 40 zones, 300 corners on the outline and 1,000 restaurants, and
+about 70 ms with 500 zones, 5,000 corners and 50,000 restaurants. On that larger map, a handover of
+50 corners takes about half as long again as a split, an undo is quicker than a split, and `zone_at`
+takes about 2 µs. Remembering 20 edits there takes about 35 MB.
 
-**Never give a precision such as `{:.2}` to those texts, or to a `numerator` or a `denominator`.**
-Rust would keep only the first two characters, and print 185 as `18`.
+A few cases are known to be slow, and are accepted as limits:
+- Long slanting sides that lie side by side are each tried against all the others. An outline that's
+  a comb of 1,000 such teeth takes 2 or 3 seconds to check, and four times as long with twice as
+  many. A comb is slow as a shape too, so one that makes 10,000 pieces takes about 7 seconds to refuse.
+- An outline with 100,000 corners in one narrow strip may be slow. With 200,000 along a side that
+  runs due north, a new map takes about 80 seconds, and a split 40.
+- Drawing shapes again and again from corners with fractions makes ever longer fractions, and slower
+  edits. That's why a shape's denominators are limited to 1,000 digits. After 1,000 such handovers on
+  40 zones, one can take about 0.2 seconds, and a save about 1 MB.
+- Each fraction's sort key costs a little time in `outline` and in the fraction's own methods. It
+  shows most in `plus`, which takes about 60 ms to add up the areas of 300 zones.
 
-You can read a fraction's `numerator` and `denominator`, and make it again from them:
+## What's proved, and what's only tested
 
-```rust
-let y = Fraction::new(&corner.y.numerator, &corner.y.denominator)?;
-assert_eq!(y, corner.y);
-```
+Stet's compiler proves the claims that are written beside the code, for every possible input.
 
-`new` reduces the fraction, and rejects a denominator that isn't positive. It also works out the
-`sort_key` that Rust compares, so make a new fraction and don't set the fields of an old one.
+### Proved
 
-**A point on a border** belongs to the zone just east of it, or just north if the border runs due
-east from there. A point on the city's outline is in the city, and belongs to the zone that has the
-outline just counterclockwise of it. [NOTES.md](NOTES.md) has the smaller rules.
-
-**Speed.** Each edit checks the whole map and looks up every restaurant again. That takes about 2 ms
-with 40 zones, 300 corners on the outline and 1,000 restaurants, and about 70 ms with 500 zones,
-5,000 corners and 50,000 restaurants. `zone_at` then takes about 2 µs. Long slanting sides that lie
-side by side are slow, since each is tried against all the others: an outline that's a comb of 1,000
-such teeth takes 2 or 3 seconds to check, and four times as long with twice as many. An outline
-with 100,000 corners in one narrow strip may be slow too: with 200,000 along a side that runs due
-north, a new map took 80 seconds, and a split 40.
-
-On that larger map, a handover of 50 corners from 20 zones takes about one and a half times as long
-as a split. A comb is slow as a shape too: one that makes 10,000 pieces takes about 7 seconds to
-refuse. Where a side between two corners with fractions crosses a border, the new corner has longer
-fractions than either, so drawing from such corners again and again makes edits slower. That's why a
-shape's denominators are limited to 1,000 digits. In runs of 1,000 such handovers on 40 zones, the
-slowest took about 0.2 seconds, and a save about 1 MB.
-
-An undo looks up every restaurant again but has nothing to check, so on the larger map it takes
-about 0.7 times as long as a split. Remembering 20 edits there takes about 35 MB.
-
-Sort keys add about 0.2 µs to `outline` for each corner that has fractions, and up to as much to
-`to_float` and `compare`. They take over half of the time of `plus`: adding up the areas of 300 zones
-takes about 60 ms.
-
-## How far it's checked
-
-**Proved,** for every call that returns:
+These hold for every call that returns:
 - No two borders cross, overlap or touch, except at an end of both, and the same goes for a border
   and the city's outline. Each border is between two different zones.
 - An edit or an undo reports exactly the restaurants whose `zone_at` changed, with their old and new
@@ -159,9 +205,8 @@ takes about 60 ms.
 - An undo right after an edit returns that edit's moves turned around.
 - A split adds one zone and removes none. A merge removes the absorbed zone, adds none, and keeps
   all those that it doesn't name.
-- A new zone gets the next id, which the map has never used, even for a zone that was undone. A
-  loaded map knows only the ids used before it was saved, so **going back to an older save gives out
-  the later ids again.**
+- A new zone gets the next id, which the map has never used, even for a zone that was undone. For a
+  loaded map, that only covers the ids that were used before it was saved.
 - A drag keeps every zone. It moves the borders' ends that were at the corner to the place that it
   returns, and no other end. That this is the right place is only tested.
 - In a handover, each gift's area is exactly what its zone lost. The gifts are oldest first, with no
@@ -180,8 +225,10 @@ takes about 60 ms.
 Some of those, such as the first, hold because each edit and load is checked, and is refused if it
 would break them. It isn't proved that a split, drag or handover is accepted when it should be.
 
-**Checked on every call, by checks that are proved to be enough.** The code that traces the zones
-from the borders isn't proved, and nor is the code that finds a handover's borders. If either went
+### Checked on every call
+
+The code that traces the zones from the borders isn't proved, and nor is the code that finds a
+handover's borders. Their results have to pass checks that are proved to be enough. If either went
 wrong, the call would panic or be refused, and would never leave a map that breaks these rules:
 - Every whole-number point in the city is in exactly one zone, by the rule for borders above, and
   `zone_at` returns that zone. No other point is in any. Each edit, load and new map is checked, for
@@ -198,10 +245,12 @@ wrong, the call would panic or be refused, and would never leave a map that brea
 It isn't proved that no call panics. If an edit did, Rust would get an `Error::Call`, and the map
 would be closed, so all that wasn't saved would be lost.
 
-**Checked on every edit and load, by code that's only tested:** no zone is in two pieces. It's proved
+### Only tested
+
+Every edit and load checks that no zone is in two pieces, but that check is only tested. It's proved
 that each region that's traced has its own zone, but not that a traced region is all in one piece.
 
-**Only tested:**
+It's also only tested:
 - that values pass unchanged between Rust and the library
 - that `text` and `to_fixed` give the right digits, and that Rust can't print a fraction directly
 - that Rust orders fractions by their sort keys, and corners by x and then by y
@@ -235,11 +284,18 @@ sums return.
 |-|-|
 | zones.stet | The calls, the restaurants and the edits to undo |
 | src/split.stet, merge.stet, drag.stet, handover.stet | The edits, each of which proposes new borders |
-| src/shape.stet, overlay.stet, straighten.stet, gifts.stet | A handover's shape, where it meets the map, the corners that it removes and the areas that it reports |
+| src/ring.stet | The rule for a sound ring, which an outline, a shape and a closed line share |
+| src/straighten.stet | The corners that a merge or a handover takes out of straight borders |
+| src/shape.stet, overlay.stet, gifts.stet | A handover's shape, where it meets the map and the areas that it reports |
 | src/layout.stet | Zones, and the checks that proposed borders have to pass |
 | src/sweep.stet, stretches.stet, grounds.stet | The proved checks of the zones that were traced, and of the ground that was handed over |
 | src/fraction.stet, expansion.stet | The fractions that a caller gets, and their sort keys |
 | src/drawing.stet, city.stet, segment.stet and the rest | Exact geometry, saving and refusals |
 | src/proofs/ | Why borders are apart, each point has one zone, edits leave the others alone, an undo takes one back, the areas add up and fractions are in order |
-| tests/, hosts/rust/ | Tests of whole maps, the model, and the Rust caller, whose tests test/hosts.sh runs |
+| src/*.tests | The tests of the module with the same name |
+| tests/ | Tests of whole maps, their shared helpers and the model |
+| tests/random/ | The inputs, checks and loop that tests/random_edits.tests uses |
+| hosts/rust/ | The Rust demo and its tests, whose shared helpers are in its tests/common/ |
+| test/ | A script that runs the Rust tests and the example above, as part of `stet test --scripts` |
 | slow/ | A test that takes about a minute, which `stet test` doesn't run |
+| proofs/, saved/ | The proofs that `stet prove` has saved, and the formats of a save that `stet accept` has recorded |

@@ -1,5 +1,6 @@
 #!/bin/sh
-# Builds the library as a crate, and runs the Rust caller's tests. It runs in the package's folder.
+# Builds the library as a crate, and runs the Rust caller's tests and README.md's example. It runs
+# in the package's folder.
 set -eu
 
 stet build --lib rust zones.stet -o dist/rust
@@ -15,3 +16,11 @@ fi
 
 export CARGO_TARGET_DIR=dist/target
 cargo test --offline --quiet --manifest-path hosts/rust/Cargo.toml
+
+# README.md's example, built in place of the demo, has to print what's shown there.
+readme_block() { sed -n '/^```'"$1"'$/,/^```$/p' README.md | grep -v '^```'; }
+mkdir -p dist/example/src
+sed 's/"launch"/"example"/' hosts/rust/Cargo.toml > dist/example/Cargo.toml
+readme_block rust > dist/example/src/main.rs
+cargo run --offline --quiet --manifest-path dist/example/Cargo.toml > dist/example/output.txt
+readme_block text | diff - dist/example/output.txt
